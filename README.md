@@ -1,0 +1,2 @@
+# denoise
+Separates real sequence variants from misreadings of commoner ones.

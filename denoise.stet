@@ -1,0 +1,3 @@
+// Separates real sequence variants from misreadings of commoner ones.
+
+pub module
