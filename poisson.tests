@@ -1,14 +1,14 @@
-fn is_close(found: F64, exact: F64, share: F64) -> Bool { found.is_near(exact, exact * share) }
+import ./helpers { is_close }
 
 // The exact values in these two tests were summed term by term, with 80 digits.
 test "summed tails match exact values" {
-  expect is_close(tail_given_one(2, 0.01), 4.991666680556e-3, 1e-11)
-  expect is_close(tail_given_one(2, 1e-30), 5e-31, 1e-11)
-  expect is_close(tail_given_one(5, 1.0), 5.789792431567e-3, 1e-11)
-  expect is_close(tail_given_one(3, 3.0), 6.070322763156e-1, 1e-11)
-  expect is_close(tail_given_one(10, 25.0), 9.997785233756e-1, 1e-11)
-  expect is_close(tail_given_one(100, 3.5), 8.818567049807e-106, 1e-11)
-  expect is_close(tail_given_one(1100, 1000.0), 9.626304058666e-4, 1e-11)
+  expect is_close(tail_given_one(2, 0.01), 4.991666680556e-3)
+  expect is_close(tail_given_one(2, 1e-30), 5e-31)
+  expect is_close(tail_given_one(5, 1.0), 5.789792431567e-3)
+  expect is_close(tail_given_one(3, 3.0), 6.070322763156e-1)
+  expect is_close(tail_given_one(10, 25.0), 9.997785233756e-1)
+  expect is_close(tail_given_one(100, 3.5), 8.818567049807e-106)
+  expect is_close(tail_given_one(1100, 1000.0), 9.626304058666e-4)
   expect is_close(tail_given_one(1_000_000, 995_000.0), 2.749580359270e-7, 1e-8)
   expect is_close(tail_given_one(1_000_000, 1_001_000.0), 8.413447863683e-1, 1e-8)
 }

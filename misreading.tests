@@ -1,0 +1,62 @@
+import ./helpers { PlainOdds, all_sequences, is_close, plain_odds }
+import ./readings { Reading }
+
+const dna = Options { error_rate: 0.01, alphabet_size: 4 }
+
+fn odds_of_rows(original: Str, rows: [Reading], options: Options) -> F64 {
+  tally = Tally { sequence: rows[0].sequence, count: rows.sum(row => row.count), rows }
+  odds(original.char_list(), Suspect(tally, options), options)
+}
+
+fn odds_of(original: Str, sequence: Str, options: Options) -> F64 {
+  odds_of_rows(original, [Reading { sequence }], options)
+}
+
+test "an error is shared among the symbols that it could give" {
+  expect is_close(odds_of("ACGT", "ACGA", dna), 1.0 / 297.0)
+  expect is_close(odds_of("ACGT", "TCGA", dna), 1.0 / (297.0 * 297.0))
+  expect is_close(odds_of("1234", "1235", Options { ..dna, alphabet_size: 10 }), 1.0 / 891.0)
+}
+
+test "nothing is explained beyond the limit, or by errors that never happen" {
+  expect odds_of("ACGT", "TTGA", dna) == 0.0
+  expect odds_of("ACGT", "ACG", dna) == 0.0
+  expect odds_of("ACGT", "ACGA", Options { ..dna, error_rate: 0.0 }) == 0.0
+}
+
+test "a run of one symbol can lose any of them" {
+  options = Options { ..dna, indel_rate: 0.001, max_distance: 1 }
+  expect is_close(odds_of("CAAAAG", "CAAAG", options), 4.0 * odds_of("CAAAAG", "AAAAG", options))
+}
+
+test "only the score of the symbol that differs matters" {
+  doubtful = Reading { sequence: "ACGA", confidence: [40, 40, 40, 10] }
+  sure = Reading { sequence: "ACGA", confidence: [10, 10, 10, 30] }
+  expect is_close(odds_of_rows("ACGT", [doubtful], dna), 1.0 / 27.0)
+  expect is_close(odds_of_rows("ACGT", [sure], dna), 1.0 / 2997.0)
+}
+
+test "rows are averaged by their counts, and one with no scores uses the error rate" {
+  scored = Reading { sequence: "A", count: 1, confidence: [10] }
+  unscored = Reading { sequence: "A", count: 2 }
+  expect is_close(odds_of_rows("T", [scored, unscored], dna), 0.04 / 3.0 / 0.96)
+}
+
+test "a guess is no likelier than the right symbol" {
+  expect odds_of_rows("T", [Reading { sequence: "A", confidence: [each(0, 1)] }], dna) == 1.0
+}
+
+test "the table agrees with trying every way to misread" {
+  max_distance = each(0, 1, 2, 3, Int.max_value())
+  indel_rate = each(0.0, 0.2)
+  options = Options { error_rate: 0.1, alphabet_size: 2, indel_rate, max_distance }
+  for original in all_sequences("AB", 4) {
+    for read in all_sequences("AB", 4) {
+      change = List.filled_by(read.size, at => 0.1 + 0.1 * F64(at))
+      kinds = PlainOdds { change, drop: indel_rate / (0.8 * 0.9), add: indel_rate / 2.0 }
+      suspect = Suspect { symbols: read.char_list(), change_odds: change }
+      expected = plain_odds(original.char_list(), read.char_list(), max_distance, kinds)
+      expect is_close(odds(original.char_list(), suspect, options), expected)
+    }
+  }
+}

@@ -1,0 +1,24 @@
+// What a caller says about the reader that made the errors, and about how much to fold.
+
+// Above a half, a symbol would be wrong more often than right, and the commoner of two sequences
+// would no longer be the likelier original.
+pub type Rate = F64 where 0.0 <= it <= 0.5
+pub type Chance = F64 where 0.0 <= it <= 1.0
+pub type AlphabetSize = Int where it >= 2
+pub type Distance = Int where it >= 0
+
+pub data Options {
+  // The chance that a symbol is read as another one. A reading's own scores take its place.
+  error_rate: Rate,
+  // How many different symbols the reader can give: 4 for DNA, or 10 for digits.
+  alphabet_size: AlphabetSize,
+  // The chance that a symbol is dropped, and also that an extra one is added in any one place.
+  indel_rate: Rate = 0.0,
+  // The most symbols that can be changed, dropped or added between a variant and its parent.
+  max_distance: Distance = 2,
+}
+
+// The furthest that misreading can move a symbol from its place.
+pub fn Options.max_shift(self) -> Distance {
+  if @indel_rate > 0.0 { @max_distance } else { 0 }
+}
