@@ -1,3 +1,50 @@
 // Separates real sequence variants from misreadings of commoner ones.
 
 pub module
+
+import ./folding
+import ./options as choices
+import ./readings as input
+
+pub type Reading = input.Reading
+pub type Count = input.Count
+pub type Confidence = input.Confidence
+pub type Problem = input.Problem
+pub type Options = choices.Options
+pub type Rate = choices.Rate
+pub type Chance = choices.Chance
+pub type AlphabetSize = choices.AlphabetSize
+pub type Distance = choices.Distance
+pub type Variant = folding.Variant
+
+pub data Outcome {
+  // One for each sequence that was read, commonest first, and then in the order of their text.
+  variants: List<Variant>,
+}
+
+// Folds each variant that errors can explain into the original that it most likely came from.
+pub fn fold(readings: [Reading], options: Options) -> Outcome fails Problem {
+  sorted = input.in_standard_order(readings)
+  input.check(sorted)
+  Outcome { variants: folding.fold(input.tally(sorted), options) }
+}
+
+// Returns each original's corrected count.
+pub fn Outcome.corrected_counts(self) -> Map<Text, Count> {
+  var counts = Map<Text, Count>()
+  for variant in @variants {
+    if variant.is_original() { counts[variant.sequence] = variant.corrected }
+  }
+
+  counts
+}
+
+// Returns the parent's sequence for each variant that was absorbed.
+pub fn Outcome.corrections(self) -> Map<Text, Text> {
+  var parents = Map<Text, Text>()
+  for variant in @variants {
+    if variant.parent is some(at) { parents[variant.sequence] = @variants[at].sequence }
+  }
+
+  parents
+}

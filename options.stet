@@ -16,6 +16,9 @@ pub data Options {
   indel_rate: Rate = 0.0,
   // The most symbols that can be changed, dropped or added between a variant and its parent.
   max_distance: Distance = 2,
+  // A variant is promoted if its p-value is below this. So it's about the largest share of
+  // misreadings that will be taken for originals, provided that the rates aren't too low.
+  significance: Chance = 1e-6,
 }
 
 // The furthest that misreading can move a symbol from its place.

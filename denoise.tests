@@ -1,0 +1,94 @@
+import ./helpers { is_close }
+
+const dna = Options { error_rate: 0.01, alphabet_size: 4 }
+
+fn rows(counts: [(Str, Int)]) -> List<Reading> {
+  counts.map(((sequence, count)) => Reading { sequence, count })
+}
+
+// Lists the variants, as "AA=9" for an original and "AT>AA" for one that was absorbed.
+fn summary(outcome: Outcome) -> Text {
+  outcome.variants
+    .map(variant => match variant.parent {
+      some(at) => "{variant.sequence}>{outcome.variants[at].sequence}"
+      none => "{variant.sequence}={variant.corrected}"
+    })
+    .join(" ")
+}
+
+fn folded(counts: [(Str, Int)], options: Options = dna) -> Text {
+  summary(fold(rows(counts), options))
+}
+
+test "a halo is absorbed, and a neighbor that errors can't explain is promoted" {
+  outcome = fold(rows([("ACGT", 2970), ("ACGA", 12), ("TCGT", 60), ("TCGA", 1)]), dna)
+  expect summary(outcome) == "ACGT=2982 TCGT=61 ACGA>ACGT TCGA>TCGT"
+  expect is_close(outcome.variants[1].expected, 10.0) and outcome.variants[1].p_value < 1e-20
+  expect outcome.corrected_counts() == Map.of_pairs([("ACGT", 2982), ("TCGT", 61)])
+  expect outcome.corrections() == Map.of_pairs([("ACGA", "ACGT"), ("TCGA", "TCGT")])
+}
+
+test "the same count is a misreading at one error, and an original at two" {
+  expect folded([("AAAA", 2970), ("AAAT", 12), ("CCAA", 12)]) == "AAAA=2982 AAAT>AAAA CCAA=12"
+}
+
+test "a chain of small errors doesn't join distant values" {
+  chain = [("AAAA", 3000), ("AAAT", 10), ("AATT", 1)]
+  expect folded(chain, Options { ..dna, max_distance: 1 }) == "AAAA=3010 AAAT>AAAA AATT=1"
+  expect folded(chain, Options { ..dna, max_distance: 0 }) == "AAAA=3000 AAAT=10 AATT=1"
+}
+
+test "variants that are equally common never absorb each other" {
+  expect folded([("AT", 1), ("AA", 1)]) == "AA=1 AT=1"
+  expect folded([("AT", 5), ("AA", 5)], Options { ..dna, significance: 0.0 }) == "AA=5 AT=5"
+}
+
+test "the parent is the original that explains the most, and not just the commonest" {
+  expect folded([("AAAA", 1000), ("AATT", 50), ("ACTT", 1)], Options { ..dna, max_distance: 3 })
+    == "AAAA=1000 AATT=51 ACTT>AATT"
+}
+
+test "of two parents that tie, the one whose text comes first wins" {
+  expect folded([("TT", 100), ("AA", 100), ("AT", 1)]) == "AA=101 TT=100 AT>AA"
+}
+
+test "two originals together can explain what neither would alone" {
+  expect folded([("AA", 29700), ("AT", 200)]) == "AA=29700 AT=200"
+  expect folded([("AA", 29700), ("TT", 29700), ("AT", 200)]) == "AA=29900 TT=29700 AT>AA"
+}
+
+test "low confidence in the symbol that differs turns an original into a misreading" {
+  original = Reading { sequence: "ACGT", count: 1000 }
+  doubtful = Reading { sequence: "ACGA", count: 30, confidence: [35, 35, 35, 10] }
+  sure = Reading { sequence: "ACGA", count: 30, confidence: [10, 10, 10, 35] }
+  expect summary(fold([original, doubtful], dna)) == "ACGT=1030 ACGA>ACGT"
+  expect summary(fold([original, sure], dna)) == "ACGT=1000 ACGA=30"
+}
+
+test "dropped and added symbols are folded only if they have a rate" {
+  counts = [("ACGT", 5000), ("ACT", 4), ("ACGGT", 2)]
+  expect folded(counts) == "ACGT=5000 ACT=4 ACGGT=2"
+  expect folded(counts, Options { ..dna, indel_rate: 0.001 }) == "ACGT=5006 ACT>ACGT ACGGT>ACGT"
+}
+
+test "a reader that makes no errors has nothing folded" {
+  options = Options { ..dna, error_rate: 0.0, significance: each(0.0, 0.5) }
+  expect folded([("AA", 1000), ("AT", 1)], options) == "AA=1000 AT=1"
+}
+
+test "a character is one symbol, however many bytes it takes" {
+  expect folded([("Ж12", 900), ("X12", 1)], Options { ..dna, max_distance: 1 }) == "Ж12=901 X12>Ж12"
+}
+
+test "empty input, empty sequences and the largest total are all folded" {
+  expect folded([]) == ""
+  expect folded([("", 1), ("A", 90)], Options { ..dna, indel_rate: 0.01 }) == "A=91 >A"
+  expect folded([("A", Int.max_value() - 7), ("C", 7)]) == "A={Int.max_value()} C>A"
+}
+
+test "the same problem is reported for every order of the input" {
+  a = Reading { sequence: "A", confidence: [1, 2] }
+  b = Reading { sequence: "B", confidence: [1, 2] }
+  expect fold(each([a, b], [b, a]), dna) fails :confidence_does_not_fit("A")
+  expect fold(rows([("A", Int.max_value()), ("A", 1)]), dna) fails :total_too_large
+}
