@@ -30,8 +30,8 @@ pub fn fold(readings: [Reading], options: Options) -> Outcome fails Problem {
 }
 
 // Returns each original's corrected count.
-pub fn Outcome.corrected_counts(self) -> Map<Text, Count> {
-  var counts = Map<Text, Count>()
+pub fn Outcome.corrected_counts(self) -> Map<Text, Int> {
+  var counts = Map<Text, Int>()
   for variant in @variants {
     if variant.is_original() { counts[variant.sequence] = variant.corrected }
   }

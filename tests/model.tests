@@ -1,0 +1,138 @@
+// Compares the package with a slow model, on crowds of short sequences that are all close together.
+
+import denoise { Options, Outcome, Reading }
+import random
+import ../helpers { PlainOdds, is_close, plain_distance, plain_odds }
+
+fn random_options(edit rng: random.Rng) -> Options {
+  Options {
+    error_rate: [0.0, 0.002, 0.05, 0.3][rng.below(4)],
+    alphabet_size: rng.between(2, 4),
+    indel_rate: [0.0, 0.001, 0.04][rng.below(3)],
+    max_distance: rng.between(0, 3),
+    significance: [0.0, 1e-6, 0.03][rng.below(3)],
+  }
+}
+
+fn random_readings(edit rng: random.Rng) -> List<Reading> {
+  alphabet = ["AB", "AЖC"][rng.below(2)].char_list()
+  longest = rng.between(2, 7)
+  var readings = List<Reading>()
+  for _ in 0..rng.below(30) {
+    var reading = Reading { sequence: "", count: rng.below([3, 10, 300][rng.below(3)]) }
+    has_scores = rng.chance(0.3)
+    for _ in 0..rng.between(longest - 2, longest) {
+      reading.sequence.push_char(alphabet[rng.below(alphabet.size)])
+      if has_scores { reading.confidence.push(u8(rng.below(40))) }
+    }
+
+    readings.push(reading)
+  }
+
+  readings
+}
+
+fn times_read(readings: [Reading], sequence: Str) -> Int {
+  readings.sum(reading => if reading.sequence == sequence { reading.count } else { 0 })
+}
+
+fn model_odds(readings: [Reading], sequence: Str, options: Options) -> PlainOdds {
+  symbols = F64(options.alphabet_size)
+  change = List.filled_by(sequence.char_count(), at => {
+    var wrong = 0.0
+    for reading in readings.filter(reading => reading.sequence == sequence) {
+      wrong += F64(reading.count) * match reading.confidence.get(at) {
+        some(score) => F64(0.1).pow(F64(score) / 10.0)
+        none => options.error_rate
+      }
+    }
+
+    chance = min(wrong / F64(times_read(readings, sequence)), 1.0 - 1.0 / symbols)
+    chance / (symbols - 1.0) / (1.0 - chance)
+  })
+
+  drop = options.indel_rate / (1.0 - options.indel_rate) / (1.0 - options.error_rate)
+  PlainOdds { change, drop, add: options.indel_rate / symbols }
+}
+
+// Adds up Poisson's terms from 1 on, and returns the share of those from `count` on.
+fn model_p_value(count: Int, mean: F64) -> F64 {
+  if mean == 0.0 { return 0.0 }
+  var ln_term = -mean, all = 0.0, tail = 0.0, copies = 0
+  while copies < count + 100 or F64(copies) < 3.0 * mean {
+    copies += 1
+    ln_term += (mean / F64(copies)).ln()
+    all += ln_term.exp()
+    if copies >= count { tail += ln_term.exp() }
+  }
+
+  tail / all
+}
+
+fn expect_model_agrees(readings: [Reading], options: Options, outcome: Outcome) {
+  sequences = Set.of(readings.filter(row => row.count > 0).map(row => row.sequence))
+    .keys()
+    .sorted_by(sequence => (-times_read(readings, sequence), sequence[..]))
+
+  expect outcome.variants.map(variant => variant.sequence) == sequences
+  var originals = List<Text>()
+  for variant in outcome.variants {
+    count = times_read(readings, variant.sequence)
+    kinds = model_odds(readings, variant.sequence, options)
+    var explained = Map<Text, F64>(), expected = 0.0
+    for original in originals.filter(original => times_read(readings, original) > count) {
+      odds =
+        plain_odds(original.char_list(), variant.sequence.char_list(), options.max_distance, kinds)
+      explained[original] = odds * F64(times_read(readings, original))
+      expected += odds * F64(times_read(readings, original))
+    }
+
+    p_value = model_p_value(count, expected)
+    expect variant.count == count and is_close(variant.expected, expected)
+    expect variant.p_value.is_near(p_value, p_value * 1e-7 + 1e-250)
+    if expected == 0.0 or p_value < options.significance {
+      expect variant.parent is none
+      originals.push(variant.sequence)
+    } else {
+      // Rounding may put either of two equal parents ahead.
+      parent = outcome.variants[variant.parent else panic("it should be absorbed")].sequence
+      expect explained.get(parent) is some(copies)
+        and explained.all((_, other) => other <= copies * (1.0 + 1e-11))
+    }
+  }
+}
+
+test "the outcome is the model's" (seed: u64) {
+  var rng = random.new(seed)
+  readings = random_readings(edit rng)
+  options = random_options(edit rng)
+  expect_model_agrees(readings, options, denoise.fold(readings, options))
+}
+
+test "every reading ends up with a commoner original nearby, or stays where it is" (seed: u64) {
+  var rng = random.new(seed)
+  readings = random_readings(edit rng)
+  options = random_options(edit rng)
+  outcome = denoise.fold(readings, options)
+  corrections = outcome.corrections()
+  var counts = Map<Text, Int>()
+  for reading in readings.filter(reading => reading.count > 0) {
+    home = corrections.get(reading.sequence) else reading.sequence
+    counts.get_or_insert(home, 0) += reading.count
+    expect not corrections.has(home)
+    expect home == reading.sequence
+      or times_read(readings, home) > times_read(readings, reading.sequence)
+    expect plain_distance(home.char_list(), reading.sequence.char_list()) <= options.max_distance
+  }
+
+  expect outcome.corrected_counts() == counts
+}
+
+test "shuffling the input changes nothing" (seed: u64) {
+  var rng = random.new(seed)
+  var readings = random_readings(edit rng)
+  options = random_options(edit rng)
+  before = denoise.fold(readings, options)
+  rng.shuffle(edit readings)
+  expect denoise.fold(readings, options) == before
+}
