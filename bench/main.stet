@@ -1,0 +1,58 @@
+// Times folding on simulated readings, and says how close it came to the truth. Its argument is how
+// many true tags to simulate.
+
+import denoise
+import random
+import ./reader { Reader }
+
+const dna = Reader { alphabet: "ACGT", error_rate: 0.005, indel_rate: 0.0005 }
+const digits = Reader { alphabet: "0123456789", error_rate: 0.005, indel_rate: 0.0005 }
+
+fn main() -> u8 {
+  tags = Env.args().first()?.to_int() else {
+    Log.line("usage: bench NUMBER_OF_TAGS")
+    return 2
+  }
+
+  var rng = random.new(1)
+  short_tags = List.filled_by(tags, _ => dna.random_sequence(12, edit rng))
+  long_tags = List.filled_by(tags, _ => dna.random_sequence(24, edit rng))
+  serials = List.filled_by(tags, n => "20270109{n.zero_pad(8)}")
+  gene = dna.random_sequence(250, edit rng)
+  alleles = List.filled_by(tags / 1000, _ => mutated(gene, edit rng))
+
+  measure("12-symbol tags, no indels", short_tags, 200, Reader { ..dna, indel_rate: 0.0 })
+  measure("12-symbol tags", short_tags, 200, dna)
+  measure("24-symbol tags", long_tags, 200, dna)
+  measure("consecutive serial numbers", serials, 200, digits)
+  measure("250-symbol alleles", alleles, 40_000, Reader {
+    ..dna,
+    error_rate: 0.001,
+    indel_rate: 0.00005,
+  })
+
+  0
+}
+
+fn mutated(gene: Str, edit rng: random.Rng) -> Text {
+  at = rng.below(gene.size - 4)
+  "{gene[..at]}{dna.random_sequence(4, edit rng)}{gene[at + 4..]}"
+}
+
+fn measure(title: Str, sequences: [Text], most_copies: Int, reader: Reader) {
+  var rng = random.new(2)
+  truth = Map.of(sequences, sequence => (sequence, rng.between(20, most_copies)))
+  readings = reader.read_all(truth, edit rng)
+
+  start = Clock.monotonic()
+  outcome = denoise.fold(readings, reader.options())
+  elapsed = Clock.monotonic() - start
+
+  counts = outcome.corrected_counts()
+  found = counts.count((sequence, _) => truth.has(sequence))
+  repeated = counts.count((sequence, count) => count > 1 and not truth.has(sequence))
+  Console.print("{title}: {readings.size} variants in {elapsed.float_seconds().to_fixed(2)} s")
+  Console.print(
+    "  found {found} of {truth.size}, and kept {counts.size - found} others, {repeated} of them with a count above 1"
+  )
+}

@@ -1,0 +1,52 @@
+// A simulated reader that makes errors, for the benchmark and for tests that need to know the
+// truth.
+
+import denoise { Options, Reading }
+import random
+
+pub data Reader { alphabet: Text, error_rate: F64, indel_rate: F64 }
+
+pub fn Reader.options(self) -> Options {
+  Options { error_rate: @error_rate, alphabet_size: @alphabet.size, indel_rate: @indel_rate }
+}
+
+pub fn Reader.random_sequence(self, size: Int, edit rng: random.Rng) -> Text {
+  var sequence = ""
+  for _ in 0..size { sequence.push_char(@random_symbol(edit rng)) }
+  sequence
+}
+
+// Reads each true sequence as many times as it has copies, and counts what comes out.
+pub fn Reader.read_all(self, truth: Map<Text, Int>, edit rng: random.Rng) -> List<Reading> {
+  var counts = Map<Text, Int>()
+  for sequence, copies in truth {
+    for _ in 0..copies { counts.increment(@read_once(sequence, edit rng)) }
+  }
+
+  counts.map((sequence, count) => Reading { sequence, count })
+}
+
+fn Reader.read_once(self, sequence: Str, edit rng: random.Rng) -> Text {
+  var seen = ""
+  for symbol in sequence.chars {
+    @add_extras(edit seen, edit rng)
+    if rng.chance(@indel_rate) { continue }
+    var seen_as = symbol
+    if rng.chance(@error_rate) {
+      while seen_as == symbol { seen_as = @random_symbol(edit rng) }
+    }
+
+    seen.push_char(seen_as)
+  }
+
+  @add_extras(edit seen, edit rng)
+  seen
+}
+
+fn Reader.add_extras(self, edit seen: Text, edit rng: random.Rng) {
+  while rng.chance(@indel_rate) { seen.push_char(@random_symbol(edit rng)) }
+}
+
+fn Reader.random_symbol(self, edit rng: random.Rng) -> Char {
+  Char(@alphabet[rng.below(@alphabet.size)])
+}

@@ -1,0 +1,52 @@
+// Folds what a simulated reader made of known sequences. These tests share none of the package's
+// formulas, so they can tell if the formulas themselves are wrong.
+
+import denoise { Options }
+import random
+import ../bench/reader { Reader }
+
+const noisy = Reader { alphabet: "ACGT", error_rate: 0.02, indel_rate: 0.01 }
+
+test "the copies that are expected are the copies that errors make" {
+  var rng = random.new(1)
+  readings = noisy.read_all(Map.of_pairs([("GAAACT", 40_000)]), edit rng)
+  outcome = denoise.fold(readings, noisy.options())
+
+  // These are all of its single errors. Rarer variants only turn up when they're lucky.
+  common = outcome.variants.filter(variant => variant.expected > 50.0)
+  expect common.size == 18 + 4 + 22
+  for variant in common {
+    expect F64(variant.count).is_near(variant.expected, 4.0 * variant.expected.sqrt())
+  }
+
+  expected = common.sum(variant => variant.expected)
+  expect F64(common.sum(variant => variant.count)).is_near(expected, 0.03 * expected)
+}
+
+test "the significance limits the share of misreadings that are promoted" {
+  var rng = random.new(2)
+  readings = noisy.read_all(Map.of_pairs([("GATTACAGCCTA", 40_000)]), edit rng)
+  outcome = denoise.fold(readings, Options { ..noisy.options(), significance: 0.05 })
+  explained = outcome.variants.filter(variant => variant.expected > 0.0)
+  promoted = explained.count(variant => variant.is_original())
+  expect explained.size > 1000 and 0 < promoted <= explained.size / 20
+}
+
+test "true sequences are recovered, even rare ones that are one error from a common one" {
+  var rng = random.new(each(1, 2, 3))
+  reader = Reader { ..noisy, error_rate: 0.005, indel_rate: 0.0005 }
+  truth: Map<Text, Int> = Map.of_pairs([
+    ("GATTACAGCCTA", 10_000),
+    ("GATTACAGCCTT", 120),
+    ("GATACAGCCTA", 100),
+    ("GCTTACAGCGTA", 15),
+    ("CCCCGGGGAAAA", 900),
+  ])
+
+  options = Options { ..reader.options(), max_distance: 4 }
+  counts = denoise.fold(reader.read_all(truth, edit rng), options).corrected_counts()
+  expect Set.of(counts.keys()) == Set.of(truth.keys())
+  for sequence, copies in truth {
+    expect counts.get(sequence) is some(count) and (count - copies).abs() <= 40
+  }
+}
