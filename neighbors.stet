@@ -1,0 +1,48 @@
+// An index that finds the sequences near a given one, without comparing it with them all.
+
+import ./options { Options }
+import ./trie { Budget, Trie }
+
+pub type Index { forward: Trie, backward: Trie, longest: Size }
+
+pub fn Index.new() -> Index { Index { forward: Trie(), backward: Trie(), longest: 0 } }
+
+// Adds a sequence that isn't there yet.
+pub fn Index.add(edit self, symbols: [Char], id: Size) {
+  @forward.add(symbols, id)
+  @backward.add(symbols.reversed(), id)
+  @longest = max(@longest, symbols.size)
+}
+
+// Returns the ids of the sequences that could be misread as this one, in ascending order.
+//
+// Errors near a trie's root are what makes a search slow, since every branch is open there. So the
+// query is cut in two. Either its start has at most half of the errors, or its end has fewer than
+// half, and each case is searched for from that side.
+pub fn Index.near(self, query: [Char], options: Options) -> List<Size> {
+  total = min(options.max_distance, max(query.size, @longest))
+  max_shift = min(options.max_shift(), total)
+  in_start = total / 2
+  start_size = query.size * (in_start + 1) / (total + 1)
+
+  var found = List<Size>()
+  @forward.search(
+    query,
+    Budget { total, max_shift, head_size: start_size, in_head: in_start },
+    edit found,
+  )
+  if total > 0 {
+    budget = Budget {
+      total,
+      max_shift,
+      head_size: query.size - start_size,
+      in_head: total - in_start - 1,
+    }
+
+    @backward.search(query.reversed(), budget, edit found)
+  }
+
+  found.sort()
+  found.dedup()
+  found
+}
