@@ -2,6 +2,7 @@
 
 import ./distance
 import ./misreading { Suspect }
+import ./neighbors { Index }
 import ./options { Options }
 import ./poisson
 import ./readings { Count, Tally }
@@ -23,13 +24,27 @@ pub data Variant {
 
 pub fn Variant.is_original(self) -> Bool { @parent is none }
 
+// An index of the originals among the first `passed` variants, by their positions.
+type CommonerOriginals { index: Index, passed: Size }
+
+fn CommonerOriginals.new() -> CommonerOriginals { CommonerOriginals { index: Index(), passed: 0 } }
+
+// Originals wait until something rarer comes along, so the many that were read once are never
+// added.
+fn CommonerOriginals.add_those_above(edit self, count: Count, variants: [Variant]) {
+  while variants.get(@passed) is some(variant) and variant.count > count {
+    if variant.is_original() { @index.add(variant.sequence.char_list(), @passed) }
+    @passed += 1
+  }
+}
+
 // Returns a variant for each tally. They have to come commonest first: only commoner originals
 // bear on a variant, so each is then judged once, after all that could explain it.
 pub fn fold(tallies: [Tally], options: Options) -> List<Variant> {
-  var variants = List<Variant>()
+  var variants = List<Variant>(), commoner = CommonerOriginals()
   for tally in tallies {
-    candidates: List<Size> = List.filled_by(variants.size, at => at)
-    variants.push(judge(tally, candidates, variants, options))
+    commoner.add_those_above(tally.count, variants)
+    variants.push(judge(tally, commoner.index, variants, options))
   }
 
   move_counts_to_parents(edit variants)
@@ -42,13 +57,13 @@ fn may_absorb(candidate: Variant, source: [Char], count: Count, read: [Char], li
   candidate.is_original() and candidate.count > count and distance.is_within(source, read, limit)
 }
 
-// Adds up the copies that each candidate explains. Unless there are too many for that, the parent
-// is the one that explains the most, or the first of those that tie.
-fn judge(tally: Tally, candidates: [Size], earlier: [Variant], options: Options) -> Variant {
+// Adds up the copies that each nearby original explains. Unless there are too many for that, the
+// parent is the one that explains the most, or the first of those that tie.
+fn judge(tally: Tally, index: Index, earlier: [Variant], options: Options) -> Variant {
   suspect = Suspect(tally, options)
   var expected = 0.0, most_explained = 0.0
   var likeliest: Size? = none
-  for at in candidates {
+  for at in index.near(suspect.symbols, options) {
     candidate = earlier[at]
     source = candidate.sequence.char_list()
     if not may_absorb(candidate, source, tally.count, suspect.symbols, options.max_distance) {
