@@ -68,7 +68,11 @@ pub fn Trie.search(self, query: [Char], budget: Budget, edit found: List<Size>) 
   loop {
     node = @nodes[at]
     if node.id is some(id) and table.reaches_end(node.depth) { found.push(id) }
-    for edge in node.edges { waiting.push((edge, node.depth)) }
+    promising = table.symbols_that_could_follow(node.depth)
+    for edge in node.edges {
+      if promising & bit_for(edge.symbol) != 0 { waiting.push((edge, node.depth)) }
+    }
+
     at = @next_in_reach(edit waiting, edit table) else return
   }
 }
@@ -118,10 +122,14 @@ fn Table.allowed_at(self, used: Int) -> Size {
   if used <= @budget.head_size { @budget.in_head } else { @budget.total }
 }
 
+// The numbers of the query's symbols that a row has a cell for are `first_used..end_used`.
+fn Table.first_used(self, depth: Size) -> Int { max(depth - @budget.max_shift, 0) }
+fn Table.end_used(self, depth: Size) -> Int { min(depth + @budget.max_shift, @query.size) + 1 }
+
 // Works out a row from the one above it, and says whether any of it is within the budget.
 inline fn Table.fill_row(edit self, depth: Size, symbol: Char) -> Bool {
   var fewest = over_budget
-  for used in max(depth - @budget.max_shift, 0)..min(depth + @budget.max_shift, @query.size) + 1 {
+  for used in @first_used(depth)..@end_used(depth) {
     at = @place(depth, used)
     dropping = @cells[at - @width + 1] + 1
     var edits = if dropping <= @allowed_at(used + 1) { dropping } else { over_budget }
@@ -136,6 +144,22 @@ inline fn Table.fill_row(edit self, depth: Size, symbol: Char) -> Bool {
 
   fewest < over_budget
 }
+
+// Most rows have no edits to spare, and then only a few symbols can come next. This returns their
+// bits, so that other edges can be skipped without working out a row for each.
+inline fn Table.symbols_that_could_follow(self, depth: Size) -> u64 {
+  var bits: u64 = 0
+  for used in @first_used(depth)..@end_used(depth) {
+    edits = @cells[@place(depth, used)]
+    if edits < @allowed_at(used + 1) { return u64.max_value() }
+    if edits < over_budget and used < @query.size { bits |= bit_for(@query[used]) }
+  }
+
+  bits
+}
+
+// Two symbols may share a bit, which only costs a row.
+fn bit_for(symbol: Char) -> u64 { u64(1) << (Int(symbol) % 64) }
 
 fn Table.reaches_end(self, depth: Size) -> Bool {
   (@query.size - depth).abs() <= @budget.max_shift
