@@ -5,6 +5,7 @@ pub module
 import ./folding
 import ./options as choices
 import ./readings as input
+import ./variants
 
 pub type Reading = input.Reading
 pub type Count = input.Count
@@ -15,7 +16,7 @@ pub type Rate = choices.Rate
 pub type Chance = choices.Chance
 pub type AlphabetSize = choices.AlphabetSize
 pub type Distance = choices.Distance
-pub type Variant = folding.Variant
+pub type Variant = variants.Variant
 
 pub data Outcome {
   // One for each sequence that was read, commonest first, and then in the order of their text.

@@ -6,37 +6,7 @@ import ./neighbors { Index }
 import ./options { Options }
 import ./poisson
 import ./readings { Count, Tally }
-
-pub data Variant {
-  sequence: Text,
-  // How many times it was read.
-  count: Count,
-  // An original's own count plus those of the variants that it absorbed, and 0 for the others.
-  corrected: Count,
-  // The position of the original that absorbed it, or none if it's an original itself.
-  parent: Size?,
-  // How many copies misreadings of commoner originals would explain.
-  expected: F64,
-  // The chance that errors which made one copy would make at least `count`. It's 0 if they
-  // couldn't make any.
-  p_value: F64,
-}
-
-pub fn Variant.is_original(self) -> Bool { @parent is none }
-
-// An index of the originals among the first `passed` variants, by their positions.
-type CommonerOriginals { index: Index, passed: Size }
-
-fn CommonerOriginals.new() -> CommonerOriginals { CommonerOriginals { index: Index(), passed: 0 } }
-
-// Originals wait until something rarer comes along, so the many that were read once are never
-// added.
-fn CommonerOriginals.add_those_above(edit self, count: Count, variants: [Variant]) {
-  while variants.get(@passed) is some(variant) and variant.count > count {
-    if variant.is_original() { @index.add(variant.sequence.char_list(), @passed) }
-    @passed += 1
-  }
-}
+import ./variants { CommonerOriginals, Variant }
 
 // Returns a variant for each tally. They have to come commonest first: only commoner originals
 // bear on a variant, so each is then judged once, after all that could explain it.
