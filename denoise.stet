@@ -5,7 +5,8 @@ pub module
 import ./folding
 import ./options as choices
 import ./readings as input
-import ./variants
+import ./splices as splicing
+import ./variants as judged
 
 pub type Reading = input.Reading
 pub type Count = input.Count
@@ -16,18 +17,24 @@ pub type Rate = choices.Rate
 pub type Chance = choices.Chance
 pub type AlphabetSize = choices.AlphabetSize
 pub type Distance = choices.Distance
-pub type Variant = variants.Variant
+pub type PartSize = choices.PartSize
+pub type Variant = judged.Variant
+pub type Splice = splicing.Splice
 
 pub data Outcome {
   // One for each sequence that was read, commonest first, and then in the order of their text.
   variants: List<Variant>,
+  // The originals that look like splices, in the same order. They keep their counts.
+  splices: List<Splice>,
 }
 
 // Folds each variant that errors can explain into the original that it most likely came from.
 pub fn fold(readings: [Reading], options: Options) -> Outcome fails Problem {
   sorted = input.in_standard_order(readings)
   input.check(sorted)
-  Outcome { variants: folding.fold(input.tally(sorted), options) }
+  variants = folding.fold(input.tally(sorted), options)
+  splices = splicing.find(variants, options)
+  Outcome { variants, splices }
 }
 
 // Returns each original's corrected count.

@@ -92,3 +92,48 @@ test "the same problem is reported for every order of the input" {
   expect fold(each([a, b], [b, a]), dna) fails :confidence_does_not_fit("A")
   expect fold(rows([("A", Int.max_value()), ("A", 1)]), dna) fails :total_too_large
 }
+
+// Lists the splices, as "AAA|TTT=AAAAAA+TTTTTT".
+fn spliced(counts: [(Str, Int)], options: Options = dna) -> Text {
+  outcome = fold(rows(counts), options)
+  outcome.splices
+    .map(splice => {
+      whole = outcome.variants[splice.variant].sequence
+      sources = "{outcome.variants[splice.left].sequence}+{outcome.variants[splice.right].sequence}"
+      "{whole[..splice.cut]}|{whole[splice.cut..]}={sources}"
+    })
+    .join(" ")
+}
+
+test "a splice is reported, and keeps its count" {
+  counts = [("AAAAAAAA", 900), ("TTTTTTTT", 700), ("AAAAATTT", 20)]
+  expect spliced(counts) == "AAAAA|TTT=AAAAAAAA+TTTTTTTT"
+  expect folded(counts) == "AAAAAAAA=900 TTTTTTTT=700 AAAAATTT=20"
+}
+
+test "the sources can differ in size, and agree around the join" {
+  expect spliced([("AAACGCAAAAA", 90), ("TTTTTCGCTTT", 70), ("AAACGCTTT", 1)])
+    == "AAA|CGCTTT=AAACGCAAAAA+TTTTTCGCTTT"
+}
+
+test "both sources have to be commoner" {
+  expect spliced([("AAAAAAAA", 900), ("TTTTTTTT", 20), ("AAAATTTT", 20)]) == ""
+  expect spliced([("AAAAAAAA", 20), ("TTTTTTTT", 900), ("AAAATTTT", 20)]) == ""
+}
+
+test "a variant that was absorbed is neither a splice nor a source" {
+  expect spliced([("AAAAAAAA", 900), ("GGGGGAAT", 700), ("AAAAAAAT", 2)]) == ""
+  expect spliced([("AAAAAAAA", 900), ("TTTTTTTT", 900), ("TTTTTTTG", 3), ("AAAATTTG", 2)]) == ""
+}
+
+test "one original with a piece missing isn't a splice" {
+  expect spliced([("ACGTAAAAAATGCA", 900), ("ACGTTGCA", 9)]) == ""
+  expect spliced([("ACGTTGCAAAAA", 900), ("GGGGTGCA", 800), ("ACGTTGCA", 9)]) == ""
+}
+
+test "a part that chance could match is too short, unless the caller says otherwise" {
+  counts = [("AAAAAAAA", 900), ("TTTTTTTT", 700), ("AAAAAATT", 20)]
+  expect spliced(counts) == ""
+  expect spliced(counts, Options { ..dna, min_splice_part: 2 }) == "AAAAAA|TT=AAAAAAAA+TTTTTTTT"
+  expect spliced(counts, Options { ..dna, min_splice_part: Int.max_value() }) == ""
+}

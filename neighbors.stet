@@ -3,15 +3,26 @@
 import ./options { Options }
 import ./trie { Budget, Trie }
 
-pub type Index { forward: Trie, backward: Trie, longest: Size }
+pub type Index { forward: Trie, backward: Trie, longest: Size, pub readonly size: Size }
 
-pub fn Index.new() -> Index { Index { forward: Trie(), backward: Trie(), longest: 0 } }
+pub fn Index.new() -> Index {
+  Index { forward: Trie(), backward: Trie(), longest: 0, size: 0 }
+}
 
 // Adds a sequence that isn't there yet.
 pub fn Index.add(edit self, symbols: [Char], id: Size) {
   @forward.add(symbols, id)
   @backward.add(symbols.reversed(), id)
   @longest = max(@longest, symbols.size)
+  @size += 1
+}
+
+// These return the id of the sequence that shares the most of the query's start, or of its end. Of
+// those that tie, it's the one that was added first.
+pub fn Index.most_alike_at_start(self, query: [Char]) -> Size? { @forward.longest_match(query) }
+
+pub fn Index.most_alike_at_end(self, query: [Char]) -> Size? {
+  @backward.longest_match(query.reversed())
 }
 
 // Returns the ids of the sequences that could be misread as this one, in ascending order.

@@ -6,6 +6,7 @@ pub type Rate = F64 where 0.0 <= it <= 0.5
 pub type Chance = F64 where 0.0 <= it <= 1.0
 pub type AlphabetSize = Int where it >= 2
 pub type Distance = Int where it >= 0
+pub type PartSize = Int where it >= 1
 
 pub data Options {
   // The chance that a symbol is read as another one. A reading's own scores take its place.
@@ -19,6 +20,9 @@ pub data Options {
   // A variant is promoted if its p-value is below this. So it's about the largest share of
   // misreadings that will be taken for originals, provided that the rates aren't too low.
   significance: Chance = 1e-6,
+  // The fewest symbols that a splice takes from each of its sources. If it's none, that's as many
+  // as chance would match at most 1 time in 20, which grows with the number of commoner originals.
+  min_splice_part: PartSize? = none,
 }
 
 // The furthest that misreading can move a symbol from its place.

@@ -4,12 +4,12 @@ pub type Trie {
   // Every key, end to end.
   symbols: List<Char> = [],
   // The first node is the root.
-  nodes: List<Node> = [Node { key_at: 0, depth: 0, id: none, edges: [] }],
+  nodes: List<Node> = [Node { key_at: 0, depth: 0, id: none, oldest_id: none, edges: [] }],
 }
 
 // A node stands for the first `depth` symbols of the key at `key_at`. It has an id if those symbols
-// are a whole key.
-type Node { key_at: Size, depth: Size, id: Size?, edges: List<Edge> }
+// are a whole key. Below the root, `oldest_id` is the first key's that started with them.
+type Node { key_at: Size, depth: Size, id: Size?, oldest_id: Size?, edges: List<Edge> }
 type Edge { symbol: Char, node: Size }
 
 pub fn Trie.new() -> Trie { Trie {} }
@@ -25,9 +25,13 @@ pub fn Trie.add(edit self, key: [Char], id: Size) {
 
   leaf = @nodes.size
   @nodes[at].edges.push(Edge { symbol: key[shared], node: leaf })
-  @nodes.push(Node { key_at: @symbols.size, depth: key.size, id, edges: [] })
+  @nodes.push(Node { key_at: @symbols.size, depth: key.size, id, oldest_id: id, edges: [] })
   @symbols.extend(key)
 }
+
+// Returns the id of the key that shares the longest start with the query, or of the first that was
+// added if several do. It's none if no key shares even one symbol.
+pub fn Trie.longest_match(self, query: [Char]) -> Size? { @nodes[@descend(query).0].oldest_id }
 
 // Follows a key for as long as it's in the trie. Returns the node at or just below that point, and
 // how many symbols were followed.
@@ -51,8 +55,9 @@ fn Trie.descend(self, key: [Char]) -> (Size, Size) {
 // Cuts a node short at `depth`, and moves what it had into a new child.
 fn Trie.split(edit self, at: Size, depth: Size) {
   key_at = @nodes[at].key_at
+  oldest_id = @nodes[at].oldest_id
   edge = Edge { symbol: @symbols[key_at + depth], node: @nodes.size }
-  child = replace(edit @nodes[at], Node { key_at, depth, id: none, edges: [edge] })
+  child = replace(edit @nodes[at], Node { key_at, depth, id: none, oldest_id, edges: [edge] })
   @nodes.push(child)
 }
 

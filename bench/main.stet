@@ -55,4 +55,6 @@ fn measure(title: Str, sequences: [Text], most_copies: Int, reader: Reader) {
   Console.print(
     "  found {found} of {truth.size}, and kept {counts.size - found} others, {repeated} of them with a count above 1"
   )
+
+  Console.print("  suspected {outcome.splices.size} splices, where there are none")
 }

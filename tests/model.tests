@@ -1,6 +1,6 @@
 // Compares the package with a slow model, on crowds of short sequences that are all close together.
 
-import denoise { Options, Outcome, Reading }
+import denoise { Options, Outcome, Reading, Splice, Variant }
 import random
 import ../helpers { PlainOdds, is_close, plain_distance, plain_odds }
 
@@ -11,6 +11,7 @@ fn random_options(edit rng: random.Rng) -> Options {
     indel_rate: [0.0, 0.001, 0.04][rng.below(3)],
     max_distance: rng.between(0, 3),
     significance: [0.0, 1e-6, 0.03][rng.below(3)],
+    min_splice_part: if rng.chance(0.3) { none } else { rng.between(1, 2) },
   }
 }
 
@@ -107,6 +108,57 @@ test "the outcome is the model's" (seed: u64) {
   readings = random_readings(edit rng)
   options = random_options(edit rng)
   expect_model_agrees(readings, options, denoise.fold(readings, options))
+}
+
+// Returns the commonest source that starts with the longest start of `symbols` that any does.
+fn best_source(sources: Map<Size, List<Char>>, symbols: [Char]) -> (Size, Int)? {
+  for size in reverse 1..=symbols.size {
+    for at, source in sources {
+      if source.first_items(size) == symbols[..size] { return (at, size) }
+    }
+  }
+
+  none
+}
+
+fn model_splice(variants: [Variant], at: Size, options: Options) -> Splice? {
+  var sources = Map<Size, List<Char>>(), reversed = Map<Size, List<Char>>()
+  for other, source in variants {
+    if source.parent is none and source.count > variants[at].count {
+      sources[other] = source.sequence.char_list()
+      reversed[other] = source.sequence.char_list().reversed()
+    }
+  }
+
+  symbols = variants[at].sequence.char_list()
+  (left, start) = try best_source(sources, symbols)
+  (right, end) = try best_source(reversed, symbols.reversed())
+  if variants[at].parent is not none or left == right or max(start, end) == symbols.size {
+    return none
+  }
+
+  for cut in 1..=start {
+    shorter = min(cut, symbols.size - cut)
+    is_long_enough = match options.min_splice_part {
+      some(least) => shorter >= least
+      none => options.alphabet_size.pow(shorter) >= 20 * sources.size
+    }
+
+    if is_long_enough and symbols.size - cut <= end {
+      return Splice { variant: at, left, right, cut }
+    }
+  }
+
+  none
+}
+
+test "the splices are the model's" (seed: u64) {
+  var rng = random.new(seed)
+  readings = random_readings(edit rng)
+  options = random_options(edit rng)
+  outcome = denoise.fold(readings, options)
+  positions: List<Size> = List.filled_by(outcome.variants.size, at => at)
+  expect outcome.splices == positions.filter_map(at => model_splice(outcome.variants, at, options))
 }
 
 test "every reading ends up with a commoner original nearby, or stays where it is" (seed: u64) {

@@ -50,3 +50,16 @@ test "true sequences are recovered, even rare ones that are one error from a com
     expect counts.get(sequence) is some(count) and (count - copies).abs() <= 40
   }
 }
+
+test "splices are found among hundreds of unrelated tags, which aren't suspected" {
+  var rng = random.new(4)
+  reader = Reader { ..noisy, error_rate: 0.002, indel_rate: 0.0 }
+  tags = List.filled_by(300, _ => reader.random_sequence(24, edit rng))
+  splices = List.filled_by(10, n => "{tags[n][..8 + n % 8]}{tags[n + 10][8 + n % 8..]}")
+  var truth = Map.of(tags, tag => (tag, rng.between(20, 60)))
+  for splice in splices { truth[splice] = 6 }
+
+  outcome = denoise.fold(reader.read_all(truth, edit rng), reader.options())
+  suspects = outcome.splices.map(splice => outcome.variants[splice.variant].sequence)
+  expect suspects.sorted() == splices.sorted()
+}

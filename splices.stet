@@ -1,0 +1,73 @@
+// Finds originals that look like the start of one commoner original joined to the end of another.
+
+import ./options { Options }
+import ./variants { CommonerOriginals, Variant }
+
+// The first `cut` symbols of `variant` are the start of `left`, and the rest are the end of
+// `right`. Those three are positions in the list of variants. Where the sources agree around the
+// join, it could be in several places, and `cut` is the earliest.
+pub data Splice { variant: Size, left: Size, right: Size, cut: Size }
+
+// By default, a part is long enough that only one unrelated sequence in this many would match it.
+const rarity_of_chance_match = 20.0
+
+// The variants have to come commonest first.
+pub fn find(variants: [Variant], options: Options) -> List<Splice> {
+  var splices = List<Splice>(), commoner = CommonerOriginals()
+  for at, variant in variants {
+    if not variant.is_original() { continue }
+    commoner.add_those_above(variant.count, variants)
+    symbols = variant.sequence.char_list()
+    left = commoner.index.most_alike_at_start(symbols) else continue
+    right = commoner.index.most_alike_at_end(symbols) else continue
+    min_part = options.min_splice_part else beyond_chance(commoner.index.size, options)
+    if splice_of(variants, at, left, right, min_part) is some(splice) { splices.push(splice) }
+  }
+
+  splices
+}
+
+// Among many originals, some start and some end like any sequence at all. This returns the size of
+// a part that's unlikely to match one of them by accident.
+fn beyond_chance(originals: Size, options: Options) -> Size {
+  var size: Size = 1, possible_parts = F64(options.alphabet_size)
+  while possible_parts < rarity_of_chance_match * F64(originals) {
+    size += 1
+    possible_parts *= F64(options.alphabet_size)
+  }
+
+  size
+}
+
+// The rule for what's a splice of two given sources.
+fn splice_of(variants: [Variant], at: Size, left: Size, right: Size, min_part: Int) -> Splice? {
+  if left == right { return none }
+  if not may_be_source(variants[left], variants[at]) { return none }
+  if not may_be_source(variants[right], variants[at]) { return none }
+
+  symbols = variants[at].sequence.char_list()
+  from_left = shared_start(symbols, variants[left].sequence.char_list())
+  from_right = shared_end(symbols, variants[right].sequence.char_list())
+
+  // If one source has all of it, it's just that source cut short.
+  if from_left == symbols.size or from_right == symbols.size { return none }
+  cut = max(symbols.size - from_right, min_part)
+  if cut > from_left or symbols.size - cut < min_part { return none }
+  Splice { variant: at, left, right, cut }
+}
+
+fn may_be_source(source: Variant, variant: Variant) -> Bool {
+  source.is_original() and source.count > variant.count
+}
+
+fn shared_start(a: [Char], b: [Char]) -> Size {
+  var size: Size = 0
+  while size < min(a.size, b.size) and a[size] == b[size] { size += 1 }
+  size
+}
+
+fn shared_end(a: [Char], b: [Char]) -> Size {
+  var size: Size = 0
+  while size < min(a.size, b.size) and a[a.size - 1 - size] == b[b.size - 1 - size] { size += 1 }
+  size
+}
