@@ -56,3 +56,16 @@ pub fn Outcome.corrections(self) -> Map<Text, Text> {
 
   parents
 }
+
+// Returns the nearest score to a chance that a symbol is right, such as 20 for 0.99. Certainty gets
+// the highest score there is.
+pub fn confidence_from_chance(chance: Chance) -> Confidence {
+  score = -10.0 * (1.0 - chance).log10()
+  u8(score.round().to_int_clamped(0, 255))
+}
+
+// Returns the scores in a FASTQ record's quality line, or none if it has anything but ! to ~.
+pub fn confidence_from_fastq(line: Str) -> List<Confidence>? {
+  if not line.bytes.all(byte => byte is '!'..='~') { return none }
+  line.bytes.map(byte => byte - '!')
+}

@@ -137,3 +137,9 @@ test "a part that chance could match is too short, unless the caller says otherw
   expect spliced(counts, Options { ..dna, min_splice_part: 2 }) == "AAAAAA|TT=AAAAAAAA+TTTTTTTT"
   expect spliced(counts, Options { ..dna, min_splice_part: Int.max_value() }) == ""
 }
+
+expect [0.0, 0.5, 0.9, 0.98, 0.999, 1.0].map(chance => confidence_from_chance(chance))
+  == [0, 3, 10, 17, 30, 255]
+
+expect confidence_from_fastq("!+I~") is some(scores) and scores == [0, 10, 40, 93]
+expect confidence_from_fastq("II I") is none and confidence_from_fastq("IIé") is none
