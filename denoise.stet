@@ -30,11 +30,48 @@ pub data Outcome {
 
 // Folds each variant that errors can explain into the original that it most likely came from.
 pub fn fold(readings: [Reading], options: Options) -> Outcome fails Problem {
+  claim succeeds == input.are_foldable(readings)
+
+  // No reading is lost or made up, and each sequence has one variant with all of its readings.
+  claim if succeeds {
+    result.variants.sum(variant => variant.corrected) == readings.sum(reading => reading.count)
+  }
+
+  claim if succeeds {
+    every variant in result.variants {
+      variant.count == input.times_read(readings, variant.sequence)
+    }
+  }
+
+  claim if succeeds {
+    every j in 0..result.variants.size {
+      every i in 0..j { result.variants[i].sequence != result.variants[j].sequence }
+    }
+  }
+
+  // Readings only move to a parent, which is a commoner original within the distance limit.
+  claim if succeeds { folding.have_corrected_counts(result.variants) }
+  claim if succeeds {
+    folding.have_fit_parents(result.variants, options.max_distance)
+  }
+
+  // A splice is exactly the start of one commoner original and the end of another.
+  claim if succeeds {
+    every splice in result.splices { splicing.is_true_splice(result.variants, splice) }
+  }
+
   sorted = input.in_standard_order(readings)
   input.check(sorted)
   variants = folding.fold(input.tally(sorted), options)
   splices = splicing.find(variants, options)
   Outcome { variants, splices }
+}
+
+pub proof fn order_never_matters(a: [Reading], b: [Reading], options: Options) {
+  require is_permutation(a, b)
+  claim if fold(a, options) returns outcome { identical(fold(b, options), outcome) }
+
+  input.standard_order_is_unique(a, b)
 }
 
 // Returns each original's corrected count.

@@ -11,14 +11,59 @@ import ./variants { CommonerOriginals, Variant }
 // Returns a variant for each tally. They have to come commonest first: only commoner originals
 // bear on a variant, so each is then judged once, after all that could explain it.
 pub fn fold(tallies: [Tally], options: Options) -> List<Variant> {
+  claim result.sum(variant => variant.corrected) == tallies.sum(tally => tally.count)
+  claim have_fit_parents(result, options.max_distance) and have_corrected_counts(result)
+  claim result.size == tallies.size and every at, variant in result {
+    variant.sequence == tallies[at].sequence and variant.count == tallies[at].count
+  }
+
   var variants = List<Variant>(), commoner = CommonerOriginals()
-  for tally in tallies {
+  for done, tally in tallies {
+    invariant variants.size == done and have_fit_parents(variants, options.max_distance)
+    invariant variants.sum(variant => variant.corrected)
+      == tallies[..done].sum(each_tally => each_tally.count)
+    invariant every at, variant in variants {
+      variant.sequence == tallies[at].sequence
+        and variant.count == tallies[at].count
+        and variant.corrected == variant.count
+    }
+
     commoner.add_those_above(tally.count, variants)
     variants.push(judge(tally, commoner.index, variants, options))
   }
 
   move_counts_to_parents(edit variants)
   variants
+}
+
+pub spec fn is_fit_parent(parent: Variant, child: Variant, limit: Int) -> Bool {
+  parent.parent is none
+    and parent.count > child.count
+    and distance.edit_distance(parent.sequence.char_list(), child.sequence.char_list()) <= limit
+}
+
+pub spec fn have_fit_parents(variants: [Variant], limit: Int) -> Bool {
+  every variant in variants {
+    if variant.parent is some(at) {
+      at < variants.size and is_fit_parent(variants[at], variant, limit)
+    }
+  }
+}
+
+// The readings of the variants whose parent is at this position.
+pub spec fn absorbed_by(variants: [Variant], parent: Int) -> Int {
+  variants.sum(variant => if variant.parent is some(at) and at == parent {
+    variant.count
+  } else {
+    0
+  })
+}
+
+pub spec fn have_corrected_counts(variants: [Variant]) -> Bool {
+  every at, variant in variants {
+    variant.corrected
+      == if variant.parent is none { variant.count + absorbed_by(variants, at) } else { 0 }
+  }
 }
 
 // The rule for who may be a parent. It's measured from the original itself, and never from a
@@ -30,6 +75,13 @@ fn may_absorb(candidate: Variant, source: [Char], count: Count, read: [Char], li
 // Adds up the copies that each nearby original explains. Unless there are too many for that, the
 // parent is the one that explains the most, or the first of those that tie.
 fn judge(tally: Tally, index: Index, earlier: [Variant], options: Options) -> Variant {
+  claim result.sequence == tally.sequence
+    and result.count == tally.count
+    and result.corrected == tally.count
+  claim if result.parent is some(at) {
+    at < earlier.size and is_fit_parent(earlier[at], result, options.max_distance)
+  }
+
   suspect = Suspect(tally, options)
   var expected = 0.0, most_explained = 0.0
   var likeliest: Size? = none
@@ -57,10 +109,52 @@ fn judge(tally: Tally, index: Index, earlier: [Variant], options: Options) -> Va
   }
 }
 
-fn move_counts_to_parents(edit variants: [Variant]) {
-  for at in 0..variants.size {
-    parent = variants[at].parent else continue
-    variants[parent].corrected += variants[at].count
-    variants[at].corrected = 0
+spec fn differ_only_in_corrected(a: [Variant], b: [Variant]) -> Bool {
+  a.size == b.size and every at, variant in a {
+    variant.sequence == b[at].sequence
+      and variant.count == b[at].count
+      and variant.parent == b[at].parent
   }
+}
+
+fn move_counts_to_parents(edit variants: [Variant]) {
+  proved require every variant in variants {
+    variant.corrected == variant.count
+      and if variant.parent is some(at) { at < variants.size and variants[at].parent is none }
+  }
+
+  claim variants.sum(variant => variant.corrected)
+    == (old variants).sum(variant => variant.corrected)
+  claim differ_only_in_corrected(variants, old variants) and have_corrected_counts(variants)
+
+  for done in 0..variants.size {
+    invariant variants.sum(variant => variant.corrected)
+      == (old variants).sum(variant => variant.corrected)
+    invariant differ_only_in_corrected(variants, old variants)
+    invariant every at, variant in variants {
+      variant.corrected
+        == if variant.parent is none {
+          variant.count + absorbed_by((old variants)[..done], at)
+        } else if at < done {
+          0
+        } else {
+          variant.count
+        }
+    }
+
+    parent = variants[done].parent else continue
+    variants[parent].corrected += variants[done].count
+    variants[done].corrected = 0
+  }
+
+  prove every at in 0..variants.size {
+    absorbed_by(variants, at) == absorbed_by(old variants, at)
+  } by {
+    absorb_the_same(variants, old variants, at)
+  }
+}
+
+proof fn absorb_the_same(a: [Variant], b: [Variant], parent: Int) {
+  require differ_only_in_corrected(a, b)
+  claim absorbed_by(a, parent) == absorbed_by(b, parent)
 }

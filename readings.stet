@@ -27,10 +27,27 @@ pub data Tally { sequence: Str, count: Count, rows: [Reading] }
 
 // Sorts the rows by all of their fields. Whatever is worked out from them afterward, down to the
 // rounding of a float, is then the same for every order of the input.
-pub fn in_standard_order(readings: [Reading]) -> List<Reading> { readings.sorted() }
+pub fn in_standard_order(readings: [Reading]) -> List<Reading> {
+  claim is_permutation(result, readings) and is_sorted_by_sequence(result)
+
+  readings.sorted()
+}
+
+pub proof fn standard_order_is_unique(a: [Reading], b: [Reading]) {
+  require is_permutation(a, b)
+  claim identical(in_standard_order(a), in_standard_order(b))
+}
+
+pub spec fn are_foldable(readings: [Reading]) -> Bool {
+  readings.sum(row => row.count) <= Int.max_value() and every row in readings {
+    row.confidence.is_empty() or row.confidence.size == row.sequence.char_count()
+  }
+}
 
 // Refuses rows that can't be folded.
 pub fn check(readings: [Reading]) fails Problem {
+  claim succeeds == are_foldable(readings)
+
   var total = 0
   for reading in readings {
     scores = reading.confidence.size
@@ -42,17 +59,67 @@ pub fn check(readings: [Reading]) fails Problem {
   }
 }
 
+pub spec fn times_read(readings: [Reading], sequence: Str) -> Int {
+  readings.sum(row => if row.sequence == sequence { row.count } else { 0 })
+}
+
+spec fn is_sorted_by_sequence(rows: [Reading]) -> Bool {
+  every j in 0..rows.size {
+    every i in 0..j { rows[i].sequence <= rows[j].sequence }
+  }
+}
+
+pub spec fn are_distinct(tallies: [Tally]) -> Bool {
+  every j in 0..tallies.size {
+    every i in 0..j { tallies[i].sequence != tallies[j].sequence }
+  }
+}
+
 // Returns a tally for each sequence that was read at least once, commonest first. The rows have to
 // be in the standard order, which also settles ties.
 pub fn tally(sorted: [Reading]) -> List<Tally> {
-  var tallies = List<Tally>()
-  for rows in sorted.chunks_by(row => row.sequence[..]) {
+  proved require is_sorted_by_sequence(sorted)
+  claim result.sum(found => found.count) == sorted.sum(row => row.count)
+  claim every found in result { found.count == times_read(sorted, found.sequence) }
+  claim are_distinct(result)
+
+  var tallies = List<Tally>(), start: Size = 0
+  while start < sorted.size {
+    invariant start <= sorted.size and are_distinct(tallies)
+    invariant start == sorted.size
+      or every found in tallies { found.sequence < sorted[start].sequence }
+    invariant tallies.sum(found => found.count) == sorted[..start].sum(row => row.count)
+    invariant every found in tallies { found.count == times_read(sorted, found.sequence) }
+    invariant start == 0
+      or start == sorted.size
+      or sorted[start - 1].sequence != sorted[start].sequence
+
+    sequence = sorted[start].sequence[..]
+    var end = start + 1
+    while end < sorted.size and sorted[end].sequence == sequence { end += 1 }
+    rows = sorted[start..end]
     count = rows.sum(row => row.count)
-    if count > 0 {
-      tallies.push(Tally { sequence: rows[0].sequence, count, rows })
-    }
+    proof run_has_every_copy(sorted, start, end)
+    if count > 0 { tallies.push(Tally { sequence, count, rows }) }
+    start = end
   }
 
-  tallies.sort_by_int(each_tally => -each_tally.count)
+  tallies.sort_by_int(found => -found.count)
   tallies
+}
+
+proof fn run_has_every_copy(sorted: [Reading], start: Int, end: Int) {
+  require is_sorted_by_sequence(sorted), 0 <= start < end <= sorted.size
+  require every i in start..end { sorted[i].sequence == sorted[start].sequence }
+  require start == 0 or sorted[start - 1].sequence != sorted[start].sequence
+  require end == sorted.size or sorted[end].sequence != sorted[start].sequence
+  claim sorted[start..end].sum(row => row.count) == times_read(sorted, sorted[start].sequence)
+
+  spec sequence = sorted[start].sequence
+  prove every row in sorted[..start] { row.sequence != sequence }
+  prove every row in sorted[end..] { row.sequence != sequence }
+  prove times_read(sorted[..start], sequence) == 0
+  prove times_read(sorted[end..], sequence) == 0
+  prove times_read(sorted[start..end], sequence) == sorted[start..end].sum(row => row.count)
+  prove identical(sorted, sorted[..start] + sorted[start..end] + sorted[end..])
 }

@@ -1,6 +1,6 @@
 // Finds originals that look like the start of one commoner original joined to the end of another.
 
-import ./options { Options }
+import ./options { Options, PartSize }
 import ./variants { CommonerOriginals, Variant }
 
 // The first `cut` symbols of `variant` are the start of `left`, and the rest are the end of
@@ -11,8 +11,34 @@ pub data Splice { variant: Size, left: Size, right: Size, cut: Size }
 // By default, a part is long enough that only one unrelated sequence in this many would match it.
 const rarity_of_chance_match = 20.0
 
+pub spec fn is_true_splice(variants: [Variant], splice: Splice) -> Bool {
+  if max(splice.variant, max(splice.left, splice.right)) >= variants.size { return false }
+  (whole, left, right) = (variants[splice.variant], variants[splice.left], variants[splice.right])
+  splice.left != splice.right
+    and whole.parent is none
+    and left.parent is none
+    and right.parent is none
+    and left.count > whole.count
+    and right.count > whole.count
+    and is_joined(
+      whole.sequence.char_list(),
+      left.sequence.char_list(),
+      right.sequence.char_list(),
+      splice.cut,
+    )
+}
+
+spec fn is_joined(whole: [Char], left: [Char], right: [Char], cut: Int) -> Bool {
+  rest = whole.size - cut
+  0 < cut <= left.size
+    and 0 < rest <= right.size
+    and whole == left[..cut] + right[right.size - rest..]
+}
+
 // The variants have to come commonest first.
 pub fn find(variants: [Variant], options: Options) -> List<Splice> {
+  claim every splice in result { is_true_splice(variants, splice) }
+
   var splices = List<Splice>(), commoner = CommonerOriginals()
   for at, variant in variants {
     if not variant.is_original() { continue }
@@ -29,8 +55,8 @@ pub fn find(variants: [Variant], options: Options) -> List<Splice> {
 
 // Among many originals, some start and some end like any sequence at all. This returns the size of
 // a part that's unlikely to match one of them by accident.
-fn beyond_chance(originals: Size, options: Options) -> Size {
-  var size: Size = 1, possible_parts = F64(options.alphabet_size)
+fn beyond_chance(originals: Size, options: Options) -> PartSize {
+  var size: PartSize = 1, possible_parts = F64(options.alphabet_size)
   while possible_parts < rarity_of_chance_match * F64(originals) {
     size += 1
     possible_parts *= F64(options.alphabet_size)
@@ -40,7 +66,17 @@ fn beyond_chance(originals: Size, options: Options) -> Size {
 }
 
 // The rule for what's a splice of two given sources.
-fn splice_of(variants: [Variant], at: Size, left: Size, right: Size, min_part: Int) -> Splice? {
+fn splice_of(
+  variants: [Variant],
+  at: Size,
+  left: Size,
+  right: Size,
+  min_part: PartSize,
+) -> Splice? {
+  claim if result is some(splice) and variants[at].is_original() {
+    is_true_splice(variants, splice)
+  }
+
   if left == right { return none }
   if not may_be_source(variants[left], variants[at]) { return none }
   if not may_be_source(variants[right], variants[at]) { return none }
@@ -61,12 +97,16 @@ fn may_be_source(source: Variant, variant: Variant) -> Bool {
 }
 
 fn shared_start(a: [Char], b: [Char]) -> Size {
+  claim result <= min(a.size, b.size) and a[..result] == b[..result]
+
   var size: Size = 0
   while size < min(a.size, b.size) and a[size] == b[size] { size += 1 }
   size
 }
 
 fn shared_end(a: [Char], b: [Char]) -> Size {
+  claim result <= min(a.size, b.size) and a[a.size - result..] == b[b.size - result..]
+
   var size: Size = 0
   while size < min(a.size, b.size) and a[a.size - 1 - size] == b[b.size - 1 - size] { size += 1 }
   size
