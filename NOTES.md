@@ -13,3 +13,17 @@
 5. The order of the input never changes the outcome.
 6. A variant that errors can't explain stands alone, and one that they can explain is folded.
 7. A suspected splice really is the start of one commoner original and the end of another.
+
+## Other rules
+- A symbol is a Unicode code point. Case and accents count, and nothing is normalized.
+- A sequence whose counts add up to 0 is left out of the outcome. The empty sequence is one like any other.
+- `alphabet_size` only sets the odds. Input that has more symbols than that isn't refused.
+- Variants that are equally common never absorb each other, and are listed in the order of their text.
+- Of parents that explain equally many copies, the one that's listed first wins.
+- A variant's confidence in a symbol is the mean chance of an error over its rows, weighted by their counts. A row with no scores uses `error_rate`.
+- Only the variant's own scores count, and only for changed symbols. A score that's worse than a guess counts as a guess.
+- A variant that no error could have made stands alone, even if `significance` is 0.
+- A promoted variant keeps all of its readings, including the few that errors would explain.
+- A splice's sources are the commoner originals that share its longest start and its longest end, or the first listed of those that tie. It isn't a splice if they're the same one, or if either has the whole of it. Both parts have to match exactly.
+- A variant that was absorbed is never reported as a splice, or as the source of one.
+- If several rows have a problem, the same one is reported for every order of the input.

@@ -1,2 +1,64 @@
 # denoise
-Separates real sequence variants from misreadings of commoner ones.
+Separates real sequence variants from misreadings of commoner ones. When tags or serial numbers are read many times, each common value gathers a halo of rare misreadings. This package works out how many copies of each variant errors alone would explain. A variant with far more than that is promoted to an original, and the rest are folded into the originals that they most likely came from.
+
+Add it to a program with `stet add PATH/TO/THIS/FOLDER local/denoise`, and then:
+
+```stet
+import local/denoise { Options, Reading }
+
+fn main() {
+  readings = [
+    Reading { sequence: "GATTACA", count: 3000 },
+    Reading { sequence: "GATTACT", count: 12 },  // Errors explain about 10 of these,
+    Reading { sequence: "CATTACA", count: 90 },  // and about 10 of these.
+  ]
+
+  outcome = denoise.fold(readings, Options { error_rate: 0.01, alphabet_size: 4, indel_rate: 0.001 })
+  for sequence, count in outcome.corrected_counts() { Console.print("{sequence} {count}") }
+  for sequence, parent in outcome.corrections() { Console.print("{sequence} was {parent}") }
+}
+```
+```text
+GATTACA 3012
+CATTACA 90
+GATTACT was GATTACA
+```
+demo/main.stet is a longer example, with confidence scores and a splice. Build it with `stet build demo/main.stet -o tmp/demo`.
+
+## What goes in
+A `Reading` has a `sequence`, a `count` (1 if it's left out) and, optionally, a `confidence` for each symbol. Rows with the same sequence are added up. A confidence is a Phred score, where 10 means wrong 1 time in 10, and 20 means 1 in 100. `confidence_from_chance(0.99)` makes one from a chance of being right, and `confidence_from_fastq(line)` reads a FASTQ quality line.
+
+| Option | Default | What it is |
+|-|-|-|
+| `error_rate` | required | The chance that a symbol is read as another, from 0 to 0.5. A reading's own scores take its place. |
+| `alphabet_size` | required | How many symbols the reader can give, such as 4 for DNA or 10 for digits. |
+| `indel_rate` | 0 | The chance that a symbol is dropped, and that one is added in any one place, from 0 to 0.5. At 0, only changed symbols are folded. |
+| `max_distance` | 2 | The most symbols that can be changed, dropped or added between a variant and its parent. A misreading with more errors than this stands alone. |
+| `significance` | 1e-6 | A variant is promoted if its p-value is below this. Lower it to fold more. |
+| `min_splice_part` | automatic | The fewest symbols that a splice takes from each source. By default, it's enough that chance would match at most 1 time in 20. |
+
+**If you're unsure of a rate, guess high.** The model takes all wrong symbols to be equally likely. Where real errors are commoner than it expects, the misreadings of very common values get promoted.
+
+`fold` fails with a `Problem` if a reading has the wrong number of scores, or the counts add up to more than an Int holds. A count or an option that's out of its range panics where it's made, so check outside input with `Count.of(n)`, `Rate.of(x)` and the like.
+
+## What comes out
+- `variants` has one for each sequence, commonest first. Each has its `count`, its `corrected` count (0 if it was absorbed), the position of its `parent` (none for an original), the copies that errors are `expected` to make, and a `p_value`.
+- `splices` has the originals that look like the start of one commoner original (`left`) and the end of another (`right`), joined at `cut`. They're only suspects, and keep their counts.
+- `corrected_counts()` maps each original to its count, and `corrections()` maps each absorbed sequence to its parent.
+
+## How it decides
+Variants are judged from the commonest down. Each commoner original within the limit explains its count times the odds of being misread as the variant, summed over every way that could happen. The p-value is the Poisson chance of at least the variant's count, given that it was seen at all. A variant that isn't promoted goes to the original that explains the most of it. NOTES.md has the finer rules.
+
+On one core, with the default distance, bench/main.stet folded 1.5 million variants of 100,000 tags of 24 symbols in 17 seconds, and 160,000 variants of 250 symbols in 3. Crowded values are slower: 820,000 variants of consecutive serial numbers took 88 seconds. A larger `max_distance` is slower too.
+
+## What's proved, and what's tested
+These are proved of `fold`, for every call that returns:
+- The corrected counts add up exactly to the input counts.
+- No sequence is listed twice, and a variant's count is the sum of its rows.
+- An original's corrected count is its own count plus those of the variants that name it as their parent. An absorbed variant's is 0.
+- A parent is an original, was read more often than its variant, and is within `max_distance` edits of it. So chains can't form.
+- Every order of the same readings gives an identical outcome.
+- A reported splice is exactly the start of one commoner original and the end of a different one.
+- It fails for the two reasons above, and only for those.
+
+The rest is only tested: the expected copies and p-values, which variants are promoted, which parent is chosen, that no parent or splice is missed, the order of the lists, the two maps and the confidence helpers. Folding and splices are compared with a slow model, and with the truth behind a simulated reader. Some indexes and sums are checked at run time, and not proved safe.

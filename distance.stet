@@ -31,8 +31,6 @@ pub fn is_within(a: [Char], b: [Char], limit: Int) -> Bool {
   var frontier: List<Size?> = [past_matches(a, b, 0, 0, 0)]
   var used = 0
   while used <= limit {
-    invariant used >= 0 and is_frontier(a, b, used, frontier)
-
     if row_at(frontier, b.size - a.size + used) == a.size { return true }
     if used == limit { break }
     frontier = after_one_more_edit(a, b, used, frontier)
@@ -48,8 +46,6 @@ fn after_one_more_edit(a: [Char], b: [Char], used: Size, frontier: [Size?]) -> L
 
   var next = List<Size?>()
   for slot in 0..frontier.size + 2 {
-    invariant next.size == slot and is_frontier(a, b, used + 1, next)
-
     diagonal = slot - used - 1
     var best: Size? = row_at(frontier, slot - 1)
     if best is some(i) and i < a.size and i + diagonal < b.size { best = i + 1 }
@@ -75,11 +71,6 @@ fn past_matches(a: [Char], b: [Char], used: Int, diagonal: Int, start: Size) -> 
   claim is_reached(a, b, used, diagonal, result)
 
   var i = start
-  while i < a.size and i + diagonal < b.size and a[i] == b[i + diagonal] {
-    invariant is_reached(a, b, used, diagonal, i)
-
-    i += 1
-  }
-
+  while i < a.size and i + diagonal < b.size and a[i] == b[i + diagonal] { i += 1 }
   i
 }

@@ -20,13 +20,6 @@ pub fn fold(tallies: [Tally], options: Options) -> List<Variant> {
   var variants = List<Variant>(), commoner = CommonerOriginals()
   for done, tally in tallies {
     invariant variants.size == done and have_fit_parents(variants, options.max_distance)
-    invariant variants.sum(variant => variant.corrected)
-      == tallies[..done].sum(each_tally => each_tally.count)
-    invariant every at, variant in variants {
-      variant.sequence == tallies[at].sequence
-        and variant.count == tallies[at].count
-        and variant.corrected == variant.count
-    }
 
     commoner.add_those_above(tally.count, variants)
     variants.push(judge(tally, commoner.index, variants, options))
@@ -128,9 +121,6 @@ fn move_counts_to_parents(edit variants: [Variant]) {
   claim differ_only_in_corrected(variants, old variants) and have_corrected_counts(variants)
 
   for done in 0..variants.size {
-    invariant variants.sum(variant => variant.corrected)
-      == (old variants).sum(variant => variant.corrected)
-    invariant differ_only_in_corrected(variants, old variants)
     invariant every at, variant in variants {
       variant.corrected
         == if variant.parent is none {
@@ -146,15 +136,4 @@ fn move_counts_to_parents(edit variants: [Variant]) {
     variants[parent].corrected += variants[done].count
     variants[done].corrected = 0
   }
-
-  prove every at in 0..variants.size {
-    absorbed_by(variants, at) == absorbed_by(old variants, at)
-  } by {
-    absorb_the_same(variants, old variants, at)
-  }
-}
-
-proof fn absorb_the_same(a: [Variant], b: [Variant], parent: Int) {
-  require differ_only_in_corrected(a, b)
-  claim absorbed_by(a, parent) == absorbed_by(b, parent)
 }

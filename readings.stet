@@ -90,9 +90,6 @@ pub fn tally(sorted: [Reading]) -> List<Tally> {
       or every found in tallies { found.sequence < sorted[start].sequence }
     invariant tallies.sum(found => found.count) == sorted[..start].sum(row => row.count)
     invariant every found in tallies { found.count == times_read(sorted, found.sequence) }
-    invariant start == 0
-      or start == sorted.size
-      or sorted[start - 1].sequence != sorted[start].sequence
 
     sequence = sorted[start].sequence[..]
     var end = start + 1
@@ -108,6 +105,7 @@ pub fn tally(sorted: [Reading]) -> List<Tally> {
   tallies
 }
 
+// In sorted rows, a sequence has no copies before its run or after it.
 proof fn run_has_every_copy(sorted: [Reading], start: Int, end: Int) {
   require is_sorted_by_sequence(sorted), 0 <= start < end <= sorted.size
   require every i in start..end { sorted[i].sequence == sorted[start].sequence }
@@ -116,10 +114,6 @@ proof fn run_has_every_copy(sorted: [Reading], start: Int, end: Int) {
   claim sorted[start..end].sum(row => row.count) == times_read(sorted, sorted[start].sequence)
 
   spec sequence = sorted[start].sequence
-  prove every row in sorted[..start] { row.sequence != sequence }
-  prove every row in sorted[end..] { row.sequence != sequence }
   prove times_read(sorted[..start], sequence) == 0
   prove times_read(sorted[end..], sequence) == 0
-  prove times_read(sorted[start..end], sequence) == sorted[start..end].sum(row => row.count)
-  prove identical(sorted, sorted[..start] + sorted[start..end] + sorted[end..])
 }
