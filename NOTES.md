@@ -19,7 +19,7 @@
 - A sequence whose counts add up to 0 is left out of the outcome. The empty sequence is one like any other.
 - `alphabet_size` only sets the odds. Input that has more symbols than that isn't refused.
 - Variants that are equally common never absorb each other, and are listed in the order of their text.
-- Of parents that explain equally many copies, the one that's listed first wins.
+- Of parents that explain equally many copies, the one that's listed first wins. To allow for rounding, a parent ties with the best if it falls short by no more than 1 part in 10^11.
 - A variant's confidence in a symbol is the mean chance of an error over its rows, weighted by their counts. A row with no scores uses `error_rate`.
 - Only the variant's own scores count, and only for changed symbols. A score that's worse than a guess counts as a guess.
 - A variant that no error could have made stands alone, even if `significance` is 0.

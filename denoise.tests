@@ -52,6 +52,21 @@ test "of two parents that tie, the one whose text comes first wins" {
   expect folded([("TT", 100), ("AA", 100), ("AT", 1)]) == "AA=101 TT=100 AT>AA"
 }
 
+test "parents tie even if their odds are added up in different orders, and round differently" {
+  counts = [("AAGTACC", 37), ("ACGTTCC", 37), ("AAAGTTCC", 1)]
+  expect folded(counts, Options { ..dna, indel_rate: 0.001 })
+    == "AAGTACC=38 ACGTTCC=37 AAAGTTCC>AAGTACC"
+}
+
+test "a parent that explains only a billionth more still wins" {
+  // With these scores, each change has odds of 1 in 297, and of 1 in 2997.
+  variant = Reading { sequence: "AT", confidence: [20, 30] }
+  for (count, parent) in [(297_000_000_297, "TT"), (297_000_000_000, "AA")] {
+    originals = rows([("AA", 2_997_000_000_000), ("TT", count)])
+    expect fold(originals + [variant], dna).corrections() == Map.of_pairs([("AT", parent)])
+  }
+}
+
 test "two originals together can explain what neither would alone" {
   expect folded([("AA", 29700), ("AT", 200)]) == "AA=29700 AT=200"
   expect folded([("AA", 29700), ("TT", 29700), ("AT", 200)]) == "AA=29900 TT=29700 AT>AA"

@@ -8,6 +8,10 @@ import ./poisson
 import ./readings { Count, Tally }
 import ./variants { CommonerOriginals, Variant }
 
+// Equal odds can round differently if they're added up in different orders. So an original ties
+// with the best one if it explains at least this share of what that does.
+const share_for_a_tie = 1.0 - 1e-11
+
 // Returns a variant for each tally. They have to come commonest first: only commoner originals
 // bear on a variant, so each is then judged once, after all that could explain it.
 pub fn fold(tallies: [Tally], options: Options) -> List<Variant> {
@@ -65,6 +69,9 @@ fn may_absorb(candidate: Variant, source: [Char], count: Count, read: [Char], li
   candidate.is_original() and candidate.count > count and distance.is_within(source, read, limit)
 }
 
+// An original's position, and how many copies of a variant it explains.
+type Source { at: Size, explained: F64 }
+
 // Adds up the copies that each nearby original explains. Unless there are too many for that, the
 // parent is the one that explains the most, or the first of those that tie.
 fn judge(tally: Tally, index: Index, earlier: [Variant], options: Options) -> Variant {
@@ -77,7 +84,7 @@ fn judge(tally: Tally, index: Index, earlier: [Variant], options: Options) -> Va
 
   suspect = Suspect(tally, options)
   var expected = 0.0, most_explained = 0.0
-  var likeliest: Size? = none
+  var sources = List<Source>()
   for at in index.near(suspect.symbols, options) {
     candidate = earlier[at]
     source = candidate.sequence.char_list()
@@ -87,11 +94,13 @@ fn judge(tally: Tally, index: Index, earlier: [Variant], options: Options) -> Va
 
     explained = F64(candidate.count) * misreading.odds(source, suspect, options)
     expected += explained
-    if explained > most_explained { (likeliest, most_explained) = (at, explained) }
+    most_explained = max(most_explained, explained)
+    if explained > 0.0 { sources.push(Source { at, explained }) }
   }
 
+  likeliest = sources.first_where(source => source.explained >= most_explained * share_for_a_tie)
   p_value = if expected > 0.0 { poisson.tail_given_one(tally.count, expected) } else { 0.0 }
-  parent = if p_value < options.significance { none } else { likeliest }
+  parent = if p_value < options.significance { none } else { likeliest?.at }
   Variant {
     sequence: tally.sequence,
     count: tally.count,

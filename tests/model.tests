@@ -2,7 +2,7 @@
 
 import denoise { Options, Outcome, Reading, Splice, Variant }
 import random
-import ../helpers { PlainOdds, is_close, plain_distance, plain_odds }
+import ../helpers { PlainOdds, all_sequences, is_close, plain_distance, plain_odds }
 
 fn random_options(edit rng: random.Rng) -> Options {
   Options {
@@ -95,10 +95,11 @@ fn expect_model_agrees(readings: [Reading], options: Options, outcome: Outcome) 
       expect variant.parent is none
       originals.push(variant.sequence)
     } else {
-      // Rounding may put either of two equal parents ahead.
-      parent = outcome.variants[variant.parent else panic("it should be absorbed")].sequence
-      expect explained.get(parent) is some(copies)
-        and explained.all((_, other) => other <= copies * (1.0 + 1e-11))
+      best = explained.keys().first_where(original => {
+        explained.all((_, other) => other <= explained[original] * (1.0 + 1e-11))
+      })
+
+      expect variant.parent is some(at) and outcome.variants[at].sequence == best
     }
   }
 }
@@ -107,6 +108,15 @@ test "the outcome is the model's" (seed: u64) {
   var rng = random.new(seed)
   readings = random_readings(edit rng)
   options = random_options(edit rng)
+  expect_model_agrees(readings, options, denoise.fold(readings, options))
+}
+
+test "it's the model's too when the originals are equally common, and often tie" (seed: u64) {
+  var rng = random.new(seed)
+  options = Options { error_rate: 0.01, alphabet_size: 4, indel_rate: 0.001 }
+  readings = rng.sample(all_sequences("ABC", 5), 40)
+    .map(sequence => Reading { sequence, count: if rng.chance(0.5) { 37 } else { 1 } })
+
   expect_model_agrees(readings, options, denoise.fold(readings, options))
 }
 
