@@ -1,0 +1,48 @@
+// Floats on both sides of each place where the scale changes, from the smallest to the largest.
+fn edge_floats() -> List<F64> {
+  var floats: List<F64> = [0.0, 5e-324, 1e-310, 0.3, 1.0, 7.0, F64.max_value()]
+  for exponent in -896..=896 by 128 {
+    power = F64(1.0).ldexp(exponent)
+    floats += [power.nextafter(0.0), power, 1.7 * power]
+  }
+
+  floats
+}
+
+fn expect_same_as_floats(a: F64, b: F64) {
+  expect Wide.of(a).to_float() == a
+  expect Wide.of(a).is_below(Wide.of(b)) == (a < b)
+  if (a + b).is_finite() { expect Wide.of(a).plus(Wide.of(b)) == Wide.of(a + b) }
+  if F64.smallest_normal() < a * b < F64.infinity() or a == 0.0 or b == 0.0 {
+    expect Wide.of(a).times(Wide.of(b)) == Wide.of(a * b)
+  }
+}
+
+test "within the range of a float, the answers are exactly a float's" {
+  for a in edge_floats() {
+    for b in edge_floats() { expect_same_as_floats(a, b) }
+  }
+}
+
+test "they are for any other floats too" (a: F64, b: F64) {
+  if a.is_finite() and b.is_finite() { expect_same_as_floats(a.abs(), b.abs()) }
+}
+
+fn power(base: F64, exponent: Int) -> Wide {
+  var product = one
+  for _ in 0..exponent { product = product.times(Wide.of(base)) }
+  product
+}
+
+test "nothing is lost far outside that range" {
+  (tiny, huge) = (power(0.5, 10_000), power(2.0, 10_000))
+  expect tiny.times(huge) == one
+  expect tiny.plus(tiny).plus(tiny).times(huge).to_float() == 3.0
+  expect huge.plus(tiny) == huge and tiny.plus(huge) == huge
+  expect zero.is_below(tiny) and tiny.is_below(power(0.5, 9999)) and not huge.is_below(huge)
+}
+
+test "a number that's too small for a float becomes the smallest one, and not 0" {
+  expect power(0.5, each(1074, 1075, 10_000)).to_float() == 5e-324
+  expect power(2.0, each(1024, 10_000)).to_float() == F64.infinity()
+}
