@@ -23,6 +23,7 @@
 - A variant's confidence in a symbol is the mean chance of an error over its rows, weighted by their counts. A row with no scores uses `error_rate`.
 - Only the variant's own scores count, and only for changed symbols. A score that's worse than a guess counts as a guess.
 - A variant that no error could have made stands alone, even if `significance` is 0.
+- Odds never round to 0. Expected copies that are too few for an F64 are reported as the smallest F64, and the parent is still chosen by the true amounts.
 - A promoted variant keeps all of its readings, including the few that errors would explain.
 - A splice's sources are the commoner originals that share its longest start and its longest end, or the first listed of those that tie. It isn't a splice if they're the same one, or if either has the whole of it. Both parts have to match exactly.
 - A variant that was absorbed is never reported as a splice, or as the source of one.

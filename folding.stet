@@ -7,10 +7,11 @@ import ./options { Options }
 import ./poisson
 import ./readings { Count, Tally }
 import ./variants { CommonerOriginals, Variant }
+import ./wide { Wide, zero }
 
 // Equal odds can round differently if they're added up in different orders. So an original ties
 // with the best one if it explains at least this share of what that does.
-const share_for_a_tie = 1.0 - 1e-11
+const share_for_a_tie = Wide.of(1.0 - 1e-11)
 
 // Returns a variant for each tally. They have to come commonest first: only commoner originals
 // bear on a variant, so each is then judged once, after all that could explain it.
@@ -70,7 +71,7 @@ fn may_absorb(candidate: Variant, source: [Char], count: Count, read: [Char], li
 }
 
 // An original's position, and how many copies of a variant it explains.
-type Source { at: Size, explained: F64 }
+type Source { at: Size, explained: Wide }
 
 // Adds up the copies that each nearby original explains. Unless there are too many for that, the
 // parent is the one that explains the most, or the first of those that tie.
@@ -83,7 +84,7 @@ fn judge(tally: Tally, index: Index, earlier: [Variant], options: Options) -> Va
   }
 
   suspect = Suspect(tally, options)
-  var expected = 0.0, most_explained = 0.0
+  var total = zero, most_explained = zero
   var sources = List<Source>()
   for at in index.near(suspect.symbols, options) {
     candidate = earlier[at]
@@ -92,13 +93,16 @@ fn judge(tally: Tally, index: Index, earlier: [Variant], options: Options) -> Va
       continue
     }
 
-    explained = F64(candidate.count) * misreading.odds(source, suspect, options)
-    expected += explained
-    most_explained = max(most_explained, explained)
-    if explained > 0.0 { sources.push(Source { at, explained }) }
+    odds = misreading.odds(source, suspect, options.max_distance)
+    explained = odds.times(Wide.of(F64(candidate.count)))
+    total = total.plus(explained)
+    if most_explained.is_below(explained) { most_explained = explained }
+    if not explained.is_zero { sources.push(Source { at, explained }) }
   }
 
-  likeliest = sources.first_where(source => source.explained >= most_explained * share_for_a_tie)
+  enough = most_explained.times(share_for_a_tie)
+  likeliest = sources.first_where(source => not source.explained.is_below(enough))
+  expected = total.to_float()
   p_value = if expected > 0.0 { poisson.tail_given_one(tally.count, expected) } else { 0.0 }
   parent = if p_value < options.significance { none } else { likeliest?.at }
   Variant {

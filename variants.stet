@@ -11,7 +11,8 @@ pub data Variant {
   corrected: Count,
   // The position of the original that absorbed it, or none if it's an original itself.
   parent: Size?,
-  // How many copies misreadings of commoner originals would explain.
+  // How many copies misreadings of commoner originals would explain. It's only 0 if they couldn't
+  // make any, and an amount that's too small for an F64 is given as the smallest one.
   expected: F64,
   // The chance that errors which made one copy would make at least `count`. It's 0 if they
   // couldn't make any.

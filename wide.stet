@@ -42,6 +42,13 @@ pub fn Wide.times(self, other: Wide) -> Wide {
   positive(@fraction * other.fraction, @scale + other.scale)
 }
 
+// The divisor has to be between 2^-128 and 2^128.
+pub fn Wide.over(self, divisor: F64) -> Wide {
+  claim result.is_zero == @is_zero
+
+  if @is_zero { zero } else { positive(@fraction / divisor, @scale) }
+}
+
 pub fn Wide.plus(self, other: Wide) -> Wide {
   claim result.is_zero == (@is_zero and other.is_zero)
 

@@ -28,6 +28,15 @@ test "they are for any other floats too" (a: F64, b: F64) {
   if a.is_finite() and b.is_finite() { expect_same_as_floats(a.abs(), b.abs()) }
 }
 
+test "so are quotients" {
+  divisor = each(1e-38, 0.25, 3.0, 3e38)
+  for a in edge_floats() {
+    if a == 0.0 or F64.smallest_normal() < a / divisor < F64.infinity() {
+      expect Wide.of(a).over(divisor) == Wide.of(a / divisor)
+    }
+  }
+}
+
 fn power(base: F64, exponent: Int) -> Wide {
   var product = one
   for _ in 0..exponent { product = product.times(Wide.of(base)) }

@@ -1,0 +1,70 @@
+// Folds readings whose odds are far outside the range of an F64.
+
+import denoise { Options, Reading }
+import ../helpers { is_close }
+
+// Replaces every `step`th symbol with one that no other sequence has.
+fn changed(sequence: Str, step: Int) -> Text {
+  var result = ""
+  for at, symbol in sequence.char_list() {
+    result.push_char(if at % step == step - 1 { 'N' } else { symbol })
+  }
+
+  result
+}
+
+test "a single reading is folded, however many errors it takes" {
+  original = "GATTACA".repeat(each(30, 60))
+  misread = changed(original, 2)
+  options = Options { error_rate: 0.001, alphabet_size: 4, max_distance: 300 }
+  readings = [Reading { sequence: original, count: 900 }, Reading { sequence: misread }]
+  variant = denoise.fold(readings, options).variants[1]
+  expect variant.parent == 0 and variant.expected == 5e-324 and variant.p_value == 1.0
+}
+
+test "a single reading is folded, however rare its errors are" {
+  rate = each(1e-200, 5e-324)
+  options = Options { error_rate: rate, alphabet_size: each(4, Int.max_value()), indel_rate: rate }
+  misread = each("GATTACC", "GATTAGG", "GATTAC", "GATTA", "GATTACAA", "GATTACAGG", "CATTAC")
+  readings = [Reading { sequence: "GATTACA", count: 2 }, Reading { sequence: misread }]
+  expect denoise.fold(readings, options).corrections() == Map.of_pairs([(misread, "GATTACA")])
+}
+
+test "odds that are too small for a float still choose the parent" {
+  options = Options { error_rate: 1e-200, alphabet_size: 4, max_distance: 3 }
+  readings = [
+    Reading { sequence: "CCCAAAAA", count: 900 },
+    Reading { sequence: "AAAAAATT", count: 5 },
+    Reading { sequence: "AAAAAAAA" },
+  ]
+
+  expect denoise.fold(readings, options).corrections() == Map.of_pairs([("AAAAAAAA", "AAAAAATT")])
+}
+
+test "repeats at such odds are promoted, unless the significance is 0" {
+  significance = each(0.0, 1e-300)
+  options = Options { error_rate: 1e-200, alphabet_size: 4, significance }
+  readings = [Reading { sequence: "AA", count: 900 }, Reading { sequence: "TT", count: 2 }]
+  expect denoise.fold(readings, options).variants[1].is_original() == (significance > 0.0)
+}
+
+test "the odds of many errors are right, even if those of each way to make them are too small" {
+  // Any 100 of the 400 symbols can be dropped.
+  options = Options { error_rate: 0.0, alphabet_size: 4, indel_rate: 0.0002, max_distance: 100 }
+  readings = [
+    Reading { sequence: "A".repeat(400), count: 7 },
+    Reading { sequence: "A".repeat(300) },
+  ]
+  ln_ways = F64(401.0).ln_gamma() - F64(301.0).ln_gamma() - F64(101.0).ln_gamma()
+  exact = 7.0 * (ln_ways + 100.0 * F64(0.0002 / 0.9998).ln()).exp()
+  expect exact > 1e-300 and is_close(denoise.fold(readings, options).variants[1].expected, exact)
+}
+
+test "odds that are too large for a float are no trouble either" {
+  // There are some 10^239 ways to drop half of these, and each has odds of 2^400.
+  options = Options { error_rate: 0.5, alphabet_size: 2, indel_rate: 0.5, max_distance: 400 }
+  original = Reading { sequence: "A".repeat(800), count: 9 }
+  variant =
+    denoise.fold([original, Reading { sequence: "A".repeat(400), count: 8 }], options).variants[1]
+  expect variant.parent == 0 and variant.expected == F64.infinity() and variant.p_value == 1.0
+}
