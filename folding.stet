@@ -64,12 +64,6 @@ pub spec fn have_corrected_counts(variants: [Variant]) -> Bool {
   }
 }
 
-// The rule for who may be a parent. It's measured from the original itself, and never from a
-// variant that the original absorbed, which is what keeps chains from forming.
-fn may_absorb(candidate: Variant, source: [Char], count: Count, read: [Char], limit: Int) -> Bool {
-  candidate.is_original() and candidate.count > count and distance.is_within(source, read, limit)
-}
-
 // An original's position, and how many copies of a variant it explains.
 type Source { at: Size, explained: Wide }
 
@@ -87,13 +81,22 @@ fn judge(tally: Tally, index: Index, earlier: [Variant], options: Options) -> Va
   var total = zero, most_explained = zero
   var sources = List<Source>()
   for at in index.near(suspect.symbols, options) {
-    candidate = earlier[at]
-    source = candidate.sequence.char_list()
-    if not may_absorb(candidate, source, tally.count, suspect.symbols, options.max_distance) {
-      continue
+    invariant every source in sources {
+      source.at < earlier.size
+        and earlier[source.at].is_original()
+        and earlier[source.at].count > tally.count
+        and distance.edit_distance(earlier[source.at].sequence.char_list(), suspect.symbols)
+          <= options.max_distance
     }
 
-    odds = misreading.odds(source, suspect, options.max_distance)
+    candidate = earlier[at]
+    if not candidate.is_original() or candidate.count <= tally.count { continue }
+
+    // The odds are measured from the original itself, and never from a variant that it absorbed,
+    // which is what keeps chains from forming.
+    original = candidate.sequence.char_list()
+    odds = misreading.odds(original, suspect, options.max_distance)
+    proof misreading.only_near_ones_have_odds(original, suspect, options.max_distance)
     explained = odds.times(Wide.of(F64(candidate.count)))
     total = total.plus(explained)
     if most_explained.is_below(explained) { most_explained = explained }

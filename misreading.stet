@@ -4,6 +4,9 @@
 // its number of correct readings, so that count times the odds is the number of misreadings to
 // expect, and there's no need to guess how many copies there really were.
 
+part proofs/misreading
+
+import ./distance
 import ./options { Distance, Options }
 import ./readings { Tally }
 import ./wide { Wide, one, zero }
@@ -21,6 +24,8 @@ pub data Suspect {
 } where change_odds.size == symbols.size
 
 pub fn Suspect.new(tally: Tally, options: Options) -> Suspect {
+  claim result.symbols == tally.sequence.char_list()
+
   symbols = tally.sequence.char_list()
   errors = errors_to_expect(tally, symbols.size, options)
   indel_rate = Wide.of(options.indel_rate)
@@ -59,12 +64,77 @@ fn odds_of_one_change(wrong: F64, count: Int, options: Options) -> Wide {
 
 pub fn Suspect.may_have_shifted(self) -> Bool { not (@drop_odds.is_zero and @add_odds.is_zero) }
 
+// The odds of all the ways to read the original's first i symbols as the suspect's first j, with
+// exactly this many errors. The last thing to happen was a drop, an addition, or neither.
+spec fn odds_of_start(original: [Char], suspect: Suspect, errors: Int, i: Int, j: Int) -> Wide {
+  decreases max(i + j + 2, 0)
+
+  if not (errors >= 0 and 0 <= i <= original.size and 0 <= j <= suspect.symbols.size) {
+    return zero
+  }
+
+  dropping = odds_of_start(original, suspect, errors - 1, i - 1, j).times(suspect.drop_odds)
+  adding = odds_of_start(original, suspect, errors - 1, i, j - 1).times(suspect.add_odds)
+  otherwise = if i == 0 or j == 0 {
+    if i == j and errors == 0 { one } else { zero }
+  } else if original[i - 1] == suspect.symbols[j - 1] {
+    odds_of_start(original, suspect, errors, i - 1, j - 1)
+  } else {
+    odds_of_start(original, suspect, errors - 1, i - 1, j - 1).times(suspect.change_odds[j - 1])
+  }
+
+  dropping.plus(adding).plus(otherwise)
+}
+
+// The odds of all the ways to read `original` as the suspect, with at most `limit` errors.
+pub spec fn odds_within(original: [Char], suspect: Suspect, limit: Int) -> Wide {
+  decreases max(limit + 1, 0)
+
+  if limit < 0 { return zero }
+  at_limit = odds_of_start(original, suspect, limit, original.size, suspect.symbols.size)
+  odds_within(original, suspect, limit - 1).plus(at_limit)
+}
+
+// Only a sequence that's near the suspect can be misread as it.
+pub proof fn only_near_ones_have_odds(original: [Char], suspect: Suspect, limit: Int) {
+  claim if not odds_within(original, suspect, limit).is_zero {
+    distance.is_near(original, suspect.symbols, limit, suspect.may_have_shifted())
+  }
+
+  decreases max(limit + 1, 0)
+
+  if limit >= 0 {
+    only_near_ones_have_odds(original, suspect, limit - 1)
+    needs_enough_errors(original, suspect, limit, original.size, suspect.symbols.size)
+  }
+}
+
+// If any symbol can be changed, every sequence that's near has odds, however small they are.
+pub proof fn all_near_ones_have_odds(original: [Char], suspect: Suspect, limit: Int) {
+  require every odds in suspect.change_odds { not odds.is_zero }
+  require suspect.drop_odds.is_zero == suspect.add_odds.is_zero
+  require distance.is_near(original, suspect.symbols, limit, suspect.may_have_shifted())
+  claim not odds_within(original, suspect, limit).is_zero
+
+  if suspect.may_have_shifted() {
+    fewest_edits_have_odds(original, suspect, original.size, suspect.symbols.size)
+    includes(original, suspect, distance.edit_distance(original, suspect.symbols), limit)
+  } else {
+    changes_have_odds(original, suspect, original.size)
+    includes(original, suspect, distance.changes(original, suspect.symbols, original.size), limit)
+  }
+}
+
 // Returns how many times `original` is read as the suspect for each time that it's read correctly.
 // This adds up every way to do that within the distance limit, so AAAA becomes AAA in four ways.
 pub fn odds(original: [Char], suspect: Suspect, max_distance: Distance) -> Wide {
+  claim identical(result, odds_within(original, suspect, max_distance))
+
   limit = min(max_distance, original.size + suspect.symbols.size)
   max_shift = if suspect.may_have_shifted() { limit } else { 0 }
   final_shift = suspect.symbols.size - original.size
+  proof more_errors_add_nothing(original, suspect, max_distance)
+  proof only_near_ones_have_odds(original, suspect, limit)
   if final_shift.abs() > max_shift { return zero }
 
   // The last error can't come before the part where the two end alike.
@@ -72,6 +142,9 @@ pub fn odds(original: [Char], suspect: Suspect, max_distance: Distance) -> Wide 
 
   var with_one_fewer = Table { lowest_shift: 0, lanes: [] }, total = zero
   for errors in 0..limit + 1 {
+    invariant identical(total, odds_within(original, suspect, errors - 1))
+    invariant has_needed_cells(with_one_fewer, original, suspect, errors - 1, limit, last_error)
+
     spare = limit - errors
     first_needed = if spare <= 1 { last_error - spare } else { 0 }
 
@@ -80,11 +153,17 @@ pub fn odds(original: [Char], suspect: Suspect, max_distance: Distance) -> Wide 
     highest_shift = min(min(errors, max_shift), final_shift + spare)
     var lanes = List<List<Wide>>()
     for shift in lowest_shift..highest_shift + 1 {
+      invariant lanes.size == shift - lowest_shift
+      invariant every at, lane in lanes {
+        is_lane(lane, original, suspect, errors, lowest_shift + at, first_needed)
+      }
+
       start = start_of_run(original, suspect.symbols, shift, first_needed)
       lanes.push(next_lane(original, suspect, errors, shift, start, with_one_fewer))
     }
 
     with_one_fewer = Table { lowest_shift, lanes }
+    proof other_lanes_are_zero(with_one_fewer, original, suspect, errors, limit, last_error)
     total = total.plus(cell(with_one_fewer.lane(final_shift), original.size))
   }
 
@@ -107,6 +186,9 @@ fn cell(lane: [Wide], i: Int) -> Wide {
 // Goes back along a lane from `end` for as long as the symbols agree. The cells from there on don't
 // depend on the lane's earlier ones.
 fn start_of_run(original: [Char], read: [Char], shift: Int, end: Int) -> Int {
+  require -original.size <= shift <= read.size
+  claim is_start_of_run(original, read, shift, result) and result <= max(max(0, -shift), end)
+
   first = max(0, -shift)
   var i = max(first, min(end, min(original.size, read.size - shift)))
   while i > first and original[i - 1] == read[i + shift - 1] { i -= 1 }
@@ -122,11 +204,34 @@ fn next_lane(
   start: Int,
   with_one_fewer: Table,
 ) -> List<Wide> {
+  proved require is_start_of_run(original, suspect.symbols, shift, start)
+  proved require every other in shift - 1..shift + 2 {
+    is_lane(with_one_fewer.lane(other), original, suspect, errors - 1, other, start - 1)
+  }
+
+  claim is_lane(result, original, suspect, errors, shift, start)
+
   before_drop = with_one_fewer.lane(shift + 1)
   before_add = with_one_fewer.lane(shift - 1)
   before_change = with_one_fewer.lane(shift)
   var lane = List.filled(original.size + 1, zero), latest = zero
   for i in start..min(original.size, suspect.symbols.size - shift) + 1 {
+    invariant lane.size == original.size + 1
+    invariant if i > start {
+      identical(latest, odds_of_start(original, suspect, errors, i - 1, i - 1 + shift))
+    }
+
+    invariant every at in 0..lane.size {
+      identical(
+        lane[at],
+        if start <= at < i {
+          odds_of_start(original, suspect, errors, at, at + shift)
+        } else {
+          zero
+        },
+      )
+    }
+
     j = i + shift
     dropping = cell(before_drop, i - 1).times(suspect.drop_odds)
     adding = cell(before_add, i).times(suspect.add_odds)

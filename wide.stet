@@ -6,6 +6,7 @@
 // below 2^128, so each number has one form, and ordinary ones have a scale of 0. The scale is a
 // whole number, which is kept in a float so that it can't overflow.
 pub type Wide { pub readonly is_zero: Bool, fraction: F64, scale: F64 }
+  claim if @is_zero { identical(@fraction, 0.0) and identical(@scale, 0.0) }
 
 const bits_in_step = 256
 const step = F64(2.0).powi(bits_in_step)

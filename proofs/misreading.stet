@@ -1,0 +1,160 @@
+// Why the table of odds agrees with their definition, and when they're zero.
+
+part of misreading
+
+// Whether a lane has the right odds from cell `first` on.
+spec fn is_lane(
+  lane: [Wide],
+  original: [Char],
+  suspect: Suspect,
+  errors: Int,
+  shift: Int,
+  first: Int,
+) -> Bool {
+  lane.size <= original.size + 1 and every i in max(first, 0)..original.size + 1 {
+    identical(
+      if i < lane.size { lane[i] } else { zero },
+      odds_of_start(original, suspect, errors, i, i + shift),
+    )
+  }
+}
+
+spec fn is_start_of_run(original: [Char], read: [Char], shift: Int, i: Int) -> Bool {
+  0 <= i <= original.size
+    and 0 <= i + shift <= read.size
+    and (i == 0 or i + shift == 0 or original[i - 1] != read[i + shift - 1])
+}
+
+// Whether a table is right in all the cells from which the errors to spare could reach the end.
+spec fn has_needed_cells(
+  table: Table,
+  original: [Char],
+  suspect: Suspect,
+  errors: Int,
+  limit: Int,
+  last_error: Int,
+) -> Bool {
+  spare = limit - errors
+  final_shift = suspect.symbols.size - original.size
+  every shift in final_shift - spare..final_shift + spare + 1 {
+    is_lane(
+      table.lane(shift),
+      original,
+      suspect,
+      errors,
+      shift,
+      if spare <= 1 { last_error - spare } else { 0 },
+    )
+  }
+}
+
+// The lanes that a table leaves out take more errors to reach than it has.
+proof fn other_lanes_are_zero(
+  table: Table,
+  original: [Char],
+  suspect: Suspect,
+  errors: Int,
+  limit: Int,
+  last_error: Int,
+) {
+  spec spare = limit - errors
+  spec final_shift = suspect.symbols.size - original.size
+  spec reach = if suspect.may_have_shifted() { errors } else { 0 }
+
+  require 0 <= errors <= limit <= original.size + suspect.symbols.size
+  require table.lowest_shift == max(-reach, final_shift - spare)
+  require table.lowest_shift + table.lanes.size > min(reach, final_shift + spare)
+  require every at, lane in table.lanes {
+    is_lane(
+      lane,
+      original,
+      suspect,
+      errors,
+      table.lowest_shift + at,
+      if spare <= 1 { last_error - spare } else { 0 },
+    )
+  }
+
+  claim has_needed_cells(table, original, suspect, errors, limit, last_error)
+
+  prove every shift in final_shift - spare..final_shift + spare + 1 {
+    every i in 0..original.size + 1 {
+      shift.abs() <= reach or odds_of_start(original, suspect, errors, i, i + shift).is_zero
+    }
+  } by {
+    needs_enough_errors(original, suspect, errors, i, i + shift)
+  }
+}
+
+proof fn needs_enough_errors(original: [Char], suspect: Suspect, errors: Int, i: Int, j: Int) {
+  decreases max(i + j + 2, 0)
+  claim if not odds_of_start(original, suspect, errors, i, j).is_zero {
+    distance.edits(original, suspect.symbols, i, j) <= errors <= i + j
+      and (suspect.may_have_shifted()
+        or i == j and distance.changes(original, suspect.symbols, i) <= errors)
+  }
+
+  if i >= 0 and j >= 0 {
+    needs_enough_errors(original, suspect, errors - 1, i - 1, j)
+    needs_enough_errors(original, suspect, errors - 1, i, j - 1)
+    needs_enough_errors(original, suspect, errors - 1, i - 1, j - 1)
+    needs_enough_errors(original, suspect, errors, i - 1, j - 1)
+  }
+}
+
+// Each error uses up a symbol of one sequence or both.
+proof fn more_errors_add_nothing(original: [Char], suspect: Suspect, limit: Int) {
+  spec most = original.size + suspect.symbols.size
+
+  decreases max(limit, 0)
+
+  claim identical(
+    odds_within(original, suspect, limit),
+    odds_within(original, suspect, min(limit, most)),
+  )
+
+  if limit > most {
+    more_errors_add_nothing(original, suspect, limit - 1)
+    needs_enough_errors(original, suspect, limit, original.size, suspect.symbols.size)
+  }
+}
+
+proof fn fewest_edits_have_odds(original: [Char], suspect: Suspect, i: Int, j: Int) {
+  require every odds in suspect.change_odds { not odds.is_zero }
+  require not suspect.drop_odds.is_zero, not suspect.add_odds.is_zero
+  require 0 <= i <= original.size, 0 <= j <= suspect.symbols.size
+  decreases i + j
+  claim not odds_of_start(
+    original,
+    suspect,
+    distance.edits(original, suspect.symbols, i, j),
+    i,
+    j,
+  ).is_zero
+
+  if i > 0 { fewest_edits_have_odds(original, suspect, i - 1, j) }
+  if j > 0 { fewest_edits_have_odds(original, suspect, i, j - 1) }
+  if i > 0 and j > 0 { fewest_edits_have_odds(original, suspect, i - 1, j - 1) }
+}
+
+proof fn changes_have_odds(original: [Char], suspect: Suspect, i: Int) {
+  require every odds in suspect.change_odds { not odds.is_zero }
+  require 0 <= i <= min(original.size, suspect.symbols.size)
+  claim not odds_of_start(
+    original,
+    suspect,
+    distance.changes(original, suspect.symbols, i),
+    i,
+    i,
+  ).is_zero
+
+  if i > 0 { changes_have_odds(original, suspect, i - 1) }
+}
+
+proof fn includes(original: [Char], suspect: Suspect, errors: Int, limit: Int) {
+  require 0 <= errors <= limit
+  require not odds_of_start(original, suspect, errors, original.size, suspect.symbols.size).is_zero
+  claim not odds_within(original, suspect, limit).is_zero
+
+  if errors < limit { includes(original, suspect, errors, limit - 1) }
+}
