@@ -1,7 +1,8 @@
 // An index that finds the sequences near a given one, without comparing it with them all.
 
+import ./band { Budget }
 import ./options { Options }
-import ./trie { Budget, Trie }
+import ./trie { Trie }
 
 pub type Index { forward: Trie, backward: Trie, longest: Size, pub readonly size: Size }
 
