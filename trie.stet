@@ -205,36 +205,161 @@ fn Trie.add_leaf(edit self, at: Size, key: [Char], id: Size) {
   proof stop_after_leaf(before, @symbols, @nodes, at, key, 0, key)
 }
 
+// An edge that a search has yet to follow, and the depth that it starts at.
+type Branch { edge: Edge, start: Size }
+
 // Adds the id of each key that's within the budget of the query to `found`.
 pub fn Trie.search(self, query: [Char], budget: Budget, edit found: List<Size>) {
+  claim every key: List<Char>, id: Size {
+    if @has(key, id) and band.is_within(key, query, budget) { found.has(id) }
+  }
+
+  claim every id in old found { found.has(id) }
+  claim every end: Size {
+    if @has_ids_below(end) and (old found).all(id => id < end) { found.all(id => id < end) }
+  }
+
   var table = Table(query, budget)
-  var waiting = List<(Edge, Size)>()
+  var waiting = List<Branch>()
   var at: Size = 0
+  prove every key: List<Char> {
+    @is_at(table, 0, key) or not band.is_within(key, query, budget)
+  }
+
   loop {
-    node = @nodes[at]
-    if node.id is some(id) and table.reaches_end(node.depth) { found.push(id) }
-    promising = table.symbols_that_could_follow(node.depth)
-    for edge in node.edges {
-      if has_bit(promising, edge.symbol) { waiting.push((edge, node.depth)) }
+    decreases @work_below(at) + @work_left(waiting)
+    invariant at < @nodes.size and table.query == query and table.budget == budget
+    invariant @are_in_order(waiting, @nodes[at].depth)
+    invariant every key: List<Char>, id: Size {
+      if @has(key, id) and band.is_within(key, query, budget) {
+        found.has(id) or @is_at(table, at, key) or @is_waiting(table, waiting, key)
+      }
     }
 
+    invariant every id in old found { found.has(id) }
+    invariant every end: Size {
+      if @has_ids_below(end) and (old found).all(id => id < end) { found.all(id => id < end) }
+    }
+
+    node = @nodes[at]
+    if node.id is some(id) and table.reaches_end(node.depth) { found.push(id) }
+    prove every key: List<Char>, id: Size {
+      if @has(key, id) and @is_at(table, at, key) and key.size == node.depth { found.has(id) }
+    }
+
+    @add_branches(at, table, edit waiting)
     at = @next_in_reach(edit waiting, edit table) else return
   }
 }
 
-// Takes edges, each with the depth that it starts at, until one leads to a node that's within the
-// budget. Newest first means that the table's rows above that depth are still the right ones.
-inline fn Trie.next_in_reach(self, edit waiting: List<(Edge, Size)>, edit table: Table) -> Size? {
-  while waiting.pop() is some((edge, start)) {
-    if not table.fill_row(start + 1, edge.symbol) { continue }
-    node = @nodes[edge.node]
-    var depth = start + 1
-    while depth < node.depth and table.fill_row(depth + 1, @symbols[node.key_at + depth]) {
-      depth += 1
+// Adds the edges out of a node that could lead to a key within the budget.
+inline fn Trie.add_branches(self, at: Size, table: Table, edit waiting: List<Branch>) {
+  proved require at < @nodes.size and @are_in_order(waiting, @nodes[at].depth)
+  claim @are_in_order(waiting, @symbols.size)
+  claim @work_left(waiting) < @work_left(old waiting) + @work_below(at)
+  claim every key: List<Char> {
+    if @is_waiting(table, old waiting, key) { @is_waiting(table, waiting, key) }
+  }
+
+  claim every key: List<Char>, id: Size {
+    if @has(key, id) and @is_at(table, at, key) and key.size != @nodes[at].depth {
+      @is_waiting(table, waiting, key)
+    }
+  }
+
+  node = @nodes[at]
+  promising = table.symbols_that_could_follow(node.depth)
+  for done, edge in node.edges {
+    invariant @are_in_order(waiting, node.depth) and (old waiting).is_prefix_of(waiting)
+    invariant @work_left(waiting) < @work_left(old waiting) + @work_through(at, done)
+    invariant every earlier in node.edges[..done] {
+      if has_bit(promising, earlier.symbol) {
+        waiting.has(Branch { edge: earlier, start: node.depth })
+      }
     }
 
-    if depth == node.depth { return edge.node }
+    if has_bit(promising, edge.symbol) { waiting.push(Branch { edge, start: node.depth }) }
+  }
+
+  prove every key: List<Char>, id: Size {
+    if @has(key, id) and @is_at(table, at, key) and key.size != node.depth {
+      @is_waiting(table, waiting, key)
+    }
+  } by {
+    takes_an_edge(self, table, at, key, id)
+    if edge_taken(@symbols, node, key) is some(edge) {
+      prove waiting.has(Branch { edge, start: node.depth })
+    }
+  }
+}
+
+// Takes branches until one leads to a node that's within the budget. Newest first means that the
+// table's rows above its start are still the right ones.
+inline fn Trie.next_in_reach(self, edit waiting: List<Branch>, edit table: Table) -> Size? {
+  proved require @are_in_order(waiting, @symbols.size)
+  claim table.query == old table.query and table.budget == old table.budget
+  claim if result is some(at) {
+    at < @nodes.size
+      and @are_in_order(waiting, @nodes[at].depth)
+      and @work_below(at) + @work_left(waiting) <= @work_left(old waiting)
+  }
+
+  claim every key: List<Char> {
+    if @is_waiting(old table, old waiting, key) {
+      result is some(at) and (@is_at(table, at, key) or @is_waiting(table, waiting, key))
+    }
+  }
+
+  while waiting.pop() is some(branch) {
+    invariant table.query == old table.query and table.budget == old table.budget
+    invariant @are_in_order(waiting, @symbols.size)
+      and @work_left(waiting) <= @work_left(old waiting)
+    invariant every key: List<Char> {
+      if @is_waiting(old table, old waiting, key) { @is_waiting(table, waiting, key) }
+    }
+
+    spec before = table
+    is_in_reach = @follow(branch, edit table)
+    prove every key: List<Char> {
+      if @is_waiting(before, waiting, key) { @is_waiting(table, waiting, key) }
+    }
+
+    if is_in_reach { return branch.edge.node }
   }
 
   none
+}
+
+// Fills in the rows along a branch, and says whether they stay within the budget.
+inline fn Trie.follow(self, branch: Branch, edit table: Table) -> Bool {
+  proved require @is_branch(branch)
+  claim table.query == old table.query and table.budget == old table.budget
+  claim every key: List<Char> {
+    every depth in 0..branch.start + 1 {
+      if (old table).has_row_for(key, depth) { table.has_row_for(key, depth) }
+    }
+  }
+
+  claim every key: List<Char> {
+    if @is_behind(old table, branch, key) { result and @is_at(table, branch.edge.node, key) }
+  }
+
+  if not table.fill_row(branch.start + 1, branch.edge.symbol) { return false }
+  node = @nodes[branch.edge.node]
+  for depth in branch.start + 1..node.depth {
+    invariant table.query == old table.query and table.budget == old table.budget
+    invariant every key: List<Char> {
+      every above in 0..branch.start + 1 {
+        if (old table).has_row_for(key, above) { table.has_row_for(key, above) }
+      }
+    }
+
+    invariant every key: List<Char> {
+      if @is_behind(old table, branch, key) { table.is_looking_for(key, depth) }
+    }
+
+    if not table.fill_row(depth + 1, @symbols[node.key_at + depth]) { return false }
+  }
+
+  true
 }

@@ -198,3 +198,66 @@ proof fn stop_after_leaf(
     stop_after_leaf(before, symbols, nodes, at, key, edge.node, other)
   }
 }
+
+// Why a search misses no key that's within its budget, and why it ends.
+
+spec fn Trie.leads_to(self, at: Int, key: [Char]) -> Bool {
+  0 <= at < @nodes.size
+    and starts_with_node(@symbols, key, @nodes[at])
+    and stop(@symbols, @nodes, at, key) == stop(@symbols, @nodes, 0, key)
+}
+
+// Whether a search that's at this node is on its way to the key.
+spec fn Trie.is_at(self, table: Table, at: Int, key: [Char]) -> Bool {
+  @leads_to(at, key) and table.is_looking_for(key, @nodes[at].depth)
+}
+
+spec fn Trie.is_behind(self, table: Table, branch: Branch, key: [Char]) -> Bool {
+  @leads_to(branch.edge.node, key) and table.is_looking_for(key, branch.start)
+}
+
+spec fn Trie.is_waiting(self, table: Table, waiting: [Branch], key: [Char]) -> Bool {
+  any branch in waiting { @is_behind(table, branch, key) }
+}
+
+spec fn Trie.is_branch(self, branch: Branch) -> Bool {
+  branch.edge.node < @nodes.size
+    and branch.start < @nodes[branch.edge.node].depth
+    and @symbols.get(@nodes[branch.edge.node].key_at + branch.start) == branch.edge.symbol
+}
+
+// Whether the branches start deeper and deeper, and none starts below this depth.
+spec fn Trie.are_in_order(self, waiting: [Branch], depth: Int) -> Bool {
+  (every branch in waiting { @is_branch(branch) and branch.start <= depth })
+    and every j in 0..waiting.size {
+      every i in 0..j { waiting[i].start <= waiting[j].start }
+    }
+}
+
+proof fn takes_an_edge(trie: Trie, table: Table, at: Int, key: [Char], id: Int) {
+  require trie.has(key, id), trie.is_at(table, at, key), key.size != trie.nodes[at].depth
+  claim edge_taken(trie.symbols, trie.nodes[at], key) is some(edge)
+    and trie.nodes[at].edges.has(edge)
+    and edge.symbol == key[trie.nodes[at].depth]
+    and trie.leads_to(edge.node, key)
+}
+
+// The number of nodes from this one down, by way of its first few edges.
+spec fn Trie.work_through(self, at: Int, edges: Int) -> Int {
+  decreases (if 0 <= at < @nodes.size { @symbols.size - @nodes[at].depth } else { 0 }, edges)
+  claim result >= 1
+
+  if not (0 <= at < @nodes.size and 0 < edges <= @nodes[at].edges.size) { return 1 }
+  child = @nodes[at].edges[edges - 1].node
+  @work_through(at, edges - 1) + @work_through(child, @nodes[child].edges.size)
+}
+
+spec fn Trie.work_below(self, at: Int) -> Int {
+  if 0 <= at < @nodes.size { @work_through(at, @nodes[at].edges.size) } else { 1 }
+}
+
+spec fn Trie.work_left(self, waiting: [Branch]) -> Int {
+  claim result >= 0
+
+  waiting.sum(branch => @work_below(branch.edge.node))
+}
