@@ -43,11 +43,8 @@ pub fn fold(readings: [Reading], options: Options) -> Outcome fails Problem {
     }
   }
 
-  claim if succeeds {
-    every j in 0..result.variants.size {
-      every i in 0..j { result.variants[i].sequence != result.variants[j].sequence }
-    }
-  }
+  claim if succeeds { judged.are_distinct(result.variants) }
+  claim if succeeds { judged.are_in_order(result.variants) }
 
   // Readings only move to a parent, which is a commoner original within the distance limit.
   claim if succeeds { folding.have_corrected_counts(result.variants) }

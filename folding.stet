@@ -5,7 +5,7 @@ import ./misreading { Suspect }
 import ./neighbors { Index }
 import ./options { Options }
 import ./poisson
-import ./readings { Count, Tally }
+import ./readings { Tally }
 import ./variants { CommonerOriginals, Variant }
 import ./wide { Wide, zero }
 
@@ -16,6 +16,7 @@ const share_for_a_tie = Wide.of(1.0 - 1e-11)
 // Returns a variant for each tally. They have to come commonest first: only commoner originals
 // bear on a variant, so each is then judged once, after all that could explain it.
 pub fn fold(tallies: [Tally], options: Options) -> List<Variant> {
+  proved require readings.are_distinct(tallies)
   claim result.sum(variant => variant.corrected) == tallies.sum(tally => tally.count)
   claim have_fit_parents(result, options.max_distance) and have_corrected_counts(result)
   claim result.size == tallies.size and every at, variant in result {
@@ -25,6 +26,11 @@ pub fn fold(tallies: [Tally], options: Options) -> List<Variant> {
   var variants = List<Variant>(), commoner = CommonerOriginals()
   for done, tally in tallies {
     invariant variants.size == done and have_fit_parents(variants, options.max_distance)
+    invariant every at, variant in variants {
+      variant.sequence == tallies[at].sequence and variant.count == tallies[at].count
+    }
+
+    invariant commoner.is_complete(variants)
 
     commoner.add_those_above(tally.count, variants)
     variants.push(judge(tally, commoner.index, variants, options))

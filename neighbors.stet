@@ -1,28 +1,69 @@
 // An index that finds the sequences near a given one, without comparing it with them all.
 
+part proofs/neighbors
+
 import ./band { Budget }
+import ./distance
 import ./options { Options }
 import ./trie { Trie }
 
-pub type Index { forward: Trie, backward: Trie, longest: Size, pub readonly size: Size }
+pub type Index { forward: Trie, backward: Trie, longest: Size }
+
+// Whether the sequence was added, with this id.
+pub spec fn Index.has(self, symbols: [Char], id: Int) -> Bool {
+  opaque
+
+  @forward.has(symbols, id) and @backward.has(symbols.reversed(), id) and symbols.size <= @longest
+}
+
+pub spec fn Index.has_ids_below(self, end: Int) -> Bool {
+  @forward.has_ids_below(end) and @backward.has_ids_below(end)
+}
 
 pub fn Index.new() -> Index {
-  Index { forward: Trie(), backward: Trie(), longest: 0, size: 0 }
+  claim result.has_ids_below(0)
+
+  Index { forward: Trie(), backward: Trie(), longest: 0 }
 }
 
 // Adds a sequence that isn't there yet.
 pub fn Index.add(edit self, symbols: [Char], id: Size) {
+  claim @has(symbols, id)
+  claim every other: List<Char>, other_id: Size {
+    if other != symbols and (old self).has(other, other_id) { @has(other, other_id) }
+  }
+
+  claim every end: Size {
+    if (old self).has_ids_below(end) and id < end { @has_ids_below(end) }
+  }
+
   @forward.add(symbols, id)
   @backward.add(symbols.reversed(), id)
   @longest = max(@longest, symbols.size)
-  @size += 1
+  prove every other: List<Char>, other_id: Size {
+    if other != symbols and (old self).has(other, other_id) { @has(other, other_id) }
+  } by {
+    prove other.reversed().reversed() == other
+    prove other.reversed() != symbols.reversed()
+    prove @backward.has(other.reversed(), other_id)
+  }
 }
 
 // These return the id of the sequence that shares the most of the query's start, or of its end. Of
 // those that tie, it's the one that was added first.
-pub fn Index.most_alike_at_start(self, query: [Char]) -> Size? { @forward.longest_match(query) }
+pub fn Index.most_alike_at_start(self, query: [Char]) -> Size? {
+  claim every end: Size {
+    if @has_ids_below(end) and result is some(id) { id < end }
+  }
+
+  @forward.longest_match(query)
+}
 
 pub fn Index.most_alike_at_end(self, query: [Char]) -> Size? {
+  claim every end: Size {
+    if @has_ids_below(end) and result is some(id) { id < end }
+  }
+
   @backward.longest_match(query.reversed())
 }
 
@@ -32,26 +73,57 @@ pub fn Index.most_alike_at_end(self, query: [Char]) -> Size? {
 // query is cut in two. Either its start has at most half of the errors, or its end has fewer than
 // half, and each case is searched for from that side.
 pub fn Index.near(self, query: [Char], options: Options) -> List<Size> {
+  claim every key: List<Char>, id: Size {
+    if @has(key, id)
+        and distance.is_near(key, query, options.max_distance, options.indel_rate > 0.0) {
+      result.has(id)
+    }
+  }
+
+  claim every j in 0..result.size {
+    every i in 0..j { result[i] < result[j] }
+  }
+
+  claim every end: Size {
+    if @has_ids_below(end) {
+      every id in result { id < end }
+    }
+  }
+
   total = min(options.max_distance, max(query.size, @longest))
   max_shift = min(options.max_shift(), total)
   in_start = total / 2
-  start_size = query.size * (in_start + 1) / (total + 1)
+  start_size = Size(i128(query.size) * i128(in_start + 1) / i128(total + 1))
+  from_start = Budget { total, max_shift, head_size: start_size, in_head: in_start }
 
   var found = List<Size>()
-  @forward.search(
-    query,
-    Budget { total, max_shift, head_size: start_size, in_head: in_start },
-    edit found,
-  )
+  @forward.search(query, from_start, edit found)
   if total > 0 {
-    budget = Budget {
-      total,
-      max_shift,
+    from_end = Budget {
+      ..from_start,
       head_size: query.size - start_size,
       in_head: total - in_start - 1,
     }
 
-    @backward.search(query.reversed(), budget, edit found)
+    @backward.search(query.reversed(), from_end, edit found)
+    prove every key: List<Char>, id: Size {
+      if @has(key, id)
+          and distance.is_near(key, query, options.max_distance, options.indel_rate > 0.0) {
+        found.has(id)
+      }
+    } by {
+      one_side_finds_it(key, query, from_start, from_end, options.indel_rate > 0.0)
+      prove @backward.has(key.reversed(), id)
+    }
+  } else {
+    prove every key: List<Char>, id: Size {
+      if @has(key, id)
+          and distance.is_near(key, query, options.max_distance, options.indel_rate > 0.0) {
+        found.has(id)
+      }
+    } by {
+      few_errors_are_allowed(key, query, from_start, options.indel_rate > 0.0, key.size, query.size)
+    }
   }
 
   found.sort()

@@ -75,17 +75,31 @@ pub spec fn are_distinct(tallies: [Tally]) -> Bool {
   }
 }
 
+// Whether the commonest come first, and those that tie are in the order of their text.
+pub spec fn are_in_order(tallies: [Tally]) -> Bool {
+  every j in 0..tallies.size {
+    every i in 0..j {
+      tallies[i].count > tallies[j].count
+        or tallies[i].count == tallies[j].count and tallies[i].sequence < tallies[j].sequence
+    }
+  }
+}
+
 // Returns a tally for each sequence that was read at least once, commonest first. The rows have to
 // be in the standard order, which also settles ties.
 pub fn tally(sorted: [Reading]) -> List<Tally> {
   proved require is_sorted_by_sequence(sorted)
   claim result.sum(found => found.count) == sorted.sum(row => row.count)
   claim every found in result { found.count == times_read(sorted, found.sequence) }
-  claim are_distinct(result)
+  claim are_distinct(result) and are_in_order(result)
 
   var tallies = List<Tally>(), start: Size = 0
   while start < sorted.size {
     invariant start <= sorted.size and are_distinct(tallies)
+    invariant every j in 0..tallies.size {
+      every i in 0..j { tallies[i].sequence < tallies[j].sequence }
+    }
+
     invariant start == sorted.size
       or every found in tallies { found.sequence < sorted[start].sequence }
     invariant tallies.sum(found => found.count) == sorted[..start].sum(row => row.count)

@@ -1,7 +1,7 @@
 // Finds originals that look like the start of one commoner original joined to the end of another.
 
 import ./options { Options, PartSize }
-import ./variants { CommonerOriginals, Variant }
+import ./variants { CommonerOriginals, Variant, are_distinct }
 
 // The first `cut` symbols of `variant` are the start of `left`, and the rest are the end of
 // `right`. Those three are positions in the list of variants. Where the sources agree around the
@@ -37,6 +37,7 @@ spec fn is_joined(whole: [Char], left: [Char], right: [Char], cut: Int) -> Bool 
 
 // The variants have to come commonest first.
 pub fn find(variants: [Variant], options: Options) -> List<Splice> {
+  proved require are_distinct(variants)
   claim every splice in result { is_true_splice(variants, splice) }
 
   var splices = List<Splice>(), commoner = CommonerOriginals()
@@ -46,7 +47,7 @@ pub fn find(variants: [Variant], options: Options) -> List<Splice> {
     symbols = variant.sequence.char_list()
     left = commoner.index.most_alike_at_start(symbols) else continue
     right = commoner.index.most_alike_at_end(symbols) else continue
-    min_part = options.min_splice_part else beyond_chance(commoner.index.size, options)
+    min_part = options.min_splice_part else beyond_chance(commoner.size, options)
     if splice_of(variants, at, left, right, min_part) is some(splice) { splices.push(splice) }
   }
 

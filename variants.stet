@@ -21,18 +21,71 @@ pub data Variant {
 
 pub fn Variant.is_original(self) -> Bool { @parent is none }
 
+pub spec fn are_distinct(variants: [Variant]) -> Bool {
+  every j in 0..variants.size {
+    every i in 0..j { variants[i].sequence != variants[j].sequence }
+  }
+}
+
+// Whether the commonest come first, and those that tie are in the order of their text.
+pub spec fn are_in_order(variants: [Variant]) -> Bool {
+  every j in 0..variants.size {
+    every i in 0..j {
+      variants[i].count > variants[j].count
+        or variants[i].count == variants[j].count and variants[i].sequence < variants[j].sequence
+    }
+  }
+}
+
 // An index of the originals among the first `passed` variants, by their positions.
-pub type CommonerOriginals { pub readonly index: Index, passed: Size }
+pub type CommonerOriginals {
+  pub readonly index: Index,
+  pub readonly size: Size,
+  pub readonly passed: Size,
+}
+  claim @size <= @passed and @index.has_ids_below(@passed)
+
+// Whether no original that has been passed is missing from the index.
+pub spec fn CommonerOriginals.is_complete(self, variants: [Variant]) -> Bool {
+  @passed <= variants.size and every at in 0..@passed {
+    if variants[at].parent is none { @index.has(variants[at].sequence.char_list(), at) }
+  }
+}
 
 pub fn CommonerOriginals.new() -> CommonerOriginals {
-  CommonerOriginals { index: Index(), passed: 0 }
+  claim result.passed == 0
+
+  CommonerOriginals { index: Index(), size: 0, passed: 0 }
 }
 
 // Originals wait until something rarer comes along, so the many that were read once are never
 // added.
 pub fn CommonerOriginals.add_those_above(edit self, count: Count, variants: [Variant]) {
+  proved require are_distinct(variants) and @is_complete(variants)
+  claim @is_complete(variants) and (@passed == variants.size or variants[@passed].count <= count)
+
   while variants.get(@passed) is some(variant) and variant.count > count {
-    if variant.is_original() { @index.add(variant.sequence.char_list(), @passed) }
+    invariant @size <= @passed and @index.has_ids_below(@passed) and @is_complete(variants)
+
+    if variant.is_original() {
+      prove every at in 0..@passed {
+        variants[at].sequence.char_list() != variant.sequence.char_list()
+      } by {
+        symbols_tell_apart(variants[at].sequence, variant.sequence)
+      }
+
+      prove @index.has_ids_below(@passed + 1)
+      @index.add(variant.sequence.char_list(), @passed)
+      @size += 1
+    }
+
     @passed += 1
   }
+}
+
+proof fn symbols_tell_apart(a: Str, b: Str) {
+  require a != b
+  claim a.char_list() != b.char_list()
+
+  utf8_back(a, b)
 }
