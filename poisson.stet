@@ -8,6 +8,7 @@ const largest_summed_count = 1_000_000
 // and the countless others that didn't were just as likely.
 pub fn tail_given_one(count: Int, mean: F64) -> F64 {
   require count >= 1, mean > 0.0
+  claim if count == 1 { result == 1.0 }
 
   if count == 1 or not mean.is_finite() { return 1.0 }
   ln_chance_of_any = (-(-mean).expm1()).ln()
@@ -17,15 +18,17 @@ pub fn tail_given_one(count: Int, mean: F64) -> F64 {
 // Returns the logarithm of the chance of at least `count` copies. Each sum starts at its largest
 // term, so that it can stop early.
 fn ln_tail(count: Int, mean: F64) -> F64 {
+  require count >= 1
+
   if count > largest_summed_count { return approximate_tail(F64(count), mean).ln() }
 
   var term = 1.0, sum = 1.0
   if mean < F64(count) {
-    var copies = F64(count)
-    while term > sum * F64.epsilon() {
-      copies += 1.0
-      term *= mean / copies
+    // Past twice the count, each term is under half of the last, so 53 more can't change the sum.
+    for copies in count + 1..=2 * count + 53 {
+      term *= mean / F64(copies)
       sum += term
+      if term <= sum * F64.epsilon() { break }
     }
 
     return ln_chance_of_exactly(count, mean) + sum.ln()

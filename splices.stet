@@ -9,7 +9,7 @@ import ./variants { CommonerOriginals, Variant, are_distinct }
 pub data Splice { variant: Size, left: Size, right: Size, cut: Size }
 
 // By default, a part is long enough that only one unrelated sequence in this many would match it.
-const rarity_of_chance_match = 20.0
+const rarity_of_chance_match = 20
 
 pub spec fn is_true_splice(variants: [Variant], splice: Splice) -> Bool {
   if max(splice.variant, max(splice.left, splice.right)) >= variants.size { return false }
@@ -57,10 +57,15 @@ pub fn find(variants: [Variant], options: Options) -> List<Splice> {
 // Among many originals, some start and some end like any sequence at all. This returns the size of
 // a part that's unlikely to match one of them by accident.
 fn beyond_chance(originals: Size, options: Options) -> PartSize {
-  var size: PartSize = 1, possible_parts = F64(options.alphabet_size)
-  while possible_parts < rarity_of_chance_match * F64(originals) {
+  // A part of n symbols is one of alphabet_size^n, so this counts the digits of the last one
+  // needed.
+  var size: PartSize = 1, rest = rarity_of_chance_match * originals - 1
+  while rest >= options.alphabet_size {
+    decreases rest
+    invariant size + rest <= rarity_of_chance_match * originals
+
     size += 1
-    possible_parts *= F64(options.alphabet_size)
+    rest /= options.alphabet_size
   }
 
   size
