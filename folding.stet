@@ -16,7 +16,7 @@ const share_for_a_tie = Wide.of(1.0 - 1e-11)
 // Returns a variant for each tally. They have to come commonest first: only commoner originals
 // bear on a variant, so each is then judged once, after all that could explain it.
 pub fn fold(tallies: [Tally], options: Options) -> List<Variant> {
-  proved require readings.are_distinct(tallies)
+  proved require readings.are_distinct(tallies) and every tally in tallies { tally.is_sound() }
   claim result.sum(variant => variant.corrected) == tallies.sum(tally => tally.count)
   claim have_fit_parents(result, options.max_distance) and have_corrected_counts(result)
   claim result.size == tallies.size and every at, variant in result {
@@ -76,6 +76,7 @@ type Source { at: Size, explained: Wide }
 // Adds up the copies that each nearby original explains. Unless there are too many for that, the
 // parent is the one that explains the most, or the first of those that tie.
 fn judge(tally: Tally, index: Index, earlier: [Variant], options: Options) -> Variant {
+  proved require tally.is_sound()
   claim result.sequence == tally.sequence
     and result.count == tally.count
     and result.corrected == tally.count
@@ -103,7 +104,7 @@ fn judge(tally: Tally, index: Index, earlier: [Variant], options: Options) -> Va
     original = candidate.sequence.char_list()
     odds = misreading.odds(original, suspect, options.max_distance)
     proof misreading.only_near_ones_have_odds(original, suspect, options.max_distance)
-    explained = odds.times(Wide.of(F64(candidate.count)))
+    explained = odds.times(Wide.of_count(candidate.count))
     total = total.plus(explained)
     if most_explained.is_below(explained) { most_explained = explained }
     if not explained.is_zero { sources.push(Source { at, explained }) }

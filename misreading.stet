@@ -11,8 +11,10 @@ import ./options { Distance, Options }
 import ./readings { Tally }
 import ./wide { Wide, one, zero }
 
-const error_chance_at_score: List<F64> =
-  List.filled_by(256, score => F64(10.0).pow(F64(score) / -10.0))
+type Positive = Wide where not it.is_zero
+
+const error_chance_at_score: List<Positive> =
+  List.filled_by(256, score => Wide.of(F64(10.0).pow(F64(score) / -10.0)))
 
 // A sequence that may be a misreading, with the odds of each error that could have made it.
 pub data Suspect {
@@ -24,9 +26,16 @@ pub data Suspect {
 } where change_odds.size == symbols.size
 
 pub fn Suspect.new(tally: Tally, options: Options) -> Suspect {
+  proved require tally.is_sound()
   claim result.symbols == tally.sequence.char_list()
+  claim result.drop_odds.is_zero == (options.indel_rate == 0.0)
+  claim result.add_odds.is_zero == (options.indel_rate == 0.0)
+  claim if options.error_rate > 0.0 {
+    every odds in result.change_odds { not odds.is_zero }
+  }
 
   symbols = tally.sequence.char_list()
+  proof utf8_chars_size(tally.sequence)
   errors = errors_to_expect(tally, symbols.size, options)
   indel_rate = Wide.of(options.indel_rate)
   no_error = (1.0 - options.indel_rate) * (1.0 - options.error_rate)
@@ -40,16 +49,41 @@ pub fn Suspect.new(tally: Tally, options: Options) -> Suspect {
 
 // Returns how many of the tally's readings of each symbol are expected to be wrong. It adds up
 // chances and not scores, since one doubtful reading in a hundred can make most errors.
-fn errors_to_expect(tally: Tally, size: Size, options: Options) -> List<F64> {
-  var errors = List.filled(size, 0.0)
-  for row in tally.rows {
+fn errors_to_expect(tally: Tally, size: Size, options: Options) -> List<Wide> {
+  proved require every row in tally.rows {
+    row.confidence.is_empty() or row.confidence.size == size
+  }
+
+  claim result.size == size
+  claim if options.error_rate > 0.0 and tally.rows.sum(row => row.count) > 0 {
+    every wrong in result { not wrong.is_zero }
+  }
+
+  error_rate = Wide.of(options.error_rate)
+  var errors = List.filled(size, zero)
+  for done, row in tally.rows {
+    invariant errors.size == size
+    invariant if options.error_rate > 0.0 and tally.rows[..done].sum(earlier => earlier.count) > 0 {
+      every wrong in errors { not wrong.is_zero }
+    }
+
+    spec before = errors
+    copies = Wide.of_count(row.count)
     for at in 0..size {
-      errors[at] += F64(row.count)
-        * if row.confidence.is_empty() {
-          options.error_rate
-        } else {
-          error_chance_at_score[row.confidence[at]]
+      invariant errors.size == size
+      invariant every other in 0..size {
+        if not before[other].is_zero or other < at and options.error_rate > 0.0 and row.count > 0 {
+          not errors[other].is_zero
         }
+      }
+
+      chance = if row.confidence.is_empty() {
+        error_rate
+      } else {
+        error_chance_at_score[row.confidence[at]]
+      }
+
+      errors[at] = errors[at].plus(copies.times(chance))
     }
   }
 
@@ -57,9 +91,11 @@ fn errors_to_expect(tally: Tally, size: Size, options: Options) -> List<F64> {
 }
 
 // The lowest scores say that a symbol is a pure guess, which makes every symbol equally likely.
-fn odds_of_one_change(wrong: F64, count: Int, options: Options) -> Wide {
-  right_per_other_symbol = (F64(count) - wrong) * F64(options.alphabet_size - 1)
-  if wrong >= right_per_other_symbol { one } else { Wide.of(wrong).over(right_per_other_symbol) }
+fn odds_of_one_change(wrong: Wide, count: Int, options: Options) -> Wide {
+  claim wrong.is_zero or not result.is_zero
+
+  right_per_other_symbol = (F64(count) - wrong.to_float()) * F64(options.alphabet_size - 1)
+  if wrong.to_float() >= right_per_other_symbol { one } else { wrong.over(right_per_other_symbol) }
 }
 
 pub fn Suspect.may_have_shifted(self) -> Bool { not (@drop_odds.is_zero and @add_odds.is_zero) }

@@ -54,7 +54,8 @@ test "the table agrees with trying every way to misread" {
     for read in all_sequences("AB", 4) {
       change = List.filled_by(read.size, at => 0.1 + 0.1 * F64(at))
       kinds = PlainOdds { change, drop: indel_rate / (0.8 * 0.9), add: indel_rate / 2.0 }
-      unscored = Suspect(Tally { sequence: read, count: 1, rows: [] }, options)
+      unscored =
+        Suspect(Tally { sequence: read, count: 1, rows: [Reading { sequence: read }] }, options)
       suspect = Suspect { ..unscored, change_odds: change.map(odds => Wide.of(odds)) }
       expected = plain_odds(original.char_list(), read.char_list(), max_distance, kinds)
       expect is_close(odds(original.char_list(), suspect, max_distance).to_float(), expected)

@@ -25,6 +25,16 @@ Problem is Shown {
 // All the rows that have one sequence, and the sum of their counts.
 pub data Tally { sequence: Str, count: Count, rows: [Reading] }
 
+pub spec fn Tally.is_sound(self) -> Bool {
+  @count > 0
+    and @count == @rows.sum(row => row.count)
+    and every row in @rows { row.sequence == @sequence and has_fitting_scores(row) }
+}
+
+spec fn has_fitting_scores(row: Reading) -> Bool {
+  row.confidence.is_empty() or row.confidence.size == row.sequence.char_count()
+}
+
 // Sorts the rows by all of their fields. Whatever is worked out from them afterward, down to the
 // rounding of a float, is then the same for every order of the input.
 pub fn in_standard_order(readings: [Reading]) -> List<Reading> {
@@ -39,9 +49,8 @@ pub proof fn standard_order_is_unique(a: [Reading], b: [Reading]) {
 }
 
 pub spec fn are_foldable(readings: [Reading]) -> Bool {
-  readings.sum(row => row.count) <= Int.max_value() and every row in readings {
-    row.confidence.is_empty() or row.confidence.size == row.sequence.char_count()
-  }
+  readings.sum(row => row.count) <= Int.max_value()
+    and every row in readings { has_fitting_scores(row) }
 }
 
 // Refuses rows that can't be folded.
@@ -88,7 +97,8 @@ pub spec fn are_in_order(tallies: [Tally]) -> Bool {
 // Returns a tally for each sequence that was read at least once, commonest first. The rows have to
 // be in the standard order, which also settles ties.
 pub fn tally(sorted: [Reading]) -> List<Tally> {
-  proved require is_sorted_by_sequence(sorted)
+  proved require is_sorted_by_sequence(sorted) and are_foldable(sorted)
+  claim every found in result { found.is_sound() }
   claim result.sum(found => found.count) == sorted.sum(row => row.count)
   claim every found in result { found.count == times_read(sorted, found.sequence) }
   claim are_distinct(result) and are_in_order(result)
@@ -100,6 +110,7 @@ pub fn tally(sorted: [Reading]) -> List<Tally> {
       every i in 0..j { tallies[i].sequence < tallies[j].sequence }
     }
 
+    invariant every found in tallies { found.is_sound() }
     invariant start == sorted.size
       or every found in tallies { found.sequence < sorted[start].sequence }
     invariant tallies.sum(found => found.count) == sorted[..start].sum(row => row.count)

@@ -18,6 +18,8 @@ pub const one = Wide { is_zero: false, fraction: 1.0, scale: 0.0 }
 
 // The number has to be finite, and can't be negative.
 pub fn Wide.of(number: F64) -> Wide {
+  claim result.is_zero == not number > 0.0
+
   if not number > 0.0 { return zero }
   if 1.0 / fraction_limit <= number < fraction_limit {
     return Wide { is_zero: false, fraction: number, scale: 0.0 }
@@ -27,12 +29,23 @@ pub fn Wide.of(number: F64) -> Wide {
   Wide { is_zero: false, fraction: number.ldexp(-scale * bits_in_step), scale: F64(scale) }
 }
 
+pub fn Wide.of_count(count: Int) -> Wide {
+  claim result.is_zero == (count <= 0)
+
+  if count <= 0 { zero } else { Wide { is_zero: false, fraction: F64(count), scale: 0.0 } }
+}
+
 // Returns the nearest F64, except that only zero becomes 0.
 pub fn Wide.to_float(self) -> F64 {
   claim if @is_zero { result == 0.0 } else { result > 0.0 }
 
   if @is_zero { return 0.0 }
-  nearest = @fraction.ldexp(@scale.to_int_clamped(-8, 8) * bits_in_step)
+  nearest = if @scale == 0.0 {
+    @fraction
+  } else {
+    @fraction.ldexp(@scale.to_int_clamped(-8, 8) * bits_in_step)
+  }
+
   if nearest > 0.0 { nearest } else { smallest_float }
 }
 

@@ -37,6 +37,11 @@ test "so are quotients" {
   }
 }
 
+test "so are counts" {
+  count = each(0, 1, 37, Int.max_value())
+  expect Wide.of_count(count) == Wide.of(F64(count))
+}
+
 fn power(base: F64, exponent: Int) -> Wide {
   var product = one
   for _ in 0..exponent { product = product.times(Wide.of(base)) }
