@@ -3,6 +3,7 @@
 pub module
 
 import ./folding
+import ./misreading
 import ./options as choices
 import ./readings as input
 import ./splices as splicing
@@ -50,6 +51,15 @@ pub fn fold(readings: [Reading], options: Options) -> Outcome fails Problem {
   claim if succeeds { folding.have_corrected_counts(result.variants) }
   claim if succeeds {
     folding.have_fit_parents(result.variants, options.max_distance)
+  }
+
+  // Each variant's `expected`, `p_value` and `parent` follow from all the commoner originals, as
+  // verdict.is_right says.
+  // - The odds of a single error, the Poisson tail and the arithmetic itself are only tested.
+  claim if succeeds {
+    every at, tally in input.tally(input.in_standard_order(readings)) {
+      folding.is_judged_rightly(result.variants, at, misreading.Suspect(tally, options), options)
+    }
   }
 
   // A splice is exactly the start of one commoner original and the end of another.

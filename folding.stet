@@ -2,25 +2,26 @@
 
 import ./distance
 import ./misreading { Suspect }
-import ./neighbors { Index }
-import ./options { Options }
-import ./poisson
-import ./readings { Tally }
+import ./options { Distance, Options }
+import ./readings { Count, Tally }
 import ./variants { CommonerOriginals, Variant }
+import ./verdict { Verdict }
 import ./wide { Wide, zero }
-
-// Equal odds can round differently if they're added up in different orders. So an original ties
-// with the best one if it explains at least this share of what that does.
-const share_for_a_tie = Wide.of(1.0 - 1e-11)
 
 // Returns a variant for each tally. They have to come commonest first: only commoner originals
 // bear on a variant, so each is then judged once, after all that could explain it.
 pub fn fold(tallies: [Tally], options: Options) -> List<Variant> {
   proved require readings.are_distinct(tallies) and every tally in tallies { tally.is_sound() }
+  proved require readings.are_in_order(tallies)
+    and tallies.sum(tally => tally.count) <= Int.max_value()
   claim result.sum(variant => variant.corrected) == tallies.sum(tally => tally.count)
   claim have_fit_parents(result, options.max_distance) and have_corrected_counts(result)
   claim result.size == tallies.size and every at, variant in result {
     variant.sequence == tallies[at].sequence and variant.count == tallies[at].count
+  }
+
+  claim every at, tally in tallies {
+    is_judged_rightly(result, at, Suspect(tally, options), options)
   }
 
   var variants = List<Variant>(), commoner = CommonerOriginals()
@@ -31,12 +32,28 @@ pub fn fold(tallies: [Tally], options: Options) -> List<Variant> {
     }
 
     invariant commoner.is_complete(variants)
+    invariant every at in 0..done {
+      is_judged_rightly(variants, at, Suspect(tallies[at], options), options)
+    }
 
     commoner.add_those_above(tally.count, variants)
-    variants.push(judge(tally, commoner.index, variants, options))
+    spec before = variants
+    variants.push(judge(tally, commoner, variants, options))
+    prove every at in 0..done {
+      is_judged_rightly(variants, at, Suspect(tallies[at], options), options)
+    } by {
+      stays_right(before, variants, at, Suspect(tallies[at], options), options)
+    }
   }
 
+  spec judged = variants
   move_counts_to_parents(edit variants)
+  prove every at, tally in tallies {
+    is_judged_rightly(variants, at, Suspect(tally, options), options)
+  } by {
+    stays_right(judged, variants, at, Suspect(tally, options), options)
+  }
+
   variants
 }
 
@@ -70,51 +87,91 @@ pub spec fn have_corrected_counts(variants: [Variant]) -> Bool {
   }
 }
 
-// An original's position, and how many copies of a variant it explains.
-type Source { at: Size, explained: Wide }
+// The copies of a suspect that misreadings of `source` explain. They're measured from an original
+// itself, and never from a variant that it absorbed, which is what keeps chains from forming.
+pub spec fn share_of(source: Variant, suspect: Suspect, count: Int, limit: Int) -> Wide {
+  if source.parent is not none or source.count <= count { return zero }
+  misreading.odds_within(source.sequence.char_list(), suspect, limit)
+    .times(Wide.of_count(source.count))
+}
 
-// Adds up the copies that each nearby original explains. Unless there are too many for that, the
-// parent is the one that explains the most, or the first of those that tie.
-fn judge(tally: Tally, index: Index, earlier: [Variant], options: Options) -> Variant {
-  proved require tally.is_sound()
+pub spec fn is_right_after(
+  earlier: [Variant],
+  variant: Variant,
+  suspect: Suspect,
+  options: Options,
+) -> Bool {
+  verdict.is_right(
+    Verdict { expected: variant.expected, p_value: variant.p_value, parent: variant.parent },
+    variant.count,
+    earlier.map(source => share_of(source, suspect, variant.count, options.max_distance)),
+    options.significance,
+  )
+}
+
+// Whether a variant has the verdict that it gets from the shares of all those before it.
+pub spec fn is_judged_rightly(
+  variants: [Variant],
+  at: Int,
+  suspect: Suspect,
+  options: Options,
+) -> Bool {
+  0 <= at < variants.size and is_right_after(variants[..at], variants[at], suspect, options)
+}
+
+// Only the originals that the index finds are asked for their shares, since the rest have none.
+fn judge(
+  tally: Tally,
+  commoner: CommonerOriginals,
+  earlier: [Variant],
+  options: Options,
+) -> Variant {
+  proved require tally.is_sound() and commoner.is_complete(earlier)
+  proved require every variant in earlier[commoner.passed..] { variant.count <= tally.count }
   claim result.sequence == tally.sequence
     and result.count == tally.count
     and result.corrected == tally.count
+  claim is_right_after(earlier, result, Suspect(tally, options), options)
   claim if result.parent is some(at) {
     at < earlier.size and is_fit_parent(earlier[at], result, options.max_distance)
   }
 
   suspect = Suspect(tally, options)
-  var total = zero, most_explained = zero
-  var sources = List<Source>()
-  for at in index.near(suspect.symbols, options) {
-    invariant every source in sources {
-      source.at < earlier.size
-        and earlier[source.at].is_original()
-        and earlier[source.at].count > tally.count
-        and distance.edit_distance(earlier[source.at].sequence.char_list(), suspect.symbols)
-          <= options.max_distance
-    }
-
-    candidate = earlier[at]
-    if not candidate.is_original() or candidate.count <= tally.count { continue }
-
-    // The odds are measured from the original itself, and never from a variant that it absorbed,
-    // which is what keeps chains from forming.
-    original = candidate.sequence.char_list()
-    odds = misreading.odds(original, suspect, options.max_distance)
-    proof misreading.only_near_ones_have_odds(original, suspect, options.max_distance)
-    explained = odds.times(Wide.of_count(candidate.count))
-    total = total.plus(explained)
-    if most_explained.is_below(explained) { most_explained = explained }
-    if not explained.is_zero { sources.push(Source { at, explained }) }
+  near = commoner.index.near(suspect.symbols, options)
+  shares = near.map(at => share(earlier[at], suspect, tally.count, options.max_distance))
+  among_near = Verdict(tally.count, shares, options.significance)
+  Verdict { expected, p_value, parent } = Verdict {
+    ..among_near,
+    parent: among_near.parent.map(i => near[i]),
   }
 
-  enough = most_explained.times(share_for_a_tie)
-  likeliest = sources.first_where(source => not source.explained.is_below(enough))
-  expected = total.to_float()
-  p_value = if expected > 0.0 { poisson.tail_given_one(tally.count, expected) } else { 0.0 }
-  parent = if p_value < options.significance { none } else { likeliest?.at }
+  spec all = earlier.map(source => share_of(source, suspect, tally.count, options.max_distance))
+  prove every at in 0..earlier.size {
+    all[at].is_zero
+      or near.has(at)
+        and distance.is_near(
+          earlier[at].sequence.char_list(),
+          suspect.symbols,
+          options.max_distance,
+          options.indel_rate > 0.0,
+        )
+  } by {
+    misreading.only_near_ones_have_odds(
+      earlier[at].sequence.char_list(),
+      suspect,
+      options.max_distance,
+    )
+  }
+
+  proof verdict.zeros_can_be_left_out(
+    shares,
+    near,
+    all,
+    among_near,
+    Verdict { expected, p_value, parent },
+    tally.count,
+    options.significance,
+  )
   Variant {
     sequence: tally.sequence,
     count: tally.count,
@@ -125,11 +182,38 @@ fn judge(tally: Tally, index: Index, earlier: [Variant], options: Options) -> Va
   }
 }
 
+fn share(source: Variant, suspect: Suspect, count: Count, limit: Distance) -> Wide {
+  claim identical(result, share_of(source, suspect, count, limit))
+
+  if not source.is_original() or source.count <= count { return zero }
+  misreading.odds(source.sequence.char_list(), suspect, limit).times(Wide.of_count(source.count))
+}
+
+proof fn stays_right(
+  before: [Variant],
+  after: [Variant],
+  at: Int,
+  suspect: Suspect,
+  options: Options,
+) {
+  require is_judged_rightly(before, at, suspect, options), at < after.size
+  require differ_only_in_corrected(after[..at + 1], before[..at + 1])
+  claim is_judged_rightly(after, at, suspect, options)
+
+  spec count = before[at].count
+  prove identical(
+    after[..at].map(source => share_of(source, suspect, count, options.max_distance)),
+    before[..at].map(source => share_of(source, suspect, count, options.max_distance)),
+  )
+}
+
 spec fn differ_only_in_corrected(a: [Variant], b: [Variant]) -> Bool {
   a.size == b.size and every at, variant in a {
     variant.sequence == b[at].sequence
       and variant.count == b[at].count
       and variant.parent == b[at].parent
+      and identical(variant.expected, b[at].expected)
+      and identical(variant.p_value, b[at].p_value)
   }
 }
 
