@@ -49,9 +49,7 @@ pub fn fold(readings: [Reading], options: Options) -> Outcome fails Problem {
 
   // Readings only move to a parent, which is a commoner original within the distance limit.
   claim if succeeds { folding.have_corrected_counts(result.variants) }
-  claim if succeeds {
-    folding.have_fit_parents(result.variants, options.max_distance)
-  }
+  claim if succeeds { folding.have_fit_parents(result.variants, options) }
 
   // Each variant's `expected`, `p_value` and `parent` follow from all the commoner originals, as
   // verdict.is_right says.
@@ -60,6 +58,16 @@ pub fn fold(readings: [Reading], options: Options) -> Outcome fails Problem {
     every at, tally in input.tally(input.in_standard_order(readings)) {
       folding.is_judged_rightly(result.variants, at, misreading.Suspect(tally, options), options)
     }
+  }
+
+  // A variant stands alone just if errors can't make it, or its p-value is below the significance.
+  claim if succeeds {
+    every variant in result.variants { folding.follows_its_p_value(variant, options) }
+  }
+
+  // No original nearby is overlooked, and a stray misreading is never passed off as an original.
+  claim if succeeds {
+    every variant in result.variants { folding.overlooks_nobody(result.variants, variant, options) }
   }
 
   // A splice is exactly the start of one commoner original and the end of another.

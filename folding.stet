@@ -1,5 +1,7 @@
 // Decides which variants are originals, and gives the others' readings to their parents.
 
+part proofs/folding
+
 import ./distance
 import ./misreading { Suspect }
 import ./options { Distance, Options }
@@ -15,7 +17,7 @@ pub fn fold(tallies: [Tally], options: Options) -> List<Variant> {
   proved require readings.are_in_order(tallies)
     and tallies.sum(tally => tally.count) <= Int.max_value()
   claim result.sum(variant => variant.corrected) == tallies.sum(tally => tally.count)
-  claim have_fit_parents(result, options.max_distance) and have_corrected_counts(result)
+  claim have_fit_parents(result, options) and have_corrected_counts(result)
   claim result.size == tallies.size and every at, variant in result {
     variant.sequence == tallies[at].sequence and variant.count == tallies[at].count
   }
@@ -24,9 +26,12 @@ pub fn fold(tallies: [Tally], options: Options) -> List<Variant> {
     is_judged_rightly(result, at, Suspect(tally, options), options)
   }
 
+  claim every variant in result { follows_its_p_value(variant, options) }
+  claim every variant in result { overlooks_nobody(result, variant, options) }
+
   var variants = List<Variant>(), commoner = CommonerOriginals()
   for done, tally in tallies {
-    invariant variants.size == done and have_fit_parents(variants, options.max_distance)
+    invariant variants.size == done and have_fit_parents(variants, options)
     invariant every at, variant in variants {
       variant.sequence == tallies[at].sequence and variant.count == tallies[at].count
     }
@@ -54,19 +59,30 @@ pub fn fold(tallies: [Tally], options: Options) -> List<Variant> {
     stays_right(judged, variants, at, Suspect(tally, options), options)
   }
 
+  prove every at in 0..variants.size {
+    follows_its_p_value(variants[at], options) and overlooks_nobody(variants, variants[at], options)
+  } by {
+    right_verdict_does_no_harm(variants, at, Suspect(tallies[at], options), options)
+  }
+
   variants
 }
 
-pub spec fn is_fit_parent(parent: Variant, child: Variant, limit: Int) -> Bool {
+pub spec fn is_fit_parent(parent: Variant, child: Variant, options: Options) -> Bool {
   parent.parent is none
     and parent.count > child.count
-    and distance.edit_distance(parent.sequence.char_list(), child.sequence.char_list()) <= limit
+    and distance.is_near(
+      parent.sequence.char_list(),
+      child.sequence.char_list(),
+      options.max_distance,
+      options.indel_rate > 0.0,
+    )
 }
 
-pub spec fn have_fit_parents(variants: [Variant], limit: Int) -> Bool {
+pub spec fn have_fit_parents(variants: [Variant], options: Options) -> Bool {
   every variant in variants {
     if variant.parent is some(at) {
-      at < variants.size and is_fit_parent(variants[at], variant, limit)
+      at < variants.size and is_fit_parent(variants[at], variant, options)
     }
   }
 }
@@ -119,6 +135,16 @@ pub spec fn is_judged_rightly(
   0 <= at < variants.size and is_right_after(variants[..at], variants[at], suspect, options)
 }
 
+pub spec fn follows_its_p_value(variant: Variant, options: Options) -> Bool {
+  (variant.parent is none) == (variant.expected == 0.0 or variant.p_value < options.significance)
+}
+
+pub spec fn overlooks_nobody(variants: [Variant], variant: Variant, options: Options) -> Bool {
+  if options.error_rate > 0.0 and variants.any(other => is_fit_parent(other, variant, options)) {
+    variant.expected > 0.0 and (variant.count > 1 or variant.parent is not none)
+  }
+}
+
 // Only the originals that the index finds are asked for their shares, since the rest have none.
 fn judge(
   tally: Tally,
@@ -133,7 +159,7 @@ fn judge(
     and result.corrected == tally.count
   claim is_right_after(earlier, result, Suspect(tally, options), options)
   claim if result.parent is some(at) {
-    at < earlier.size and is_fit_parent(earlier[at], result, options.max_distance)
+    at < earlier.size and is_fit_parent(earlier[at], result, options)
   }
 
   suspect = Suspect(tally, options)
@@ -187,24 +213,6 @@ fn share(source: Variant, suspect: Suspect, count: Count, limit: Distance) -> Wi
 
   if not source.is_original() or source.count <= count { return zero }
   misreading.odds(source.sequence.char_list(), suspect, limit).times(Wide.of_count(source.count))
-}
-
-proof fn stays_right(
-  before: [Variant],
-  after: [Variant],
-  at: Int,
-  suspect: Suspect,
-  options: Options,
-) {
-  require is_judged_rightly(before, at, suspect, options), at < after.size
-  require differ_only_in_corrected(after[..at + 1], before[..at + 1])
-  claim is_judged_rightly(after, at, suspect, options)
-
-  spec count = before[at].count
-  prove identical(
-    after[..at].map(source => share_of(source, suspect, count, options.max_distance)),
-    before[..at].map(source => share_of(source, suspect, count, options.max_distance)),
-  )
 }
 
 spec fn differ_only_in_corrected(a: [Variant], b: [Variant]) -> Bool {

@@ -25,14 +25,19 @@ pub data Suspect {
   add_odds: Wide,
 } where change_odds.size == symbols.size
 
+// Whether it has this sequence's symbols, and odds for each kind of error that has a rate.
+pub spec fn Suspect.is_for(self, sequence: Str, options: Options) -> Bool {
+  @symbols == sequence.char_list()
+    and @drop_odds.is_zero == (options.indel_rate == 0.0)
+    and @add_odds.is_zero == (options.indel_rate == 0.0)
+    and if options.error_rate > 0.0 {
+      every odds in @change_odds { not odds.is_zero }
+    }
+}
+
 pub fn Suspect.new(tally: Tally, options: Options) -> Suspect {
   proved require tally.is_sound()
-  claim result.symbols == tally.sequence.char_list()
-  claim result.drop_odds.is_zero == (options.indel_rate == 0.0)
-  claim result.add_odds.is_zero == (options.indel_rate == 0.0)
-  claim if options.error_rate > 0.0 {
-    every odds in result.change_odds { not odds.is_zero }
-  }
+  claim result.is_for(tally.sequence, options)
 
   symbols = tally.sequence.char_list()
   proof utf8_chars_size(tally.sequence)

@@ -1,0 +1,47 @@
+// What follows from a right verdict, and why later steps leave it right.
+
+part of folding
+
+proof fn right_verdict_does_no_harm(
+  variants: [Variant],
+  at: Int,
+  suspect: Suspect,
+  options: Options,
+) {
+  require is_judged_rightly(variants, at, suspect, options)
+  require every later in variants[at..] { later.count <= variants[at].count }
+  require suspect.is_for(variants[at].sequence, options)
+  claim follows_its_p_value(variants[at], options)
+    and overlooks_nobody(variants, variants[at], options)
+
+  spec variant = variants[at]
+  if options.error_rate > 0.0
+      and variants.find_where(other => is_fit_parent(other, variant, options)) is some(fit) {
+    misreading.all_near_ones_have_odds(
+      variants[fit].sequence.char_list(),
+      suspect,
+      options.max_distance,
+    )
+    spec shares =
+      variants[..at].map(source => share_of(source, suspect, variant.count, options.max_distance))
+    prove fit < at and not shares[fit].is_zero
+  }
+}
+
+proof fn stays_right(
+  before: [Variant],
+  after: [Variant],
+  at: Int,
+  suspect: Suspect,
+  options: Options,
+) {
+  require is_judged_rightly(before, at, suspect, options), at < after.size
+  require differ_only_in_corrected(after[..at + 1], before[..at + 1])
+  claim is_judged_rightly(after, at, suspect, options)
+
+  spec count = before[at].count
+  prove identical(
+    after[..at].map(source => share_of(source, suspect, count, options.max_distance)),
+    before[..at].map(source => share_of(source, suspect, count, options.max_distance)),
+  )
+}
