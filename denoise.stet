@@ -2,6 +2,7 @@
 
 pub module
 
+import ./distance
 import ./folding
 import ./misreading
 import ./options as choices
@@ -42,6 +43,16 @@ pub fn fold(readings: [Reading], options: Options) -> Outcome fails Problem {
     every variant in result.variants {
       variant.count == input.times_read(readings, variant.sequence)
     }
+  }
+
+  claim if succeeds {
+    every reading in readings {
+      reading.count == 0 or result.variants.any(variant => variant.sequence == reading.sequence)
+    }
+  }
+
+  claim if succeeds {
+    every variant in result.variants { variant.count > 0 }
   }
 
   claim if succeeds { judged.are_distinct(result.variants) }
@@ -91,22 +102,84 @@ pub proof fn order_never_matters(a: [Reading], b: [Reading], options: Options) {
 
 // Returns each original's corrected count.
 pub fn Outcome.corrected_counts(self) -> Map<Text, Int> {
+  claim if judged.are_distinct(@variants) { has_corrected_counts(result, @variants) }
+
   var counts = Map<Text, Int>()
-  for variant in @variants {
+  for done, variant in @variants {
+    invariant if judged.are_distinct(@variants) { has_corrected_counts(counts, @variants[..done]) }
+
     if variant.is_original() { counts[variant.sequence] = variant.corrected }
   }
 
   counts
 }
 
+// Whether the map has each original's corrected count, and nothing else.
+pub spec fn has_corrected_counts(counts: Map<Text, Int>, variants: [Variant]) -> Bool {
+  counts.values().sum()
+      == variants.sum(variant => if variant.parent is none { variant.corrected } else { 0 })
+    and (every variant in variants {
+      if variant.parent is none {
+        counts.get(variant.sequence) == variant.corrected
+      } else {
+        not counts.has(variant.sequence)
+      }
+    })
+    and every sequence, _ in counts { variants.any(variant => variant.sequence == sequence) }
+}
+
 // Returns the parent's sequence for each variant that was absorbed.
 pub fn Outcome.corrections(self) -> Map<Text, Text> {
+  // This is true of every outcome that `fold` returns.
+  require every variant in @variants {
+    if variant.parent is some(at) { at < @variants.size }
+  }
+
+  claim if judged.are_distinct(@variants) { has_corrections(result, @variants, @variants.size) }
+
   var parents = Map<Text, Text>()
-  for variant in @variants {
+  for done, variant in @variants {
+    invariant if judged.are_distinct(@variants) { has_corrections(parents, @variants, done) }
+
     if variant.parent is some(at) { parents[variant.sequence] = @variants[at].sequence }
   }
 
   parents
+}
+
+// Whether the map has the parents of the first `size` variants, and nothing else.
+pub spec fn has_corrections(parents: Map<Text, Text>, variants: [Variant], size: Int) -> Bool {
+  0 <= size <= variants.size
+    and (every variant in variants[..size] {
+      match variant.parent {
+        some(at) => at < variants.size and parents.get(variant.sequence) == variants[at].sequence
+        none => not parents.has(variant.sequence)
+      }
+    })
+    and every sequence, _ in parents {
+      variants[..size].any(variant => variant.sequence == sequence)
+    }
+}
+
+// The rules again, for a caller who only reads the two maps.
+pub proof fn maps_keep_the_rules(readings: [Reading], options: Options) {
+  claim if fold(readings, options) returns outcome
+      and outcome.corrected_counts() returns counts
+      and outcome.corrections() returns corrections {
+    // The total is exact, and each sequence that was read is in exactly one of the maps.
+    counts.values().sum() == readings.sum(reading => reading.count)
+      and (every reading in readings {
+        reading.count == 0 or counts.has(reading.sequence) != corrections.has(reading.sequence)
+      })
+      // A correction leads straight to an original that's commoner, and within the limit.
+      and every sequence, parent in corrections {
+        counts.has(parent)
+          and not corrections.has(parent)
+          and input.times_read(readings, parent) > input.times_read(readings, sequence)
+          and distance.edit_distance(parent.char_list(), sequence.char_list())
+            <= options.max_distance
+      }
+  }
 }
 
 // Returns the nearest score to a chance that a symbol is right, such as 20 for 0.99. Certainty gets

@@ -101,6 +101,10 @@ pub fn tally(sorted: [Reading]) -> List<Tally> {
   claim every found in result { found.is_sound() }
   claim result.sum(found => found.count) == sorted.sum(row => row.count)
   claim every found in result { found.count == times_read(sorted, found.sequence) }
+  claim every row in sorted {
+    row.count == 0 or result.any(found => found.sequence == row.sequence)
+  }
+
   claim are_distinct(result) and are_in_order(result)
 
   var tallies = List<Tally>(), start: Size = 0
@@ -111,6 +115,10 @@ pub fn tally(sorted: [Reading]) -> List<Tally> {
     }
 
     invariant every found in tallies { found.is_sound() }
+    invariant every row in sorted[..start] {
+      row.count == 0 or tallies.any(found => found.sequence == row.sequence)
+    }
+
     invariant start == sorted.size
       or every found in tallies { found.sequence < sorted[start].sequence }
     invariant tallies.sum(found => found.count) == sorted[..start].sum(row => row.count)
