@@ -97,7 +97,7 @@ pub fn Table.new(query: [Char], budget: Budget) -> Table {
 
 // Where the cell is for `depth` symbols of the key and `used` symbols of the query.
 fn Table.place(self, depth: Size, used: Int) -> Int {
-  require 0 <= used <= @query.size and (depth - used).abs() <= @budget.max_shift
+  require 0 <= used <= @query.size and -@budget.max_shift <= depth - used <= @budget.max_shift
   claim result == depth * @width + used - depth + @budget.max_shift + 1
   claim 0 < result < @cells.size - 1 and (depth == 0 or result > @width)
 

@@ -2,6 +2,10 @@
 
 pub module
 
+must not panic
+must terminate
+must be proved
+
 import ./distance
 import ./folding
 import ./misreading
@@ -29,6 +33,9 @@ pub data Outcome {
   // The originals that look like splices, in the same order. They keep their counts.
   splices: List<Splice>,
 }
+  where every variant in variants {
+    if variant.parent is some(at) { at < variants.size }
+  }
 
 // Folds each variant that errors can explain into the original that it most likely came from.
 pub fn fold(readings: [Reading], options: Options) -> Outcome fails Problem {
@@ -90,6 +97,8 @@ pub fn fold(readings: [Reading], options: Options) -> Outcome fails Problem {
   input.check(sorted)
   variants = folding.fold(input.tally(sorted), options)
   splices = splicing.find(variants, options)
+
+  // allow(slow-guard): it's one more pass over the variants.
   Outcome { variants, splices }
 }
 
@@ -130,11 +139,6 @@ pub spec fn has_corrected_counts(counts: Map<Text, Int>, variants: [Variant]) ->
 
 // Returns the parent's sequence for each variant that was absorbed.
 pub fn Outcome.corrections(self) -> Map<Text, Text> {
-  // This is true of every outcome that `fold` returns.
-  require every variant in @variants {
-    if variant.parent is some(at) { at < @variants.size }
-  }
-
   claim if judged.are_distinct(@variants) { has_corrections(result, @variants, @variants.size) }
 
   var parents = Map<Text, Text>()

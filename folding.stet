@@ -231,6 +231,7 @@ fn move_counts_to_parents(edit variants: [Variant]) {
       and if variant.parent is some(at) { at < variants.size and variants[at].parent is none }
   }
 
+  proved require variants.sum(variant => variant.corrected) <= Int.max_value()
   claim variants.sum(variant => variant.corrected)
     == (old variants).sum(variant => variant.corrected)
   claim differ_only_in_corrected(variants, old variants) and have_corrected_counts(variants)
@@ -247,7 +248,12 @@ fn move_counts_to_parents(edit variants: [Variant]) {
         }
     }
 
+    invariant variants.sum(variant => variant.corrected)
+      == (old variants).sum(variant => variant.corrected)
+
     parent = variants[done].parent else continue
+    prove variants[parent].corrected + variants[done].corrected
+      <= variants.sum(variant => variant.corrected)
     variants[parent].corrected += variants[done].count
     variants[done].corrected = 0
   }

@@ -213,9 +213,12 @@ pub fn odds(original: [Char], suspect: Suspect, max_distance: Distance) -> Wide 
 
 // The odds that the original's first i symbols are read as the suspect's first i + shift, with one
 // exact number of errors. There's a lane for each shift, and what's left out counts as zero.
-type Table { lowest_shift: Int, lanes: List<List<Wide>> }
+type Table { lowest_shift: Shift, lanes: List<List<Wide>> }
 
-fn Table.lane(self, shift: Int) -> [Wide] {
+// How far a symbol has moved, which is no further than any list is long.
+type Shift = Int where -(1 << 56) <= it <= 1 << 56
+
+fn Table.lane(self, shift: Shift) -> [Wide] {
   at = shift - @lowest_shift
   if 0 <= at < @lanes.size { @lanes[at][..] } else { [] }
 }
@@ -226,7 +229,7 @@ fn cell(lane: [Wide], i: Int) -> Wide {
 
 // Goes back along a lane from `end` for as long as the symbols agree. The cells from there on don't
 // depend on the lane's earlier ones.
-fn start_of_run(original: [Char], read: [Char], shift: Int, end: Int) -> Int {
+fn start_of_run(original: [Char], read: [Char], shift: Int, end: Int) -> Size {
   require -original.size <= shift <= read.size
   claim is_start_of_run(original, read, shift, result) and result <= max(max(0, -shift), end)
 

@@ -128,7 +128,7 @@ pub fn tally(sorted: [Reading]) -> List<Tally> {
     var end = start + 1
     while end < sorted.size and sorted[end].sequence == sequence { end += 1 }
     rows = sorted[start..end]
-    count = rows.sum(row => row.count)
+    count = total_count(rows)
     proof run_has_every_copy(sorted, start, end)
     if count > 0 { tallies.push(Tally { sequence, count, rows }) }
     start = end
@@ -136,6 +136,15 @@ pub fn tally(sorted: [Reading]) -> List<Tally> {
 
   tallies.sort_by_int(found => -found.count)
   tallies
+}
+
+fn total_count(rows: [Reading]) -> Count {
+  proved require rows.sum(row => row.count) <= Int.max_value()
+  claim result == rows.sum(row => row.count)
+
+  var total = 0
+  for reading in rows { total += reading.count }
+  total
 }
 
 // In sorted rows, a sequence has no copies before its run or after it.

@@ -79,6 +79,7 @@ fn splice_of(
   right: Size,
   min_part: PartSize,
 ) -> Splice? {
+  proved require max(at, max(left, right)) < variants.size
   claim if result is some(splice) and variants[at].is_original() {
     is_true_splice(variants, splice)
   }

@@ -42,8 +42,8 @@ pub type CommonerOriginals {
   pub readonly index: Index,
   pub readonly size: Size,
   pub readonly passed: Size,
-}
-  claim @size <= @passed and @index.has_ids_below(@passed)
+} where size <= passed
+  claim @index.has_ids_below(@passed)
 
 // Whether no original that has been passed is missing from the index.
 pub spec fn CommonerOriginals.is_complete(self, variants: [Variant]) -> Bool {
@@ -65,7 +65,8 @@ pub fn CommonerOriginals.add_those_above(edit self, count: Count, variants: [Var
   claim @is_complete(variants) and (@passed == variants.size or variants[@passed].count <= count)
 
   while variants.get(@passed) is some(variant) and variant.count > count {
-    invariant @size <= @passed and @index.has_ids_below(@passed) and @is_complete(variants)
+    invariant @size <= @passed
+    invariant @index.has_ids_below(@passed) and @is_complete(variants)
 
     if variant.is_original() {
       prove every at in 0..@passed {
@@ -84,7 +85,7 @@ pub fn CommonerOriginals.add_those_above(edit self, count: Count, variants: [Var
 }
 
 proof fn symbols_tell_apart(a: Str, b: Str) {
-  require a != b
+  require a != b, max(a.size, b.size) <= Size.max_items()
   claim a.char_list() != b.char_list()
 
   utf8_back(a, b)
