@@ -19,7 +19,7 @@ pub type Trie {
     },
   ],
 }
-  claim is_well_formed(@symbols, @nodes)
+  claim is_well_formed(@symbols, @nodes) and is_tree(@nodes)
 
 // A node stands for the first `depth` symbols of the key at `key_at`. It has an id if those symbols
 // are a whole key. Below the root, `oldest_id` is the first key's that started with them.
@@ -226,8 +226,11 @@ pub fn Trie.search(self, query: [Char], budget: Budget, edit found: List<Size>) 
     @is_at(table, 0, key) or not band.is_within(key, query, budget)
   }
 
-  loop {
-    decreases @work_below(at) + @work_left(waiting)
+  // No node is visited twice, so the search always returns from inside this loop.
+  spec var seen = range_list(0, @nodes.size).map(_ => false)
+  for visits in 0..@nodes.size {
+    invariant seen.count(is_seen => is_seen) == visits
+    invariant @is_frontier(seen, nodes_of(waiting) + [at])
     invariant at < @nodes.size and table.query == query and table.budget == budget
     invariant @are_in_order(waiting, @nodes[at].depth)
     invariant every key: List<Char>, id: Size {
@@ -247,7 +250,10 @@ pub fn Trie.search(self, query: [Char], budget: Budget, edit found: List<Size>) 
       if @has(key, id) and @is_at(table, at, key) and key.size == node.depth { found.has(id) }
     }
 
+    spec before = waiting
     @add_branches(at, table, edit waiting)
+    proof frontier_moves_on(self, seen, nodes_of(before), at, nodes_of(waiting))
+    spec seen = seen.with_item_at(at, true)
     at = @next_in_reach(edit waiting, edit table) else return
   }
 }
@@ -256,7 +262,7 @@ pub fn Trie.search(self, query: [Char], budget: Budget, edit found: List<Size>) 
 inline fn Trie.add_branches(self, at: Size, table: Table, edit waiting: List<Branch>) {
   proved require at < @nodes.size and @are_in_order(waiting, @nodes[at].depth)
   claim @are_in_order(waiting, @symbols.size)
-  claim @work_left(waiting) < @work_left(old waiting) + @work_below(at)
+  claim adds_children(nodes_of(old waiting), nodes_of(waiting), @nodes[at].edges)
   claim every key: List<Char> {
     if @is_waiting(table, old waiting, key) { @is_waiting(table, waiting, key) }
   }
@@ -271,7 +277,7 @@ inline fn Trie.add_branches(self, at: Size, table: Table, edit waiting: List<Bra
   promising = table.symbols_that_could_follow(node.depth)
   for done, edge in node.edges {
     invariant @are_in_order(waiting, node.depth) and (old waiting).is_prefix_of(waiting)
-    invariant @work_left(waiting) < @work_left(old waiting) + @work_through(at, done)
+    invariant adds_children(nodes_of(old waiting), nodes_of(waiting), node.edges[..done])
     invariant every earlier in node.edges[..done] {
       if has_bit(promising, earlier.symbol) {
         waiting.has(Branch { edge: earlier, start: node.depth })
@@ -301,7 +307,7 @@ inline fn Trie.next_in_reach(self, edit waiting: List<Branch>, edit table: Table
   claim if result is some(at) {
     at < @nodes.size
       and @are_in_order(waiting, @nodes[at].depth)
-      and @work_below(at) + @work_left(waiting) <= @work_left(old waiting)
+      and (nodes_of(waiting) + [at]).is_prefix_of(nodes_of(old waiting))
   }
 
   claim every key: List<Char> {
@@ -312,8 +318,7 @@ inline fn Trie.next_in_reach(self, edit waiting: List<Branch>, edit table: Table
 
   while waiting.pop() is some(branch) {
     invariant table.query == old table.query and table.budget == old table.budget
-    invariant @are_in_order(waiting, @symbols.size)
-      and @work_left(waiting) <= @work_left(old waiting)
+    invariant @are_in_order(waiting, @symbols.size) and waiting.is_prefix_of(old waiting)
     invariant every key: List<Char> {
       if @is_waiting(old table, old waiting, key) { @is_waiting(table, waiting, key) }
     }

@@ -17,6 +17,17 @@ spec fn is_well_formed(symbols: [Char], nodes: [Node]) -> Bool {
     }
 }
 
+// No two edges lead to the same node.
+spec fn is_tree(nodes: [Node]) -> Bool {
+  every a, first in nodes {
+    every b, second in nodes {
+      every i, one in first.edges {
+        every j, other in second.edges { one.node != other.node or a == b and i == j }
+      }
+    }
+  }
+}
+
 spec fn extends(symbols: [Char], parent: Node, symbol: Char, child: Node) -> Bool {
   child.parent_depth == parent.depth
     and parent.depth < child.depth
@@ -106,6 +117,7 @@ spec fn is_split(symbols: [Char], before: [Node], after: [Node], at: Int, depth:
 proof fn split_is_well_formed(symbols: [Char], before: [Node], after: [Node], at: Int, depth: Int) {
   require is_split(symbols, before, after, at, depth)
   claim is_well_formed(symbols, after)
+  claim if is_tree(before) { is_tree(after) }
 }
 
 proof fn stop_after_split(
@@ -167,7 +179,7 @@ spec fn has_new_leaf(before: Trie, symbols: [Char], nodes: [Node], at: Int, key:
 
 proof fn leaf_is_well_formed(before: Trie, symbols: [Char], nodes: [Node], at: Int, key: [Char]) {
   require has_new_leaf(before, symbols, nodes, at, key)
-  claim is_well_formed(symbols, nodes)
+  claim is_well_formed(symbols, nodes) and is_tree(nodes)
 }
 
 proof fn stop_after_leaf(
@@ -242,22 +254,37 @@ proof fn takes_an_edge(trie: Trie, table: Table, at: Int, key: [Char], id: Int) 
     and trie.leads_to(edge.node, key)
 }
 
-// The number of nodes from this one down, by way of its first few edges.
-spec fn Trie.work_through(self, at: Int, edges: Int) -> Int {
-  decreases (if 0 <= at < @nodes.size { @symbols.size - @nodes[at].depth } else { 0 }, edges)
-  claim result >= 1
+spec fn nodes_of(branches: [Branch]) -> [Int] { branches.map(branch => Int(branch.edge.node)) }
 
-  if not (0 <= at < @nodes.size and 0 < edges <= @nodes[at].edges.size) { return 1 }
-  child = @nodes[at].edges[edges - 1].node
-  @work_through(at, edges - 1) + @work_through(child, @nodes[child].edges.size)
+spec fn has_no_repeats(items: [Int], from: Int) -> Bool {
+  every j in 0..items.size {
+    every i in 0..j { i < from or items[i] != items[j] }
+  }
 }
 
-spec fn Trie.work_below(self, at: Int) -> Int {
-  if 0 <= at < @nodes.size { @work_through(at, @nodes[at].edges.size) } else { 1 }
+// Whether the nodes that are `pending` haven't been seen, and were each reached once, from one that
+// has.
+spec fn Trie.is_frontier(self, seen: [Bool], pending: [Int]) -> Bool {
+  seen.size == @nodes.size
+    and has_no_repeats(pending, 0)
+    and (every at in pending { 0 <= at < seen.size and not seen[at] })
+    and every at, node in @nodes {
+      every edge in node.edges { seen[at] or not (seen[edge.node] or pending.has(edge.node)) }
+    }
 }
 
-spec fn Trie.work_left(self, waiting: [Branch]) -> Int {
-  claim result >= 0
+spec fn adds_children(before: [Int], after: [Int], edges: [Edge]) -> Bool {
+  before.is_prefix_of(after)
+    and has_no_repeats(after, before.size)
+    and every i in before.size..after.size {
+      any edge in edges { edge.node == after[i] }
+    }
+}
 
-  waiting.sum(branch => @work_below(branch.edge.node))
+proof fn frontier_moves_on(trie: Trie, seen: [Bool], before: [Int], at: Int, after: [Int]) {
+  require trie.is_frontier(seen, before + [at]), 0 <= at < trie.nodes.size
+  require adds_children(before, after, trie.nodes[at].edges)
+  claim not seen[at] and trie.is_frontier(seen.with_item_at(at, true), after)
+
+  prove (before + [at])[before.size] == at
 }
