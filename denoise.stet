@@ -93,6 +93,12 @@ pub fn fold(readings: [Reading], options: Options) -> Outcome fails Problem {
     every splice in result.splices { splicing.is_true_splice(result.variants, splice) }
   }
 
+  claim if succeeds {
+    splicing.are_in_order(result.splices) and every splice in result.splices {
+      splicing.has_long_parts(result.variants, splice, options)
+    }
+  }
+
   sorted = input.in_standard_order(readings)
   input.check(sorted)
   variants = folding.fold(input.tally(sorted), options)
@@ -195,6 +201,11 @@ pub fn confidence_from_chance(chance: Chance) -> Confidence {
 
 // Returns the scores in a FASTQ record's quality line, or none if it has anything but ! to ~.
 pub fn confidence_from_fastq(line: Str) -> List<Confidence>? {
+  claim (result is none) == any byte in line.bytes { byte < 33 or byte > 126 }
+  claim if result is some(scores) {
+    scores.size == line.size and every at, score in scores { score == line[at] - 33 }
+  }
+
   if not line.bytes.all(byte => byte is '!'..='~') { return none }
   line.bytes.map(byte => byte - '!')
 }

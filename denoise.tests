@@ -156,5 +156,13 @@ test "a part that chance could match is too short, unless the caller says otherw
 expect [0.0, 0.5, 0.9, 0.98, 0.999, 1.0].map(chance => confidence_from_chance(chance))
   == [0, 3, 10, 17, 30, 255]
 
+test "a score comes back from its own chance, and from any that's nearer to it than to the next" {
+  offset = each(-0.45, 0.0, 0.45)
+  for score in 1..=120 {
+    chance = 1.0 - F64(10.0).pow((F64(score) + offset) / -10.0)
+    expect confidence_from_chance(chance) == score
+  }
+}
+
 expect confidence_from_fastq("!+I~") is some(scores) and scores == [0, 10, 40, 93]
 expect confidence_from_fastq("II I") is none and confidence_from_fastq("IIé") is none

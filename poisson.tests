@@ -32,3 +32,25 @@ test "one more copy is always less likely" {
     expect tail_given_one(count + 1, mean) < tail_given_one(count, mean)
   }
 }
+
+test "more expected copies never make a count less likely, by either method" {
+  count = each(2, 30, 5000, 1_000_000, 1_000_001, 1 << 40)
+  spread = F64(count).sqrt()
+  var last = 0.0
+  for step in -60..=60 {
+    mean = F64(count) + spread * F64(step) / 10.0
+    if mean <= 0.0 { continue }
+    tail = tail_given_one(count, mean)
+    expect last <= tail <= 1.0
+    last = tail
+  }
+
+  expect last > 0.999
+}
+
+test "a sum isn't cut short where its terms fall most slowly" {
+  for count in 2..200 {
+    mean = F64(count)
+    expect is_close(tail_given_one(count, mean.nextafter(0.0)), tail_given_one(count, mean))
+  }
+}

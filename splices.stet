@@ -35,13 +35,30 @@ spec fn is_joined(whole: [Char], left: [Char], right: [Char], cut: Int) -> Bool 
     and whole == left[..cut] + right[right.size - rest..]
 }
 
+// Whether both parts are as long as the caller asked for.
+pub spec fn has_long_parts(variants: [Variant], splice: Splice, options: Options) -> Bool {
+  least = options.min_splice_part else 1
+  splice.variant < variants.size
+    and least <= splice.cut <= variants[splice.variant].sequence.char_list().size - least
+}
+
+pub spec fn are_in_order(splices: [Splice]) -> Bool {
+  every j in 0..splices.size {
+    every i in 0..j { splices[i].variant < splices[j].variant }
+  }
+}
+
 // The variants have to come commonest first.
 pub fn find(variants: [Variant], options: Options) -> List<Splice> {
   proved require are_distinct(variants)
   claim every splice in result { is_true_splice(variants, splice) }
+  claim are_in_order(result)
+    and every splice in result { has_long_parts(variants, splice, options) }
 
   var splices = List<Splice>(), commoner = CommonerOriginals()
   for at, variant in variants {
+    invariant are_in_order(splices) and every splice in splices { splice.variant < at }
+
     if not variant.is_original() { continue }
     commoner.add_those_above(variant.count, variants)
     symbols = variant.sequence.char_list()

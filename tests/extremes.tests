@@ -68,3 +68,23 @@ test "odds that are too large for a float are no trouble either" {
     denoise.fold([original, Reading { sequence: "A".repeat(400), count: 8 }], options).variants[1]
   expect variant.parent == 0 and variant.expected == F64.infinity() and variant.p_value == 1.0
 }
+
+type Symbols = List<Bool> where it.size <= 6
+data Row { symbols: Symbols, count: denoise.Count, score: u8? }
+type Rows = List<Row> where it.size <= 12
+
+test "the statistics make sense for any options, counts and scores" (rows: Rows, options: Options) {
+  readings = rows.map(row => Reading {
+    sequence: row.symbols.map(is_a => if is_a { "A" } else { "C" }).join(""),
+    count: row.count / rows.size,
+    confidence: if row.score is some(score) { List.filled(row.symbols.size, score) } else { [] },
+  })
+
+  for variant in denoise.fold(readings, options).variants {
+    expect variant.expected >= 0.0 and 0.0 <= variant.p_value <= 1.0
+
+    // No more copies than errors explain is no surprise, and vastly more always is.
+    if F64(variant.count) <= variant.expected { expect variant.p_value >= 0.49 }
+    if F64(variant.count) > 100.0 + 2.0 * variant.expected { expect variant.p_value < 1e-30 }
+  }
+}
