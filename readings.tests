@@ -29,3 +29,8 @@ test "the total has to fit an Int" {
   check([row("A", Int.max_value() - 1), row("B", 1)])
   expect check([row("A", Int.max_value()), row("B", 1)]) fails :total_too_large
 }
+
+test "each problem says what's wrong" {
+  expect "{Problem.confidence_does_not_fit("AC")}" == "AC needs one score for each symbol, or none"
+  expect "{Problem.total_too_large}" == "the counts add up to more than 9223372036854775807"
+}

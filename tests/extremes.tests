@@ -1,6 +1,7 @@
-// Folds readings whose odds are far outside the range of an F64.
+// Folds readings that strain floats: their odds are far out of range, or are rounded many times.
 
 import denoise { Options, Reading }
+import random
 import ../helpers { is_close }
 
 // Replaces every `step`th symbol with one that no other sequence has.
@@ -87,4 +88,24 @@ test "the statistics make sense for any options, counts and scores" (rows: Rows,
     if F64(variant.count) <= variant.expected { expect variant.p_value >= 0.49 }
     if F64(variant.count) > 100.0 + 2.0 * variant.expected { expect variant.p_value < 1e-30 }
   }
+}
+
+test "long parents tie too, though rounding has had longer to pile up" (seed: u64) {
+  // A sequence that reads the same backward is explained equally by a parent and its mirror image.
+  var rng = random.new(seed)
+  half = List.filled_by(60, _ => if rng.chance(0.9) { "A" } else { "C" })
+  variant = half + half.reversed()
+  var parent = copy variant
+  for _ in 0..8 {
+    parent.insert(rng.below(40), if rng.chance(0.5) { "A" } else { "G" })
+  }
+
+  readings = [
+    Reading { sequence: parent.join(""), count: 9 },
+    Reading { sequence: parent.reversed().join(""), count: 9 },
+    Reading { sequence: variant.join("") },
+  ]
+
+  options = Options { error_rate: 0.03, alphabet_size: 4, indel_rate: 0.07, max_distance: 14 }
+  expect denoise.fold(readings, options).variants.last()?.parent == 0
 }
