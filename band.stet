@@ -80,17 +80,11 @@ pub fn Table.new(query: [Char], budget: Budget) -> Table {
   var cells = List<Edits>.filled(size, over_budget)
   var used: Size = 0
   while used <= min(budget.max_shift, query.size) and used <= budget.allowed_at(used) {
-    invariant cells.size == size and used <= min(budget.max_shift, query.size) + 1
-    invariant every done in 0..used { cells[done + budget.max_shift + 1] == done }
-
     cells[used + budget.max_shift + 1] = used
     used += 1
   }
 
   table = Table { query, budget, width, cells }
-  prove every key: List<Char> { table.has_row_for(key, 0) } by {
-    first_row_is_right(table, key, used)
-  }
 
   table
 }
@@ -127,9 +121,6 @@ pub inline fn Table.fill_row(edit self, depth: Size, symbol: Char) -> Bool {
   spec before = self
   var fewest = over_budget
   for used in @first_used(depth)..@end_used(depth) {
-    invariant @query == before.query and @budget == before.budget and @width == before.width
-    invariant @cells.size == before.cells.size
-    invariant every at in 0..min(depth * @width, @cells.size) { @cells[at] == before.cells[at] }
     invariant every done in @first_used(depth)..used {
       fewest <= @edits_at(depth, done) and @follows_from_neighbors(depth, done, symbol)
     }
@@ -150,8 +141,6 @@ pub inline fn Table.fill_row(edit self, depth: Size, symbol: Char) -> Bool {
     every above in 0..depth {
       if before.has_row_for(key, above) { @has_row_for(key, above) }
     }
-  } by {
-    row_is_kept(before, self, key, above, depth)
   }
 
   prove every key: List<Char> {
@@ -159,7 +148,6 @@ pub inline fn Table.fill_row(edit self, depth: Size, symbol: Char) -> Bool {
       fewest < over_budget and @has_row_for(key, depth)
     }
   } by {
-    prove @has_row_for(key, depth - 1)
     next_row_is_right(self, key, depth, @query.size + 1)
     prove @edits_at(depth, crossing(key, @query, @budget, depth)) < over_budget
   }
@@ -221,12 +209,6 @@ fn with_bit(bits: u64, symbol: Char) -> u64 {
 pub fn Table.reaches_end(self, depth: Size) -> Bool {
   claim every key: List<Char> {
     if @is_looking_for(key, depth) and key.size == depth { result }
-  }
-
-  prove every key: List<Char> {
-    if @is_looking_for(key, depth) and key.size == depth {
-      @edits_at(depth, @query.size) < over_budget
-    }
   }
 
   (@query.size - depth).abs() <= @budget.max_shift

@@ -148,9 +148,7 @@ pub fn Outcome.corrections(self) -> Map<Text, Text> {
   claim if judged.are_distinct(@variants) { has_corrections(result, @variants, @variants.size) }
 
   var parents = Map<Text, Text>()
-  for done, variant in @variants {
-    invariant if judged.are_distinct(@variants) { has_corrections(parents, @variants, done) }
-
+  for variant in @variants {
     if variant.parent is some(at) { parents[variant.sequence] = @variants[at].sequence }
   }
 

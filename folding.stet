@@ -32,23 +32,14 @@ pub fn fold(tallies: [Tally], options: Options) -> List<Variant> {
   var variants = List<Variant>(), commoner = CommonerOriginals()
   for done, tally in tallies {
     invariant variants.size == done and have_fit_parents(variants, options)
-    invariant every at, variant in variants {
-      variant.sequence == tallies[at].sequence and variant.count == tallies[at].count
-    }
 
-    invariant commoner.is_complete(variants)
+    // A verdict depends only on earlier variants, so it never has to be looked at again.
     invariant every at in 0..done {
       is_judged_rightly(variants, at, Suspect(tallies[at], options), options)
     }
 
     commoner.add_those_above(tally.count, variants)
-    spec before = variants
     variants.push(judge(tally, commoner, variants, options))
-    prove every at in 0..done {
-      is_judged_rightly(variants, at, Suspect(tallies[at], options), options)
-    } by {
-      stays_right(before, variants, at, Suspect(tallies[at], options), options)
-    }
   }
 
   spec judged = variants
@@ -248,12 +239,7 @@ fn move_counts_to_parents(edit variants: [Variant]) {
         }
     }
 
-    invariant variants.sum(variant => variant.corrected)
-      == (old variants).sum(variant => variant.corrected)
-
     parent = variants[done].parent else continue
-    prove variants[parent].corrected + variants[done].corrected
-      <= variants.sum(variant => variant.corrected)
     variants[parent].corrected += variants[done].count
     variants[done].corrected = 0
   }

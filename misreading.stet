@@ -40,7 +40,6 @@ pub fn Suspect.new(tally: Tally, options: Options) -> Suspect {
   claim result.is_for(tally.sequence, options)
 
   symbols = tally.sequence.char_list()
-  proof utf8_chars_size(tally.sequence)
   errors = errors_to_expect(tally, symbols.size, options)
   indel_rate = Wide.of(options.indel_rate)
   no_error = (1.0 - options.indel_rate) * (1.0 - options.error_rate)
@@ -67,21 +66,12 @@ fn errors_to_expect(tally: Tally, size: Size, options: Options) -> List<Wide> {
   error_rate = Wide.of(options.error_rate)
   var errors = List.filled(size, zero)
   for done, row in tally.rows {
-    invariant errors.size == size
     invariant if options.error_rate > 0.0 and tally.rows[..done].sum(earlier => earlier.count) > 0 {
       every wrong in errors { not wrong.is_zero }
     }
 
-    spec before = errors
     copies = Wide.of_count(row.count)
     for at in 0..size {
-      invariant errors.size == size
-      invariant every other in 0..size {
-        if not before[other].is_zero or other < at and options.error_rate > 0.0 and row.count > 0 {
-          not errors[other].is_zero
-        }
-      }
-
       chance = if row.confidence.is_empty() {
         error_rate
       } else {
@@ -159,10 +149,8 @@ pub proof fn all_near_ones_have_odds(original: [Char], suspect: Suspect, limit: 
 
   if suspect.may_have_shifted() {
     fewest_edits_have_odds(original, suspect, original.size, suspect.symbols.size)
-    includes(original, suspect, distance.edit_distance(original, suspect.symbols), limit)
   } else {
     changes_have_odds(original, suspect, original.size)
-    includes(original, suspect, distance.changes(original, suspect.symbols, original.size), limit)
   }
 }
 

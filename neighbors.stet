@@ -40,13 +40,6 @@ pub fn Index.add(edit self, symbols: [Char], id: Size) {
   @forward.add(symbols, id)
   @backward.add(symbols.reversed(), id)
   @longest = max(@longest, symbols.size)
-  prove every other: List<Char>, other_id: Size {
-    if other != symbols and (old self).has(other, other_id) { @has(other, other_id) }
-  } by {
-    prove other.reversed().reversed() == other
-    prove other.reversed() != symbols.reversed()
-    prove @backward.has(other.reversed(), other_id)
-  }
 }
 
 // These return the id of the sequence that shares the most of the query's start, or of its end. Of
@@ -113,7 +106,6 @@ pub fn Index.near(self, query: [Char], options: Options) -> List<Size> {
       }
     } by {
       one_side_finds_it(key, query, from_start, from_end, options.indel_rate > 0.0)
-      prove @backward.has(key.reversed(), id)
     }
   } else {
     prove every key: List<Char>, id: Size {

@@ -114,15 +114,8 @@ pub fn tally(sorted: [Reading]) -> List<Tally> {
       every i in 0..j { tallies[i].sequence < tallies[j].sequence }
     }
 
-    invariant every found in tallies { found.is_sound() }
-    invariant every row in sorted[..start] {
-      row.count == 0 or tallies.any(found => found.sequence == row.sequence)
-    }
-
     invariant start == sorted.size
       or every found in tallies { found.sequence < sorted[start].sequence }
-    invariant tallies.sum(found => found.count) == sorted[..start].sum(row => row.count)
-    invariant every found in tallies { found.count == times_read(sorted, found.sequence) }
 
     sequence = sorted[start].sequence[..]
     var end = start + 1

@@ -79,7 +79,6 @@ fn beyond_chance(originals: Size, options: Options) -> PartSize {
   var size: PartSize = 1, rest = rarity_of_chance_match * originals - 1
   while rest >= options.alphabet_size {
     decreases rest
-    invariant size + rest <= rarity_of_chance_match * originals
 
     size += 1
     rest /= options.alphabet_size

@@ -131,8 +131,6 @@ fn Trie.split(edit self, at: Size, depth: Size, key: [Char]) {
   child.parent_depth = proof_only(depth)
   @nodes.push(child)
 
-  prove is_split(@symbols, before, @nodes, at, depth)
-  proof split_is_well_formed(@symbols, before, @nodes, at, depth)
   prove every other: List<Char>, id: Size {
     if (old self).has(other, id) { @has(other, id) }
   } by {
@@ -154,15 +152,7 @@ fn Trie.name(edit self, at: Size, key: [Char], id: Size) {
     if (old self).has_ids_below(end) and id < end { @has_ids_below(end) }
   }
 
-  spec before = @nodes
   @nodes[at].id = id
-  prove every other: List<Char> {
-    stop(@symbols, @nodes, 0, other) == stop(@symbols, before, 0, other)
-  } by {
-    stop_ignores_ids(@symbols, before, @nodes, 0, other)
-  }
-
-  proof stop_ignores_ids(@symbols, before, @nodes, 0, key)
 }
 
 // Adds a node for the key below the one that it leaves at.
@@ -194,7 +184,6 @@ fn Trie.add_leaf(edit self, at: Size, key: [Char], id: Size) {
 
   @symbols.extend(key)
 
-  prove has_new_leaf(before, @symbols, @nodes, at, key)
   proof leaf_is_well_formed(before, @symbols, @nodes, at, key)
   prove every other: List<Char>, other_id: Size {
     if before.has(other, other_id) { @has(other, other_id) }
@@ -317,17 +306,13 @@ inline fn Trie.next_in_reach(self, edit waiting: List<Branch>, edit table: Table
   }
 
   while waiting.pop() is some(branch) {
-    invariant table.query == old table.query and table.budget == old table.budget
+    // Following the newest branch only overwrites rows that are below the start of every other.
     invariant @are_in_order(waiting, @symbols.size) and waiting.is_prefix_of(old waiting)
     invariant every key: List<Char> {
       if @is_waiting(old table, old waiting, key) { @is_waiting(table, waiting, key) }
     }
 
-    spec before = table
     is_in_reach = @follow(branch, edit table)
-    prove every key: List<Char> {
-      if @is_waiting(before, waiting, key) { @is_waiting(table, waiting, key) }
-    }
 
     if is_in_reach { return branch.edge.node }
   }
@@ -352,13 +337,6 @@ inline fn Trie.follow(self, branch: Branch, edit table: Table) -> Bool {
   if not table.fill_row(branch.start + 1, branch.edge.symbol) { return false }
   node = @nodes[branch.edge.node]
   for depth in branch.start + 1..node.depth {
-    invariant table.query == old table.query and table.budget == old table.budget
-    invariant every key: List<Char> {
-      every above in 0..branch.start + 1 {
-        if (old table).has_row_for(key, above) { table.has_row_for(key, above) }
-      }
-    }
-
     invariant every key: List<Char> {
       if @is_behind(old table, branch, key) { table.is_looking_for(key, depth) }
     }

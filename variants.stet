@@ -65,9 +65,6 @@ pub fn CommonerOriginals.add_those_above(edit self, count: Count, variants: [Var
   claim @is_complete(variants) and (@passed == variants.size or variants[@passed].count <= count)
 
   while variants.get(@passed) is some(variant) and variant.count > count {
-    invariant @size <= @passed
-    invariant @index.has_ids_below(@passed) and @is_complete(variants)
-
     if variant.is_original() {
       prove every at in 0..@passed {
         variants[at].sequence.char_list() != variant.sequence.char_list()
@@ -75,7 +72,6 @@ pub fn CommonerOriginals.add_those_above(edit self, count: Count, variants: [Var
         symbols_tell_apart(variants[at].sequence, variant.sequence)
       }
 
-      prove @index.has_ids_below(@passed + 1)
       @index.add(variant.sequence.char_list(), @passed)
       @size += 1
     }

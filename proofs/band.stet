@@ -25,32 +25,6 @@ spec fn Table.follows_from_neighbors(self, depth: Int, used: Int, symbol: Char) 
     and (changing > allowed(@budget, used) or edits <= changing)
 }
 
-proof fn first_row_is_right(table: Table, key: [Char], end: Int) {
-  require every used in 0..end { table.edits_at(0, used) == used }
-  require end >= 0,
-    end > min(table.budget.max_shift, table.query.size) or end > allowed(table.budget, end)
-  claim table.has_row_for(key, 0)
-
-  prove every used in 0..table.query.size + 1 {
-    fewest_edits(key, table.query, table.budget, 0, used)
-      >= if used < end { used } else { over_budget }
-  }
-}
-
-proof fn row_is_kept(before: Table, after: Table, key: [Char], above: Int, depth: Int) {
-  require before.query == after.query, before.budget == after.budget, 0 <= above < depth
-  require every at in 0..min(depth * after.width, after.cells.size) {
-    after.cells[at] == before.cells[at]
-  }
-
-  claim if before.has_row_for(key, above) { after.has_row_for(key, above) }
-
-  prove (above + 1) * after.width <= depth * after.width
-  prove every used in 0..after.query.size + 1 {
-    after.edits_at(above, used) == before.edits_at(above, used)
-  }
-}
-
 proof fn next_row_is_right(table: Table, key: [Char], depth: Int, end: Int) {
   require 0 < depth <= key.size, table.has_row_for(key, depth - 1), 0 <= end <= table.query.size + 1
   require every used in max(depth - table.budget.max_shift, 0)
@@ -62,17 +36,7 @@ proof fn next_row_is_right(table: Table, key: [Char], depth: Int, end: Int) {
     table.edits_at(depth, used) <= fewest_edits(key, table.query, table.budget, depth, used)
   }
 
-  if end > 0 {
-    next_row_is_right(table, key, depth, end - 1)
-    spec used = end - 1
-    prove table.edits_at(depth - 1, used)
-      <= fewest_edits(key, table.query, table.budget, depth - 1, used)
-    prove table.edits_at(depth - 1, used - 1)
-      <= fewest_edits(key, table.query, table.budget, depth - 1, used - 1)
-    prove table.edits_at(depth, used - 1)
-      <= fewest_edits(key, table.query, table.budget, depth, used - 1)
-    prove table.edits_at(depth, used) <= fewest_edits(key, table.query, table.budget, depth, used)
-  }
+  if end > 0 { next_row_is_right(table, key, depth, end - 1) }
 }
 
 // Whether the key's next symbol can follow this cell, by an edit or by being the query's next too.

@@ -22,9 +22,6 @@ proof fn right_verdict_does_no_harm(
       suspect,
       options.max_distance,
     )
-    spec shares =
-      variants[..at].map(source => share_of(source, suspect, variant.count, options.max_distance))
-    prove fit < at and not shares[fit].is_zero
   }
 }
 
@@ -38,10 +35,4 @@ proof fn stays_right(
   require is_judged_rightly(before, at, suspect, options), at < after.size
   require differ_only_in_corrected(after[..at + 1], before[..at + 1])
   claim is_judged_rightly(after, at, suspect, options)
-
-  spec count = before[at].count
-  prove identical(
-    after[..at].map(source => share_of(source, suspect, count, options.max_distance)),
-    before[..at].map(source => share_of(source, suspect, count, options.max_distance)),
-  )
 }

@@ -150,11 +150,3 @@ proof fn changes_have_odds(original: [Char], suspect: Suspect, i: Int) {
 
   if i > 0 { changes_have_odds(original, suspect, i - 1) }
 }
-
-proof fn includes(original: [Char], suspect: Suspect, errors: Int, limit: Int) {
-  require 0 <= errors <= limit
-  require not odds_of_start(original, suspect, errors, original.size, suspect.symbols.size).is_zero
-  claim not odds_within(original, suspect, limit).is_zero
-
-  if errors < limit { includes(original, suspect, errors, limit - 1) }
-}

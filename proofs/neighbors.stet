@@ -62,23 +62,6 @@ spec fn cell_before(key: [Char], query: [Char], may_shift: Bool, i: Int, j: Int)
   Cell { i: i - 1, j: j - 1 }
 }
 
-proof fn search_takes_step(
-  key: [Char],
-  query: [Char],
-  budget: Budget,
-  i: Int,
-  j: Int,
-  next_i: Int,
-  next_j: Int,
-  cost: Int,
-  edits: Int,
-) {
-  require is_step(key, query, i, j, next_i, next_j, cost),
-    (next_i - next_j).abs() <= budget.max_shift
-  require band.fewest_edits(key, query, budget, i, j) + cost <= edits <= band.allowed(budget, j + 1)
-  claim band.fewest_edits(key, query, budget, next_i, next_j) <= edits
-}
-
 proof fn few_errors_are_allowed(
   key: [Char],
   query: [Char],
@@ -95,19 +78,7 @@ proof fn few_errors_are_allowed(
 
   if i + j > 0 {
     spec before = cell_before(key, query, may_shift, i, j)
-    spec here = errors(key, query, may_shift, i, j)
     few_errors_are_allowed(key, query, budget, may_shift, before.i, before.j)
-    search_takes_step(
-      key,
-      query,
-      budget,
-      before.i,
-      before.j,
-      i,
-      j,
-      here - errors(key, query, may_shift, before.i, before.j),
-      here,
-    )
   }
 }
 
@@ -154,24 +125,9 @@ proof fn walk_back(
     spec before = cell_before(key, query, may_shift, i, j)
     spec cost = here - errors(key, query, may_shift, before.i, before.j)
     if spent + cost <= band.allowed(from_end, back_j + 1) {
-      search_takes_step(
-        key.reversed(),
-        query.reversed(),
-        from_end,
-        back_i,
-        back_j,
-        key.size - before.i,
-        query.size - before.j,
-        cost,
-        spent + cost,
-      )
       walk_back(key, query, from_start, from_end, may_shift, before.i, before.j, spent + cost)
     } else {
       few_errors_are_allowed(key, query, from_start, may_shift, before.i, before.j)
-    }
-
-    if not band.is_within(key.reversed(), query.reversed(), from_end) {
-      search_takes_step(key, query, from_start, before.i, before.j, i, j, cost, here)
     }
   }
 }

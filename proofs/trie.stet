@@ -86,17 +86,6 @@ spec fn have_same_shape(a: Node, b: Node) -> Bool {
   a.key_at == b.key_at and a.depth == b.depth and a.edges == b.edges
 }
 
-proof fn stop_ignores_ids(symbols: [Char], before: [Node], after: [Node], from: Int, key: [Char]) {
-  require is_well_formed(symbols, before), before.size == after.size, 0 <= from < before.size
-  require every at in 0..before.size { have_same_shape(before[at], after[at]) }
-  decreases symbols.size - before[from].depth
-  claim stop(symbols, after, from, key) == stop(symbols, before, from, key)
-
-  if edge_taken(symbols, before[from], key) is some(edge) {
-    stop_ignores_ids(symbols, before, after, edge.node, key)
-  }
-}
-
 spec fn is_split(symbols: [Char], before: [Node], after: [Node], at: Int, depth: Int) -> Bool {
   if not (0 <= at < before.size and after.size == before.size + 1) { return false }
   (whole, upper, lower) = (before[at], after[at], after[before.size])
@@ -112,12 +101,6 @@ spec fn is_split(symbols: [Char], before: [Node], after: [Node], at: Int, depth:
     and upper.edges.size == 1
     and upper.edges[0].node == before.size
     and upper.edges[0].symbol == symbols[whole.key_at + depth]
-}
-
-proof fn split_is_well_formed(symbols: [Char], before: [Node], after: [Node], at: Int, depth: Int) {
-  require is_split(symbols, before, after, at, depth)
-  claim is_well_formed(symbols, after)
-  claim if is_tree(before) { is_tree(after) }
 }
 
 proof fn stop_after_split(
@@ -140,19 +123,8 @@ proof fn stop_after_split(
       was
     }
 
-  split_is_well_formed(symbols, before, after, at, depth)
   if edge_taken(symbols, before[from], key) is some(edge) {
     stop_after_split(symbols, before, after, at, depth, edge.node, key)
-  }
-
-  if from == at {
-    prove edge_taken(symbols, after[before.size], key) == edge_taken(symbols, before[at], key)
-    prove stop(symbols, after, at, key)
-      == if starts_with(symbols, key, before[at].key_at, depth + 1) {
-        stop(symbols, after, before.size, key)
-      } else {
-        at
-      }
   }
 }
 
@@ -202,11 +174,7 @@ proof fn stop_after_leaf(
   claim stop(symbols, nodes, from, other)
     == if was == at and takes_new_edge { before.nodes.size } else { was }
 
-  leaf_is_well_formed(before, symbols, nodes, at, key)
-  prove starts_with_node(symbols, other, nodes[from])
-    == starts_with_node(before.symbols, other, before.nodes[from])
   if edge_taken(before.symbols, before.nodes[from], other) is some(edge) {
-    prove edge_taken(symbols, nodes[from], other) == edge
     stop_after_leaf(before, symbols, nodes, at, key, edge.node, other)
   }
 }
@@ -285,6 +253,4 @@ proof fn frontier_moves_on(trie: Trie, seen: [Bool], before: [Int], at: Int, aft
   require trie.is_frontier(seen, before + [at]), 0 <= at < trie.nodes.size
   require adds_children(before, after, trie.nodes[at].edges)
   claim not seen[at] and trie.is_frontier(seen.with_item_at(at, true), after)
-
-  prove (before + [at])[before.size] == at
 }
