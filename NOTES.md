@@ -4,6 +4,7 @@
 - **Can a variant that was read only once be promoted?** Here it can't. Some misreading always turns up once, however unlikely that very one was, so a variant is judged by how often it was repeated. A single reading stands alone only if no commoner original could have been misread as it.
 - **Should a suspected splice lose its count?** Here it's only reported. It stays an original, since taking it out would break the total, and it has two parents to choose from.
 - **Does "more abundant" go by input counts or corrected ones?** Here by input counts, everywhere.
+- **How close do two parents have to be to tie?** Equal odds can round differently, so here a parent ties with the best if it falls short by no more than 1 part in 10^11.
 
 ## What must always hold
 1. No reading is lost or made up: the corrected counts add up exactly to the input counts.
@@ -13,17 +14,18 @@
 5. The order of the input never changes the outcome.
 6. A variant that errors can't explain stands alone, and one that they can explain is folded.
 7. A suspected splice really is the start of one commoner original and the end of another.
+8. No input makes the package panic or run forever.
 
 ## Other rules
 - A symbol is a Unicode code point. Case and accents count, and nothing is normalized.
 - A sequence whose counts add up to 0 is left out of the outcome. The empty sequence is one like any other.
 - `alphabet_size` only sets the odds. Input that has more symbols than that isn't refused.
 - Variants that are equally common never absorb each other, and are listed in the order of their text.
-- Of parents that explain equally many copies, the one that's listed first wins. To allow for rounding, a parent ties with the best if it falls short by no more than 1 part in 10^11.
+- Of parents that explain equally many copies, the one that's listed first wins.
 - A variant's confidence in a symbol is the mean chance of an error over its rows, weighted by their counts. A row with no scores uses `error_rate`.
 - Only the variant's own scores count, and only for changed symbols. A score that's worse than a guess counts as a guess.
 - A variant that no error could have made stands alone, even if `significance` is 0.
-- Odds never round to 0. Expected copies that are too few for an F64 are reported as the smallest F64, and the parent is still chosen by the true amounts.
+- Odds never round to 0. Expected copies that are too few for an F64 are reported as the smallest F64, and too many as infinity. The parent is still chosen by the true amounts.
 - A promoted variant keeps all of its readings, including the few that errors would explain.
 - A splice's sources are the commoner originals that share its longest start and its longest end, or the first listed of those that tie. It isn't a splice if they're the same one, or if either has the whole of it. Both parts have to match exactly.
 - A variant that was absorbed is never reported as a splice, or as the source of one.

@@ -49,16 +49,29 @@ A `Reading` has a `sequence`, a `count` (1 if it's left out) and, optionally, a 
 ## How it decides
 Variants are judged from the commonest down. Each commoner original within the limit explains its count times the odds of being misread as the variant, summed over every way that could happen. The p-value is the Poisson chance of at least the variant's count, given that it was seen at all. A variant that isn't promoted goes to the original that explains the most of it. NOTES.md has the finer rules.
 
-On one core, with the default distance, bench/main.stet folded 1.5 million variants of 100,000 tags of 24 symbols in 17 seconds, and 160,000 variants of 250 symbols in 3. Crowded values are slower: 820,000 variants of consecutive serial numbers took 88 seconds. A larger `max_distance` is slower too.
+On one core, with the default distance, bench/main.stet folded 1.5 million variants of 100,000 tags of 24 symbols in 16 seconds, and 160,000 variants of 250 symbols in 3. Crowded values are slower: 820,000 variants of consecutive serial numbers took 72 seconds. A larger `max_distance` is slower too.
 
 ## What's proved, and what's tested
-These are proved of `fold`, for every call that returns:
-- The corrected counts add up exactly to the input counts.
-- No sequence is listed twice, and a variant's count is the sum of its rows.
+**Proved,** for all readings and options:
+- No call panics or runs forever, short of running out of memory. Nothing is proved about how long it takes.
+- `fold` fails for the two reasons above, and only for those.
+- The corrected counts add up exactly to the input counts, both in `variants` and in `corrected_counts()`.
+- Each sequence that was read is listed once, with the sum of its rows, commonest first and then in the order of their text.
 - An original's corrected count is its own count plus those of the variants that name it as their parent. An absorbed variant's is 0.
-- A parent is an original, was read more often than its variant, and is within `max_distance` edits of it. So chains can't form.
+- A parent is an original, was read more often than its variant, and is within `max_distance` edits of it. So chains can't form. If `indel_rate` is 0, those edits are all changed symbols.
+- `corrected_counts()` has just the originals, with their corrected counts, and `corrections()` has just the others, with their parents.
+- `expected` adds up what every commoner original explains, over every way to misread it within the limit. The search for nearby originals misses none.
+- A variant stands alone exactly when its `expected` is 0 or its `p_value` is below `significance`. Otherwise its parent is the original that explains the most, or the first listed of those that tie.
+- If `error_rate` is above 0 and some original could be a variant's parent, as above, then its `expected` is above 0, and it's absorbed if it was read only once.
 - Every order of the same readings gives an identical outcome.
-- A reported splice is exactly the start of one commoner original and the end of a different one.
-- It fails for the two reasons above, and only for those.
+- A reported splice is exactly the start of one commoner original and the end of a different one, and neither part is shorter than a `min_splice_part` that you set. Splices are listed in their variants' order.
+- `confidence_from_fastq` gives each character's score, and refuses just the lines that have something other than `!` to `~`.
 
-The rest is only tested: the expected copies and p-values, which variants are promoted, which parent is chosen, that no parent or splice is missed, the order of the lists, the two maps and the confidence helpers. Folding and splices are compared with a slow model, and with the truth behind a simulated reader. Some indexes and sums are checked at run time, and not proved safe.
+The proofs about `expected`, `p_value` and the choice of parent show that the right numbers are combined in the right way. They stop at the numbers themselves, so these are **only tested:**
+- The odds of a single error, which come from the rates and the scores.
+- The Poisson formula that turns a count and `expected` into `p_value`. So that a count far above `expected` gets a small p-value, and is promoted, is tested and not proved.
+- That the arithmetic on odds is accurate and compares them correctly, and that the allowance for ties covers its rounding.
+
+These are only tested too: that no splice is missed, which sources and cut it gets, the automatic `min_splice_part`, and `confidence_from_chance`. Folding and splices are compared with a slow model, and with the truth behind a simulated reader.
+
+**Checked at run time:** a count or an option is checked against its range where you make it. If you build or edit an `Outcome` yourself, each `parent` has to stay a position in its `variants`, or that panics.
