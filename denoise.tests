@@ -80,6 +80,15 @@ test "low confidence in the symbol that differs turns an original into a misread
   expect summary(fold([original, sure], dna)) == "ACGT=1000 ACGA=30"
 }
 
+test "a few doubtful readings don't hide a thousand sure ones" {
+  // At a score of 40, errors make about 33 of these.
+  original = Reading { sequence: "ACGT", count: 1_000_000, confidence: [40, 40, 40, 40] }
+  sure = Reading { sequence: "ACGA", count: 1000, confidence: [40, 40, 40, 40] }
+  doubtful = Reading { sequence: "ACGA", count: 30, confidence: [40, 40, 40, 3] }
+  expect summary(fold([original, sure], dna)) == "ACGT=1000000 ACGA=1000"
+  expect summary(fold([original, sure, doubtful], dna)) == "ACGT=1000000 ACGA=1030"
+}
+
 test "dropped and added symbols are folded only if they have a rate" {
   counts = [("ACGT", 5000), ("ACT", 4), ("ACGGT", 2)]
   expect folded(counts) == "ACGT=5000 ACT=4 ACGGT=2"
