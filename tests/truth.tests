@@ -1,7 +1,7 @@
 // Folds what a simulated reader made of known sequences. These tests share none of the package's
 // formulas, so they can tell if the formulas themselves are wrong.
 
-import denoise { Options }
+import denoise { Options, Reading }
 import random
 import ../bench/reader { Reader }
 
@@ -62,4 +62,62 @@ test "splices are found among hundreds of unrelated tags, which aren't suspected
   outcome = denoise.fold(reader.read_all(truth, edit rng), reader.options())
   suspects = outcome.splices.map(splice => outcome.variants[splice.variant].sequence)
   expect suspects.sorted() == splices.sorted()
+}
+
+// A share of a reader's symbols, and the score that it truthfully gives them.
+data Grade { score: u8, share: F64 }
+
+fn Grade.error_rate(self) -> F64 { @share * F64(0.1).pow(F64(@score) / 10.0) }
+
+// Counts the rare events that happen in the time that `mean` of them usually take.
+fn arrivals(mean: F64, edit rng: random.Rng) -> Int {
+  var count = 0, time = -(1.0 - rng.float()).ln()
+  while time < mean {
+    count += 1
+    time -= (1.0 - rng.float()).ln()
+  }
+
+  count
+}
+
+// Reads the copies of one symbol, and returns a row for each score that each symbol was seen with.
+fn read_with_scores(
+  symbol: Str,
+  copies: F64,
+  grades: [Grade],
+  edit rng: random.Rng,
+) -> List<Reading> {
+  var readings = List<Reading>()
+  for grade in grades {
+    for seen in ["A", "C", "G", "T"] {
+      count = if seen == symbol {
+        (copies * (grade.share - grade.error_rate())).round().to_int() else panic("it's finite")
+      } else {
+        arrivals(copies * grade.error_rate() / 3.0, edit rng)
+      }
+
+      readings.push(Reading { sequence: seen, count, confidence: [grade.score] })
+    }
+  }
+
+  readings
+}
+
+test "true and false variants are told apart, however a reader's scores are spread" (seed: u64) {
+  var rng = random.new(seed)
+  (poor, fair) = (F64(0.1).pow(0.5 + 3.0 * rng.float()), 0.3 * rng.float())
+  grades = [
+    Grade { score: u8(rng.between(2, 15)), share: poor },
+    Grade { score: u8(rng.between(15, 30)), share: fair },
+    Grade { score: u8(rng.between(30, 40)), share: 1.0 - poor - fair },
+  ]
+
+  // Errors turn A into each other symbol this many times, and there are 5 times as many true Cs.
+  misread = F64(rng.between(20, 200))
+  error_rate = grades.sum(grade => grade.error_rate())
+  readings = read_with_scores("A", 3.0 * misread / error_rate, grades, edit rng)
+    + read_with_scores("C", 5.0 * misread, grades, edit rng)
+
+  counts = denoise.fold(readings, Options { error_rate, alphabet_size: 4 }).corrected_counts()
+  expect counts.keys().sorted() == ["A", "C"]
 }
