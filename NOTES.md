@@ -22,7 +22,7 @@
 - `alphabet_size` only sets the odds. Input that has more symbols than that isn't refused.
 - Variants that are equally common never absorb each other, and are listed in the order of their text.
 - Of parents that explain equally many copies, the one that's listed first wins.
-- A variant's confidence in a symbol is the mean chance of an error over its rows, weighted by their counts. A row with no scores uses `error_rate`.
+- A variant's confidence in a symbol is the mean of its rows' scores, weighted by their counts. A row with no scores counts as having the score of `error_rate`, so if that's 0, none of the variant's symbols can have been changed.
 - Only the variant's own scores count, and only for changed symbols. A score that's worse than a guess counts as a guess.
 - A variant that no error could have made stands alone, even if `significance` is 0.
 - Odds never round to 0. Expected copies that are too few for an F64 are reported as the smallest F64, and too many as infinity. The parent is still chosen by the true amounts.

@@ -11,10 +11,8 @@ import ./options { Distance, Options }
 import ./readings { Tally }
 import ./wide { Wide, one, zero }
 
-type Positive = Wide where not it.is_zero
-
-const error_chance_at_score: List<Positive> =
-  List.filled_by(256, score => Wide.of(F64(10.0).pow(F64(score) / -10.0)))
+// Each 10 points of a score multiply the chance of an error by this.
+const tenth = Wide.of(0.1)
 
 // A sequence that may be a misreading, with the odds of each error that could have made it.
 pub data Suspect {
@@ -40,56 +38,48 @@ pub fn Suspect.new(tally: Tally, options: Options) -> Suspect {
   claim result.is_for(tally.sequence, options)
 
   symbols = tally.sequence.char_list()
-  errors = errors_to_expect(tally, symbols.size, options)
+  chances = error_chances(tally, symbols.size, options)
   indel_rate = Wide.of(options.indel_rate)
   no_error = (1.0 - options.indel_rate) * (1.0 - options.error_rate)
   Suspect {
     symbols,
-    change_odds: errors.map(wrong => odds_of_one_change(wrong, tally.count, options)),
+    change_odds: chances.map(wrong => odds_of_one_change(wrong, options)),
     drop_odds: indel_rate.over(no_error),
     add_odds: indel_rate.over(F64(options.alphabet_size)),
   }
 }
 
-// Returns how many of the tally's readings of each symbol are expected to be wrong. It adds up
-// chances and not scores, since one doubtful reading in a hundred can make most errors.
-fn errors_to_expect(tally: Tally, size: Size, options: Options) -> List<Wide> {
+// Returns the chance of an error in each symbol, at the mean of the tally's scores for it.
+//
+// A mean of the chances would be far too high. Misreadings are mostly doubtful readings to begin
+// with, and a few of those would outweigh any number of sure ones. With the mean score, the product
+// of all the readings' chances stays the same, and that's how likely they are to all be errors.
+fn error_chances(tally: Tally, size: Size, options: Options) -> List<Wide> {
   proved require every row in tally.rows {
     row.confidence.is_empty() or row.confidence.size == size
   }
 
   claim result.size == size
-  claim if options.error_rate > 0.0 and tally.rows.sum(row => row.count) > 0 {
+  claim if options.error_rate > 0.0 {
     every wrong in result { not wrong.is_zero }
   }
 
-  error_rate = Wide.of(options.error_rate)
-  var errors = List.filled(size, zero)
-  for done, row in tally.rows {
-    invariant if options.error_rate > 0.0 and tally.rows[..done].sum(earlier => earlier.count) > 0 {
-      every wrong in errors { not wrong.is_zero }
-    }
-
-    copies = Wide.of_count(row.count)
-    for at in 0..size {
-      chance = if row.confidence.is_empty() {
-        error_rate
-      } else {
-        error_chance_at_score[row.confidence[at]]
-      }
-
-      errors[at] = errors[at].plus(copies.times(chance))
-    }
+  var score_totals = List.filled(size, 0.0), unscored = 0.0
+  for row in tally.rows {
+    if row.confidence.is_empty() { unscored += F64(row.count) }
+    for at, score in row.confidence { score_totals[at] += F64(row.count) * F64(score) }
   }
 
-  errors
+  count = F64(tally.count)
+  from_unscored = Wide.of(options.error_rate).pow(unscored / count)
+  score_totals.map(total => from_unscored.times(tenth.pow(total / count / 10.0)))
 }
 
 // The lowest scores say that a symbol is a pure guess, which makes every symbol equally likely.
-fn odds_of_one_change(wrong: Wide, count: Int, options: Options) -> Wide {
+fn odds_of_one_change(wrong: Wide, options: Options) -> Wide {
   claim wrong.is_zero or not result.is_zero
 
-  right_per_other_symbol = (F64(count) - wrong.to_float()) * F64(options.alphabet_size - 1)
+  right_per_other_symbol = (1.0 - wrong.to_float()) * F64(options.alphabet_size - 1)
   if wrong.to_float() >= right_per_other_symbol { one } else { wrong.over(right_per_other_symbol) }
 }
 

@@ -36,10 +36,21 @@ test "only the score of the symbol that differs matters" {
   expect is_close(odds_of_rows("ACGT", [sure], dna), 1.0 / 2997.0)
 }
 
-test "rows are averaged by their counts, and one with no scores uses the error rate" {
-  scored = Reading { sequence: "A", count: 1, confidence: [10] }
+test "scores are averaged by their counts, and a row with none uses the error rate" {
+  // The error rate is a score of 20, so the mean is 30.
+  scored = Reading { sequence: "A", count: 1, confidence: [50] }
   unscored = Reading { sequence: "A", count: 2 }
-  expect is_close(odds_of_rows("T", [scored, unscored], dna), 0.04 / 3.0 / 0.96)
+  expect is_close(odds_of_rows("T", [scored, unscored], dna), 1.0 / 2997.0)
+}
+
+test "an error rate of 0 rules errors out only if some reading has no scores" {
+  options = Options { ..dna, error_rate: 0.0 }
+  scored = Reading { sequence: "A", confidence: [10] }
+  expect odds_of_rows("T", [scored, Reading { sequence: "A" }], options) == 0.0
+  expect is_close(
+    odds_of_rows("T", [scored, Reading { sequence: "A", count: 0 }], options),
+    1.0 / 27.0,
+  )
 }
 
 test "a guess is no likelier than the right symbol" {

@@ -63,6 +63,17 @@ pub fn Wide.over(self, divisor: F64) -> Wide {
   if @is_zero { zero } else { positive(@fraction / divisor, @scale) }
 }
 
+// The exponent has to be finite, and can't be negative.
+pub fn Wide.pow(self, exponent: F64) -> Wide {
+  claim result.is_zero == (@is_zero and exponent != 0.0)
+
+  if exponent == 0.0 { return one }
+  if exponent == 1.0 or @is_zero { return self }
+  steps = exponent * (@scale + @fraction.log2() / F64(bits_in_step))
+  scale = (steps + 0.5).floor()
+  positive(((steps - scale) * F64(bits_in_step)).exp2(), scale)
+}
+
 pub fn Wide.plus(self, other: Wide) -> Wide {
   claim result.is_zero == (@is_zero and other.is_zero)
 

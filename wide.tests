@@ -1,3 +1,5 @@
+import ./helpers { is_close }
+
 // Floats on both sides of each place where the scale changes, from the smallest to the largest.
 fn edge_floats() -> List<F64> {
   var floats: List<F64> = [0.0, 5e-324, 1e-310, 0.3, 1.0, 7.0, F64.max_value()]
@@ -40,6 +42,17 @@ test "so are quotients" {
 test "so are counts" {
   count = each(0, 1, 37, Int.max_value())
   expect Wide.of_count(count) == Wide.of(F64(count))
+}
+
+test "powers are close to a float's, and compare like any other number" {
+  exponent = each(0.0, 1e-18, 0.3, 0.5, 1.0, 25.5)
+  for a in edge_floats() {
+    (found, exact) = (Wide.of(a).pow(exponent), a.pow(exponent))
+    if a == 0.0 or F64.smallest_normal() < exact < F64.infinity() {
+      expect is_close(found.to_float(), exact, 1e-12)
+      expect found == Wide.of(found.to_float()) and not found.is_below(Wide.of(found.to_float()))
+    }
+  }
 }
 
 fn power(base: F64, exponent: Int) -> Wide {

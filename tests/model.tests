@@ -40,15 +40,17 @@ fn times_read(readings: [Reading], sequence: Str) -> Int {
 fn model_odds(readings: [Reading], sequence: Str, options: Options) -> PlainOdds {
   symbols = F64(options.alphabet_size)
   change = List.filled_by(sequence.char_count(), at => {
-    var wrong = 0.0
+    var wrong = 1.0
     for reading in readings.filter(reading => reading.sequence == sequence) {
-      wrong += F64(reading.count) * match reading.confidence.get(at) {
+      own_chance = match reading.confidence.get(at) {
         some(score) => F64(0.1).pow(F64(score) / 10.0)
         none => options.error_rate
       }
+
+      wrong *= own_chance.pow(F64(reading.count) / F64(times_read(readings, sequence)))
     }
 
-    chance = min(wrong / F64(times_read(readings, sequence)), 1.0 - 1.0 / symbols)
+    chance = min(wrong, 1.0 - 1.0 / symbols)
     chance / (symbols - 1.0) / (1.0 - chance)
   })
 

@@ -121,3 +121,20 @@ test "true and false variants are told apart, however a reader's scores are spre
   counts = denoise.fold(readings, Options { error_rate, alphabet_size: 4 }).corrected_counts()
   expect counts.keys().sorted() == ["A", "C"]
 }
+
+test "the significance limits the share that are promoted when scores differ too" {
+  var rng = random.new(5), misreadings = 0, promoted = 0
+  (poor, good) = each((3, 40), (11, 37), (10, 20), (20, 23))
+  grades = [Grade { score: u8(poor), share: 0.03 }, Grade { score: u8(good), share: 0.97 }]
+  error_rate = grades.sum(grade => grade.error_rate())
+  misread = each(0.5, 3.0, 30.0)
+  options = Options { error_rate, alphabet_size: 4, significance: 0.05 }
+  for _ in 0..300 {
+    readings = read_with_scores("A", 3.0 * misread / error_rate, grades, edit rng)
+    others = denoise.fold(readings, options).variants.filter(variant => variant.sequence != "A")
+    misreadings += others.size
+    promoted += others.count(variant => variant.is_original())
+  }
+
+  expect misreadings > 300 and promoted <= misreadings / 20
+}
