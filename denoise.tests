@@ -162,6 +162,12 @@ test "a part that chance could match is too short, unless the caller says otherw
   expect spliced(counts, Options { ..dna, min_splice_part: Int.max_value() }) == ""
 }
 
+test "a start and an end that every tag has don't make a splice" {
+  // The rarest tag has one symbol in common with the first, and two with the second.
+  expect spliced([("AAA", 900), ("CTT", 700), ("ATT", 500)]) == ""
+  expect spliced([("GATCAAACAGG", 900), ("GATCCTTCAGG", 700), ("GATCATTCAGG", 500)]) == ""
+}
+
 expect [0.0, 0.5, 0.9, 0.98, 0.999, 1.0].map(chance => confidence_from_chance(chance))
   == [0, 3, 10, 17, 30, 255]
 
