@@ -138,3 +138,19 @@ test "the significance limits the share that are promoted when scores differ too
 
   expect misreadings > 300 and promoted <= misreadings / 20
 }
+
+test "few unrelated tags are suspected, and a fixed start and end add none" (seed: u64) {
+  var rng = random.new(seed)
+  reader = Reader { ..noisy, alphabet: ["AB", "ACGT", "0123456789"][rng.below(3)], indel_rate: 0.0 }
+  size = rng.between(4, 14)
+  tags = Set.of(List.filled_by(rng.between(40, 120), _ => reader.random_sequence(size, edit rng)))
+  bare = tags.map(tag => Reading { sequence: tag, count: rng.between(100, 1000) })
+  start = reader.random_sequence(rng.below(20), edit rng)
+  end = reader.random_sequence(rng.below(20), edit rng)
+  wrapped = bare.map(tag => Reading { ..tag, sequence: "{start}{tag.sequence}{end}" })
+
+  suspects = denoise.fold(wrapped, reader.options()).splices
+  expect suspects.size <= 4 + tags.size / 20
+  expect suspects == denoise.fold(bare, reader.options()).splices
+    .map(splice => denoise.Splice { ..splice, cut: start.size + splice.cut })
+}
