@@ -35,7 +35,7 @@ A `Reading` has a `sequence`, a `count` (1 if it's left out) and, optionally, a 
 | `indel_rate` | 0 | The chance that a symbol is dropped, and that one is added in any one place, from 0 to 0.5. At 0, only changed symbols are folded. |
 | `max_distance` | 2 | The most symbols that can be changed, dropped or added between a variant and its parent. A misreading with more errors than this stands alone. |
 | `significance` | 1e-6 | A variant is promoted if its p-value is below this. Lower it to fold more. |
-| `min_splice_part` | automatic | The fewest symbols that a splice takes from each source. By default, it's enough that chance would match at most 1 time in 20. |
+| `min_splice_part` | automatic | The fewest symbols that a splice takes from each source. By default, it's enough that a random sequence would match at most 1 time in 20, not counting a start or an end that both sources have. |
 
 **If you're unsure of a rate, guess high.** The model takes all wrong symbols to be equally likely. Where real errors are commoner than it expects, the misreadings of very common values get promoted.
 

@@ -168,6 +168,13 @@ test "a start and an end that every tag has don't make a splice" {
   expect spliced([("GATCAAACAGG", 900), ("GATCCTTCAGG", 700), ("GATCATTCAGG", 500)]) == ""
 }
 
+test "a splice between such ends is still found, and a size that the caller sets counts them" {
+  counts = [("GCAAAAAAAACG", 900), ("GCTTTTTTTTCG", 700), ("GCAAAAATTTCG", 20)]
+  expect spliced(counts) == "GCAAAAA|TTTCG=GCAAAAAAAACG+GCTTTTTTTTCG"
+  expect spliced(counts, Options { ..dna, min_splice_part: 5 }) == spliced(counts)
+  expect spliced(counts, Options { ..dna, min_splice_part: 6 }) == ""
+}
+
 expect [0.0, 0.5, 0.9, 0.98, 0.999, 1.0].map(chance => confidence_from_chance(chance))
   == [0, 3, 10, 17, 30, 255]
 

@@ -22,6 +22,7 @@ pub data Options {
   significance: Chance = 1e-6,
   // The fewest symbols that a splice takes from each of its sources. If it's none, that's as many
   // as chance would match at most 1 time in 20, which grows with the number of commoner originals.
+  // A start or an end that both sources have then doesn't count.
   min_splice_part: PartSize? = none,
 }
 

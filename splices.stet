@@ -5,7 +5,8 @@ import ./variants { CommonerOriginals, Variant, are_distinct }
 
 // The first `cut` symbols of `variant` are the start of `left`, and the rest are the end of
 // `right`. Those three are positions in the list of variants. Where the sources agree around the
-// join, it could be in several places, and `cut` is the earliest.
+// join, it could be in several places, and `cut` is the earliest that leaves both parts long
+// enough.
 pub data Splice { variant: Size, left: Size, right: Size, cut: Size }
 
 // By default, a part is long enough that only one unrelated sequence in this many would match it.
@@ -64,11 +65,23 @@ pub fn find(variants: [Variant], options: Options) -> List<Splice> {
     symbols = variant.sequence.char_list()
     left = commoner.index.most_alike_at_start(symbols) else continue
     right = commoner.index.most_alike_at_end(symbols) else continue
-    min_part = options.min_splice_part else beyond_chance(commoner.size, options)
-    if splice_of(variants, at, left, right, min_part) is some(splice) { splices.push(splice) }
+    least = least_parts(variants[left].sequence, variants[right].sequence, commoner.size, options)
+    if splice_of(variants, at, left, right, least) is some(splice) { splices.push(splice) }
   }
 
   splices
+}
+
+// The fewest symbols that a splice takes from each of its sources.
+type LeastParts { left: PartSize, right: PartSize }
+
+// A start or an end that both sources have, such as a primer or a fixed prefix, is no sign of which
+// one a part came from. So by default it doesn't count.
+fn least_parts(left: Str, right: Str, originals: Size, options: Options) -> LeastParts {
+  if options.min_splice_part is some(size) { return LeastParts { left: size, right: size } }
+  (a, b) = (left.char_list(), right.char_list())
+  own = beyond_chance(originals, options)
+  LeastParts { left: shared_start(a, b) + own, right: shared_end(a, b) + own }
 }
 
 // Among many originals, some start and some end like any sequence at all. This returns the size of
@@ -88,13 +101,7 @@ fn beyond_chance(originals: Size, options: Options) -> PartSize {
 }
 
 // The rule for what's a splice of two given sources.
-fn splice_of(
-  variants: [Variant],
-  at: Size,
-  left: Size,
-  right: Size,
-  min_part: PartSize,
-) -> Splice? {
+fn splice_of(variants: [Variant], at: Size, left: Size, right: Size, least: LeastParts) -> Splice? {
   proved require max(at, max(left, right)) < variants.size
   claim if result is some(splice) and variants[at].is_original() {
     is_true_splice(variants, splice)
@@ -110,8 +117,8 @@ fn splice_of(
 
   // If one source has all of it, it's just that source cut short.
   if from_left == symbols.size or from_right == symbols.size { return none }
-  cut = max(symbols.size - from_right, min_part)
-  if cut > from_left or symbols.size - cut < min_part { return none }
+  cut = max(symbols.size - from_right, least.left)
+  if cut > from_left or symbols.size - cut < least.right { return none }
   Splice { variant: at, left, right, cut }
 }
 

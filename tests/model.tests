@@ -133,6 +133,10 @@ fn best_source(sources: Map<Size, List<Char>>, symbols: [Char]) -> (Size, Int)? 
   none
 }
 
+fn common_start(a: [Char], b: [Char]) -> Int {
+  if a.is_empty() or a.first() != b.first() { 0 } else { 1 + common_start(a[1..], b[1..]) }
+}
+
 fn model_splice(variants: [Variant], at: Size, options: Options) -> Splice? {
   var sources = Map<Size, List<Char>>(), reversed = Map<Size, List<Char>>()
   for other, source in variants {
@@ -150,10 +154,14 @@ fn model_splice(variants: [Variant], at: Size, options: Options) -> Splice? {
   }
 
   for cut in 1..=start {
-    shorter = min(cut, symbols.size - cut)
+    own = min(
+      cut - common_start(sources[left], sources[right]),
+      symbols.size - cut - common_start(reversed[left], reversed[right]),
+    )
+
     is_long_enough = match options.min_splice_part {
-      some(least) => shorter >= least
-      none => options.alphabet_size.pow(shorter) >= 20 * sources.size
+      some(least) => min(cut, symbols.size - cut) >= least
+      none => own > 0 and options.alphabet_size.pow(own) >= 20 * sources.size
     }
 
     if is_long_enough and symbols.size - cut <= end {
