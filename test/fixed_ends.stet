@@ -1,4 +1,4 @@
-// Checks that a fixed start on every tag doesn't make folding much slower than it is for the bare
+// Checks that fixed symbols around the tags don't make folding much slower than it is for the bare
 // tags. It compares the two times, so the speed of the machine doesn't matter.
 
 import denoise { Options, Reading }
@@ -28,14 +28,33 @@ fn is_about_as_fast(readings: [Reading], bare: [Reading]) -> Bool {
   false
 }
 
+fn random_text(size: Int, edit rng: random.Rng) -> Text {
+  var text = ""
+  for _ in 0..size { text.push(alphabet[rng.below(alphabet.size)]) }
+  text
+}
+
 fn main() -> u8 {
-  var rng = random.new(1)
-  bare = List.filled_by(10_000, _ => {
-    var sequence = ""
-    for _ in 0..8 { sequence.push(alphabet[rng.below(alphabet.size)]) }
-    Reading { sequence, count: rng.between(100, 1000) }
+  var rng = random.new(1), code: u8 = 0
+  bare = List.filled_by(10_000, _ => Reading {
+    sequence: random_text(8, edit rng),
+    count: rng.between(100, 1000),
   })
 
-  prefixed = bare.map(tag => Reading { ..tag, sequence: "PLANT07LINE03MODELX2027{tag.sequence}" })
-  if is_about_as_fast(prefixed, bare) { 0 } else { 1 }
+  for (before, after) in [(23, 0), (0, 23), (23, 2), (4, 20), (20, 4)] {
+    (start, end) = (random_text(before, edit rng), random_text(after, edit rng))
+    var readings = bare.map(tag => Reading { ..tag, sequence: "{start}{tag.sequence}{end}" })
+
+    // Real input has strays that lack the fixed symbols, and one may be the commonest of all.
+    for count in [5000, 900, 500] {
+      readings.push(Reading { sequence: random_text(30, edit rng), count })
+    }
+
+    if not is_about_as_fast(readings, bare) {
+      Log.line("too slow with {before} fixed symbols before each tag, and {after} after it")
+      code = 1
+    }
+  }
+
+  code
 }
