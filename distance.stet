@@ -1,5 +1,6 @@
-// Edit distance: the fewest symbols to change, drop or add to turn one sequence into another.
+// How alike two sequences are.
 
+// The fewest symbols to change, drop or add to turn one sequence into the other.
 pub spec fn edit_distance(a: [Char], b: [Char]) -> Int { edits(a, b, a.size, b.size) }
 
 // The textbook definition, for the first i symbols of `a` and the first j of `b`.
@@ -29,4 +30,20 @@ pub spec fn is_near(a: [Char], b: [Char], limit: Int, may_shift: Bool) -> Bool {
   } else {
     a.size == b.size and changes(a, b, a.size) <= limit
   }
+}
+
+pub fn shared_start(a: [Char], b: [Char]) -> Size {
+  claim result <= min(a.size, b.size) and a[..result] == b[..result]
+
+  var size: Size = 0
+  while size < min(a.size, b.size) and a[size] == b[size] { size += 1 }
+  size
+}
+
+pub fn shared_end(a: [Char], b: [Char]) -> Size {
+  claim result <= min(a.size, b.size) and a[a.size - result..] == b[b.size - result..]
+
+  var size: Size = 0
+  while size < min(a.size, b.size) and a[a.size - 1 - size] == b[b.size - 1 - size] { size += 1 }
+  size
 }

@@ -7,7 +7,11 @@ import ./distance
 import ./options { Options }
 import ./trie { Trie }
 
-pub type Index { forward: Trie, backward: Trie, longest: Size }
+// The samples are the first sequences that were added, and show what the rest start and end with.
+pub type Index { forward: Trie, backward: Trie, longest: Size, samples: List<List<Char>> }
+
+// This is enough for a few kinds of tag and a few strays, and costs little beside a search.
+const max_samples = 16
 
 // Whether the sequence was added, with this id.
 pub spec fn Index.has(self, symbols: [Char], id: Int) -> Bool {
@@ -23,7 +27,7 @@ pub spec fn Index.has_ids_below(self, end: Int) -> Bool {
 pub fn Index.new() -> Index {
   claim result.has_ids_below(0)
 
-  Index { forward: Trie(), backward: Trie(), longest: 0 }
+  Index { forward: Trie(), backward: Trie(), longest: 0, samples: [] }
 }
 
 // Adds a sequence that isn't there yet.
@@ -40,6 +44,7 @@ pub fn Index.add(edit self, symbols: [Char], id: Size) {
   @forward.add(symbols, id)
   @backward.add(symbols.reversed(), id)
   @longest = max(@longest, symbols.size)
+  if @samples.size < max_samples { @samples.push(symbols) }
 }
 
 // These return the id of the sequence that shares the most of the query's start, or of its end. Of
@@ -64,7 +69,8 @@ pub fn Index.most_alike_at_end(self, query: [Char]) -> Size? {
 //
 // Errors near a trie's root are what makes a search slow, since every branch is open there. So the
 // query is cut in two. Either its start has at most half of the errors, or its end has fewer than
-// half, and each case is searched for from that side.
+// half, and each case is searched for from that side. Any cut finds them all. But a trie hardly
+// branches along a fixed start or end, so it's only fast if the cut is among the symbols that vary.
 pub fn Index.near(self, query: [Char], options: Options) -> List<Size> {
   claim every key: List<Char>, id: Size {
     if @has(key, id)
@@ -86,7 +92,8 @@ pub fn Index.near(self, query: [Char], options: Options) -> List<Size> {
   total = min(options.max_distance, max(query.size, @longest))
   max_shift = min(options.max_shift(), total)
   in_start = total / 2
-  start_size = Size(i128(query.size) * i128(in_start + 1) / i128(total + 1))
+  (first, size) = @varying_part(query)
+  start_size = first + Size(i128(size) * i128(in_start + 1) / i128(total + 1))
   from_start = Budget { total, max_shift, head_size: start_size, in_head: in_start }
 
   var found = List<Size>()
@@ -121,4 +128,15 @@ pub fn Index.near(self, query: [Char], options: Options) -> List<Size> {
   found.sort()
   found.dedup()
   found
+}
+
+// Returns the position and size of what's left of the query, without the longest start and the
+// longest end that it shares with a sample.
+fn Index.varying_part(self, query: [Char]) -> (Size, Size) {
+  claim result.0 + result.1 <= query.size
+
+  first = @samples.map(sample => distance.shared_start(query, sample)).max() else 0
+  rest = query[first..]
+  last = @samples.map(sample => distance.shared_end(rest, sample)).max() else 0
+  (first, rest.size - last)
 }

@@ -34,6 +34,22 @@ test "it does so for a few keys that are added in any order" (seed: u64) {
   expect_same_as_scan(keys, queries, rng.below(6), if rng.chance(0.3) { 0.0 } else { 0.01 })
 }
 
+test "it does so if most keys have the same start and end, which may have errors too" (seed: u64) {
+  var rng = random.new(seed)
+  starts = ["ABBAC", "ABBAC", "ABBAC", "ABBAC", "ABAC", "CBBAC", ""]
+  ends = ["CAB", "CAB", "CAB", "CAB", "CABB", "AAB", ""]
+  sequences = Set.of(
+    rng.sample(all_sequences("AB", 5), 30)
+      .map(middle => "{starts[rng.below(starts.size)]}{middle}{ends[rng.below(ends.size)]}")
+  ).keys()
+  expect_same_as_scan(
+    sequences[..sequences.size / 2],
+    sequences,
+    rng.below(4),
+    if rng.chance(0.3) { 0.0 } else { 0.01 },
+  )
+}
+
 test "errors are found wherever they are in a long sequence" {
   key = "ACGTTGCAAGCTTAGGCATC"
   var queries = List<Text>()

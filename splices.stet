@@ -1,5 +1,6 @@
 // Finds originals that look like the start of one commoner original joined to the end of another.
 
+import ./distance { shared_end, shared_start }
 import ./options { Options, PartSize }
 import ./variants { CommonerOriginals, Variant, are_distinct }
 
@@ -124,20 +125,4 @@ fn splice_of(variants: [Variant], at: Size, left: Size, right: Size, least: Leas
 
 fn may_be_source(source: Variant, variant: Variant) -> Bool {
   source.is_original() and source.count > variant.count
-}
-
-fn shared_start(a: [Char], b: [Char]) -> Size {
-  claim result <= min(a.size, b.size) and a[..result] == b[..result]
-
-  var size: Size = 0
-  while size < min(a.size, b.size) and a[size] == b[size] { size += 1 }
-  size
-}
-
-fn shared_end(a: [Char], b: [Char]) -> Size {
-  claim result <= min(a.size, b.size) and a[a.size - result..] == b[b.size - result..]
-
-  var size: Size = 0
-  while size < min(a.size, b.size) and a[a.size - 1 - size] == b[b.size - 1 - size] { size += 1 }
-  size
 }

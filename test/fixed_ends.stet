@@ -41,9 +41,19 @@ fn main() -> u8 {
     count: rng.between(100, 1000),
   })
 
-  for (before, after) in [(23, 0), (0, 23), (23, 2), (4, 20), (20, 4)] {
-    (start, end) = (random_text(before, edit rng), random_text(after, edit rng))
-    var readings = bare.map(tag => Reading { ..tag, sequence: "{start}{tag.sequence}{end}" })
+  for (kinds, before, after) in [
+    (1, 23, 0),
+    (1, 0, 23),
+    (1, 23, 2),
+    (1, 4, 20),
+    (1, 20, 4),
+    (2, 23, 0),
+  ] {
+    ends = List.filled_by(kinds, _ => (random_text(before, edit rng), random_text(after, edit rng)))
+    var readings = bare.map(tag => {
+      (start, end) = ends[rng.below(kinds)]
+      Reading { ..tag, sequence: "{start}{tag.sequence}{end}" }
+    })
 
     // Real input has strays that lack the fixed symbols, and one may be the commonest of all.
     for count in [5000, 900, 500] {
@@ -51,7 +61,7 @@ fn main() -> u8 {
     }
 
     if not is_about_as_fast(readings, bare) {
-      Log.line("too slow with {before} fixed symbols before each tag, and {after} after it")
+      Log.line("too slow: {before} fixed symbols before, {after} after, kinds of tag: {kinds}")
       code = 1
     }
   }
