@@ -39,17 +39,19 @@ A `Reading` has a `sequence`, a `count` (1 if it's left out) and, optionally, a 
 
 **If you're unsure of a rate, guess high.** The model takes all wrong symbols to be equally likely. Where real errors are commoner than it expects, the misreadings of very common values get promoted.
 
+**Real values have to be read more than once.** A sequence that was read once is folded into a commoner original within the limit, however unlikely that error is.
+
 `fold` fails with a `Problem` if a reading has the wrong number of scores, or the counts add up to more than an Int holds. A count or an option that's out of its range panics where it's made, so check outside input with `Count.of(n)`, `Rate.of(x)` and the like.
 
 ## What comes out
-- `variants` has one for each sequence, commonest first. Each has its `count`, its `corrected` count (0 if it was absorbed), the position of its `parent` (none for an original), the copies that errors are `expected` to make, and a `p_value`.
-- `splices` has the originals that look like the start of one commoner original (`left`) and the end of another (`right`), joined at `cut`. They're only suspects, and keep their counts.
+- `variants` has one for each sequence, commonest first. Each has its `count`, its `corrected` count (0 if it was absorbed), the position of its `parent` (none for an original), the copies that errors are `expected` to make, and a `p_value`. With scores, `expected` goes by the variant's mean scores, so it's only a rough guide where those vary widely.
+- `splices` has the originals that look like the start of one commoner original (`left`) and the end of another (`right`), joined after `cut` symbols. They're only suspects, and keep their counts. An empty list doesn't show that there are none: short tags among many originals have no room for two parts of the default size.
 - `corrected_counts()` maps each original to its count, and `corrections()` maps each absorbed sequence to its parent.
 
 ## How it decides
 Variants are judged from the commonest down. Each commoner original within the limit explains its count times the odds of being misread as the variant, summed over every way that could happen. The p-value is the Poisson chance of at least the variant's count, given that it was seen at all. A variant that isn't promoted goes to the original that explains the most of it. NOTES.md has the finer rules.
 
-On one core, with the default distance, bench/main.stet folded 1.5 million variants of 100,000 tags of 24 symbols in 16 seconds, and 160,000 variants of 250 symbols in 3. Crowded values are slower: 820,000 variants of consecutive serial numbers took 72 seconds. A larger `max_distance` is slower too.
+On one core, with the default distance, bench/main.stet folded 1.5 million variants of 100,000 tags of 24 symbols in 18 seconds, and 160,000 variants of 250 symbols in 3. Crowded values are slower: 820,000 variants of consecutive serial numbers took 86 seconds. A fixed start or end on the tags costs little, unless there are many different ones: 16 took 5 times as long. A larger `max_distance` is slower too, so don't use a huge one to mean no limit. With an `indel_rate`, that takes 6 seconds for one pair of 800 symbols.
 
 ## What's proved, and what's tested
 **Proved,** for all readings and options:
@@ -68,10 +70,10 @@ On one core, with the default distance, bench/main.stet folded 1.5 million varia
 - `confidence_from_fastq` gives each character's score, and refuses just the lines that have something other than `!` to `~`.
 
 The proofs about `expected`, `p_value` and the choice of parent show that the right numbers are combined in the right way. They stop at the numbers themselves, so these are **only tested:**
-- The odds of a single error, which come from the rates and the scores.
+- The odds of a single error, which come from the rates and the mean of a variant's scores.
 - The Poisson formula that turns a count and `expected` into `p_value`. So that a count far above `expected` gets a small p-value, and is promoted, is tested and not proved.
 - That the arithmetic on odds is accurate and compares them correctly, and that the allowance for ties covers its rounding.
 
 These are only tested too: that no splice is missed, which sources and cut it gets, the automatic `min_splice_part`, and `confidence_from_chance`. Folding and splices are compared with a slow model, and with the truth behind a simulated reader.
 
-**Checked at run time:** a count or an option is checked against its range where you make it. If you build or edit an `Outcome` yourself, each `parent` has to stay a position in its `variants`, or that panics.
+**Checked at run time:** a count or an option is checked against its range where you make it. If you build or edit an `Outcome` yourself, each `parent` has to stay a position in its `variants`, or that panics. The package's proof that it never panics doesn't carry over to your program's own `must not panic`, which refuses a call of `fold`.
