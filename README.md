@@ -44,12 +44,17 @@ A `Reading` has a `sequence`, a `count` (1 if it's left out) and, optionally, a 
 `fold` fails with a `Problem` if a reading has the wrong number of scores, or the counts add up to more than an Int holds. A count or an option that's out of its range panics where it's made, so check outside input with `Count.of(n)`, `Rate.of(x)` and the like.
 
 ## What comes out
-- `variants` has one for each sequence, commonest first. Each has its `count`, its `corrected` count (0 if it was absorbed), the position of its `parent` (none for an original), the copies that errors are `expected` to make, and a `p_value`. With scores, `expected` goes by the variant's mean scores, so it's only a rough guide where those vary widely.
-- `splices` has the originals that look like the start of one commoner original (`left`) and the end of another (`right`), joined after `cut` symbols. They're only suspects, and keep their counts. An empty list doesn't show that there are none: short tags among many originals have no room for two parts of the default size.
+- `variants` has one for each sequence, commonest first. Each has its `count`, its `corrected` count (0 if it was absorbed), the position of its `parent` (none for an original), the copies that errors are `expected` to make, and a `p_value`.
+- `splices` has the originals that look like the start of one commoner original (`left`) and the end of another (`right`), joined after `cut` symbols.
 - `corrected_counts()` maps each original to its count, and `corrections()` maps each absorbed sequence to its parent.
 
 ## How it decides
-Variants are judged from the commonest down. Each commoner original within the limit explains its count times the odds of being misread as the variant, summed over every way that could happen. The p-value is the Poisson chance of at least the variant's count, given that it was seen at all. A variant that isn't promoted goes to the original that explains the most of it. NOTES.md has the finer rules.
+Variants are judged from the commonest down. Each commoner original within the limit explains its count times the odds of being misread as the variant, summed over every way that could happen. The p-value is the Poisson chance of at least the variant's count, given that it was seen at all. A variant that isn't promoted goes to the original that explains the most of it. NOTES.md has the finer rules. These ones have limits that you may meet:
+- **Only the variant's own scores count,** by their mean, and only for changed symbols. Errors mostly have poor scores, so where scores vary widely, `expected` is far too high for a misreading, and too low for a real variant. A real variant with about as many copies as errors add to it can be folded, though it would be kept with no scores and the right `error_rate`. And a misreading can be promoted if only its original has the poor scores, or if its poor score is on an added symbol.
+- **A splice with a short part isn't reported** unless you set `min_splice_part`, since chance could have matched that part. So an empty `splices` doesn't show that there are none: a tag of 12 DNA symbols is never suspected once it has more than 204 commoner originals. A smaller size reports more splices, along with false ones.
+- **A suspected splice keeps its count,** and stays an original. If you don't want it in `corrected_counts()`, take it out yourself.
+- **"Commoner" goes by input counts,** and never by corrected ones. Two variants that were read equally often never absorb each other, however many others one of them absorbs.
+- **Parents within 1 part in 10^11 tie,** since equal odds can round differently. The first listed then wins, even if the other explains very slightly more.
 
 On one core, with the default distance, bench/main.stet folded 1.5 million variants of 100,000 tags of 24 symbols in 18 seconds, and 160,000 variants of 250 symbols in 3. Crowded values are slower: 820,000 variants of consecutive serial numbers took 86 seconds. A fixed start or end on the tags costs little, unless there are many different ones: 16 took 5 times as long. A larger `max_distance` is slower too, so don't use a huge one to mean no limit. With an `indel_rate`, that takes 6 seconds for one pair of 800 symbols.
 
