@@ -35,11 +35,12 @@ A `Reading` has a `sequence`, a `count` (1 if it's left out) and, optionally, a 
 | `indel_rate` | 0 | The chance that a symbol is dropped, and that one is added in any one place, from 0 to 0.5. At 0, only changed symbols are folded. |
 | `max_distance` | 2 | The most symbols that can be changed, dropped or added between a variant and its parent. A misreading with more errors than this stands alone. |
 | `significance` | 1e-6 | A variant is promoted if its p-value is below this. Lower it to fold more. |
+| `min_expected` | 0 | A variant is also promoted if its `expected` is below this, from 0 to 1, whatever its count or its p-value. Raise it to keep real values that were read once or twice. |
 | `min_splice_part` | automatic | The fewest symbols that a splice takes from each source. By default, it's enough that a random sequence would match at most 1 time in 20, not counting a start or an end that both sources have. |
 
 **If you're unsure of a rate, guess high.** The model takes all wrong symbols to be equally likely. Where real errors are commoner than it expects, the misreadings of very common values get promoted.
 
-**Real values have to be read more than once.** A sequence that was read once is folded into a commoner original within the limit, however unlikely that error is.
+**By default, real values have to be read more than once.** Unless you set `min_expected`, a sequence that was read once is folded into a commoner original within the limit, however unlikely that error is.
 
 `fold` fails with a `Problem` if a reading has the wrong number of scores, or the counts add up to more than an Int holds. A count or an option that's out of its range panics where it's made, so check outside input with `Count.of(n)`, `Rate.of(x)` and the like.
 
@@ -68,8 +69,9 @@ On one core, with the default distance, bench/main.stet folded 1.5 million varia
 - A parent is an original, was read more often than its variant, and is within `max_distance` edits of it. So chains can't form. If `indel_rate` is 0, those edits are all changed symbols.
 - `corrected_counts()` has just the originals, with their corrected counts, and `corrections()` has just the others, with their parents.
 - `expected` adds up what every commoner original explains, over every way to misread it within the limit. The search for nearby originals misses none.
-- A variant stands alone exactly when its `expected` is 0 or its `p_value` is below `significance`. Otherwise its parent is the original that explains the most, or the first listed of those that tie.
-- If `error_rate` is above 0 and some original could be a variant's parent, as above, then its `expected` is above 0, and it's absorbed if it was read only once.
+- A variant whose `expected` is below `min_expected` is never absorbed, and keeps all of its readings.
+- A variant stands alone exactly when its `expected` is 0 or below `min_expected`, or its `p_value` is below `significance`. Otherwise its parent is the original that explains the most, or the first listed of those that tie.
+- If `error_rate` is above 0 and some original could be a variant's parent, as above, then its `expected` is above 0, and if it was read only once, it's absorbed unless that's below `min_expected`.
 - Every order of the same readings gives an identical outcome.
 - A reported splice is exactly the start of one commoner original and the end of a different one, and neither part is shorter than a `min_splice_part` that you set. Splices are listed in their variants' order.
 - `confidence_from_fastq` gives each character's score, and refuses just the lines that have something other than `!` to `~`.

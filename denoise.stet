@@ -78,12 +78,23 @@ pub fn fold(readings: [Reading], options: Options) -> Outcome fails Problem {
     }
   }
 
-  // A variant stands alone just if errors can't make it, or its p-value is below the significance.
+  // A variant stands alone just if errors can't make it, its `expected` is below `min_expected`, or
+  // its p-value is below the significance.
   claim if succeeds {
-    every variant in result.variants { folding.follows_its_p_value(variant, options) }
+    every variant in result.variants { folding.follows_its_figures(variant, options) }
   }
 
-  // No original nearby is overlooked, and a stray misreading is never passed off as an original.
+  // A value that errors hardly ever make is never lost, however seldom it was read.
+  claim if succeeds {
+    every variant in result.variants {
+      if variant.expected < options.min_expected {
+        variant.parent is none and variant.corrected >= variant.count
+      }
+    }
+  }
+
+  // No original nearby is overlooked, and a stray misreading is never passed off as an original,
+  // unless its `expected` is below `min_expected`.
   claim if succeeds {
     every variant in result.variants { folding.overlooks_nobody(result.variants, variant, options) }
   }

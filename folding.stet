@@ -26,7 +26,7 @@ pub fn fold(tallies: [Tally], options: Options) -> List<Variant> {
     is_judged_rightly(result, at, Suspect(tally, options), options)
   }
 
-  claim every variant in result { follows_its_p_value(variant, options) }
+  claim every variant in result { follows_its_figures(variant, options) }
   claim every variant in result { overlooks_nobody(result, variant, options) }
 
   var variants = List<Variant>(), commoner = CommonerOriginals()
@@ -51,7 +51,7 @@ pub fn fold(tallies: [Tally], options: Options) -> List<Variant> {
   }
 
   prove every at in 0..variants.size {
-    follows_its_p_value(variants[at], options) and overlooks_nobody(variants, variants[at], options)
+    follows_its_figures(variants[at], options) and overlooks_nobody(variants, variants[at], options)
   } by {
     right_verdict_does_no_harm(variants, at, Suspect(tallies[at], options), options)
   }
@@ -112,7 +112,7 @@ pub spec fn is_right_after(
     Verdict { expected: variant.expected, p_value: variant.p_value, parent: variant.parent },
     variant.count,
     earlier.map(source => share_of(source, suspect, variant.count, options.max_distance)),
-    options.significance,
+    options,
   )
 }
 
@@ -126,13 +126,19 @@ pub spec fn is_judged_rightly(
   0 <= at < variants.size and is_right_after(variants[..at], variants[at], suspect, options)
 }
 
-pub spec fn follows_its_p_value(variant: Variant, options: Options) -> Bool {
-  (variant.parent is none) == (variant.expected == 0.0 or variant.p_value < options.significance)
+pub spec fn follows_its_figures(variant: Variant, options: Options) -> Bool {
+  (variant.parent is none)
+    == (variant.expected == 0.0
+      or variant.expected < options.min_expected
+      or variant.p_value < options.significance)
 }
 
 pub spec fn overlooks_nobody(variants: [Variant], variant: Variant, options: Options) -> Bool {
   if options.error_rate > 0.0 and variants.any(other => is_fit_parent(other, variant, options)) {
-    variant.expected > 0.0 and (variant.count > 1 or variant.parent is not none)
+    variant.expected > 0.0
+      and (variant.count > 1
+        or variant.expected < options.min_expected
+        or variant.parent is not none)
   }
 }
 
@@ -156,7 +162,7 @@ fn judge(
   suspect = Suspect(tally, options)
   near = commoner.index.near(suspect.symbols, options)
   shares = near.map(at => share(earlier[at], suspect, tally.count, options.max_distance))
-  among_near = Verdict(tally.count, shares, options.significance)
+  among_near = Verdict(tally.count, shares, options)
   Verdict { expected, p_value, parent } = Verdict {
     ..among_near,
     parent: among_near.parent.map(i => near[i]),
@@ -187,7 +193,7 @@ fn judge(
     among_near,
     Verdict { expected, p_value, parent },
     tally.count,
-    options.significance,
+    options,
   )
   Variant {
     sequence: tally.sequence,

@@ -20,6 +20,9 @@ pub data Options {
   // A variant is promoted if its p-value is below this. So it's about the largest share of
   // misreadings that will be taken for originals, provided that the rates aren't too low.
   significance: Chance = 1e-6,
+  // A variant stands alone if errors explain fewer copies of it than this, whatever its count or
+  // its p-value. That keeps real values that were read once or twice, and some stray misreadings.
+  min_expected: Chance = 0.0,
   // The fewest symbols that a splice takes from each of its sources. If it's none, that's as many
   // as chance would match at most 1 time in 20, which grows with the number of commoner originals.
   // A start or an end that both sources have then doesn't count.

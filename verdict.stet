@@ -1,7 +1,7 @@
 // The rule for whether a variant stands alone, and for who absorbs it if it doesn't. It goes by a
 // list of shares, which are the copies of the variant that each other variant explains.
 
-import ./options { Chance }
+import ./options { Options }
 import ./poisson
 import ./readings { Count }
 import ./wide { Wide, zero }
@@ -35,22 +35,22 @@ pub spec fn is_likeliest(shares: [Wide], at: Int) -> Bool {
   }
 }
 
-// A variant stands alone if errors couldn't make it, or are unlikely to make so many copies.
-// Otherwise it goes to whoever explains the most.
-pub spec fn is_right(verdict: Verdict, count: Count, shares: [Wide], significance: Chance) -> Bool {
+// A variant stands alone if errors couldn't make it, hardly ever would, or are unlikely to make so
+// many copies. Otherwise it goes to whoever explains the most.
+pub spec fn is_right(verdict: Verdict, count: Count, shares: [Wide], options: Options) -> Bool {
   if count == 0 or not identical(verdict.expected, total_of(shares).to_float()) { return false }
   if not verdict.expected > 0.0 { return verdict.p_value == 0.0 and verdict.parent is none }
+  is_promoted = verdict.expected < options.min_expected or verdict.p_value < options.significance
   identical(verdict.p_value, poisson.tail_given_one(count, verdict.expected))
     and match verdict.parent {
-      none => verdict.p_value < significance
-      some(at) =>
-        not verdict.p_value < significance and is_likeliest(shares, at) and not shares[at].is_zero
+      none => is_promoted
+      some(at) => not is_promoted and is_likeliest(shares, at) and not shares[at].is_zero
     }
 }
 
-pub fn Verdict.new(count: Count, shares: [Wide], significance: Chance) -> Verdict {
+pub fn Verdict.new(count: Count, shares: [Wide], options: Options) -> Verdict {
   require count > 0
-  claim is_right(result, count, shares, significance)
+  claim is_right(result, count, shares, options)
 
   var total = zero, largest = zero
   for done, share in shares {
@@ -65,7 +65,10 @@ pub fn Verdict.new(count: Count, shares: [Wide], significance: Chance) -> Verdic
   expected = total.to_float()
   if total.is_zero { return Verdict { expected, p_value: 0.0, parent: none } }
   p_value = poisson.tail_given_one(count, expected)
-  if p_value < significance { return Verdict { expected, p_value, parent: none } }
+  if expected < options.min_expected or p_value < options.significance {
+    return Verdict { expected, p_value, parent: none }
+  }
+
   Verdict { expected, p_value, parent: shares.find_where(share => ties_with(share, largest)) }
 }
 
@@ -89,16 +92,16 @@ pub proof fn zeros_can_be_left_out(
   of_few: Verdict,
   of_all: Verdict,
   count: Count,
-  significance: Chance,
+  options: Options,
 ) {
-  require are_picked_from(few, positions, all), is_right(of_few, count, few, significance)
+  require are_picked_from(few, positions, all), is_right(of_few, count, few, options)
   require identical(of_few.expected, of_all.expected), identical(of_few.p_value, of_all.p_value)
   require match of_few.parent {
     none => of_all.parent is none
     some(i) => of_all.parent == positions[i]
   }
 
-  claim is_right(of_all, count, all, significance)
+  claim is_right(of_all, count, all, options)
 
   zeros_add_nothing(few, positions, all)
   if of_few.parent is some(i) { zeros_never_win(few, positions, all, i) }

@@ -11,6 +11,7 @@ fn random_options(edit rng: random.Rng) -> Options {
     indel_rate: [0.0, 0.001, 0.04][rng.below(3)],
     max_distance: rng.between(0, 3),
     significance: [0.0, 1e-6, 0.03][rng.below(3)],
+    min_expected: if rng.chance(0.5) { 0.0 } else { [1e-5, 0.003, 0.1, 1.0][rng.below(4)] },
     min_splice_part: if rng.chance(0.3) { none } else { rng.between(1, 2) },
   }
 }
@@ -93,7 +94,11 @@ fn expect_model_agrees(readings: [Reading], options: Options, outcome: Outcome) 
     p_value = model_p_value(count, expected)
     expect variant.count == count and is_close(variant.expected, expected)
     expect variant.p_value.is_near(p_value, p_value * 1e-7 + 1e-250)
-    if expected == 0.0 or p_value < options.significance {
+
+    // `min_expected` goes by the figure that's reported, which may round differently from ours.
+    if expected == 0.0
+        or variant.expected < options.min_expected
+        or p_value < options.significance {
       expect variant.parent is none
       originals.push(variant.sequence)
     } else {
