@@ -49,6 +49,14 @@ test "repeats at such odds are promoted, unless the significance is 0" {
   expect denoise.fold(readings, options).variants[1].is_original() == (significance > 0.0)
 }
 
+test "min_expected goes by the expected that's reported, even where the true one is smaller" {
+  readings = [Reading { sequence: "AA", count: 900 }, Reading { sequence: "TT" }]
+  (min_expected, is_kept) = each((0.0, false), (5e-324, false), (1e-323, true))
+  options = Options { error_rate: 1e-200, alphabet_size: 4, min_expected }
+  variant = denoise.fold(readings, options).variants[1]
+  expect variant.expected == 5e-324 and variant.is_original() == is_kept
+}
+
 test "the odds of many errors are right, even if those of each way to make them are too small" {
   // Any 100 of the 400 symbols can be dropped.
   options = Options { error_rate: 0.0, alphabet_size: 4, indel_rate: 0.0002, max_distance: 100 }

@@ -205,6 +205,24 @@ test "every reading ends up with a commoner original nearby, or stays where it i
   expect outcome.corrected_counts() == counts
 }
 
+test "min_expected changes nothing before the first variant that it keeps" (seed: u64) {
+  var rng = random.new(seed)
+  readings = random_readings(edit rng)
+  options = Options { ..random_options(edit rng), min_expected: rng.float().powi(8) }
+  without = denoise.fold(readings, Options { ..options, min_expected: 0.0 })
+  outcome = denoise.fold(readings, options)
+  for at, variant in outcome.variants {
+    before = without.variants[at]
+    expect variant.expected == before.expected and variant.p_value == before.p_value
+    if variant.parent != before.parent {
+      expect variant.is_original() and variant.expected < options.min_expected
+      return
+    }
+  }
+
+  expect outcome == without
+}
+
 test "shuffling the input changes nothing" (seed: u64) {
   var rng = random.new(seed)
   var readings = random_readings(edit rng)
