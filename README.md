@@ -44,6 +44,22 @@ A `Reading` has a `sequence`, a `count` (1 if it's left out) and, optionally, a 
 
 `fold` fails with a `Problem` if a reading has the wrong number of scores, or the counts add up to more than an Int holds. A count or an option that's out of its range panics where it's made, so check outside input with `Count.of(n)`, `Rate.of(x)` and the like.
 
+## Keeping rare values
+Set `min_expected` if real values may be read only once or twice, and are crowded enough to fall within `max_distance` of each other, as serial numbers and short tags do. No `significance` keeps a single reading, since its p-value is 1. If your values are far apart, or each is read many times, leave it at 0.
+
+**To choose a value,** divide the number of real values that you expect to be read just once by the number of sequences that they could have been. Where `expected` is below that, a single reading is likelier to be real than a misreading. For 500 such tags of 10 DNA symbols, it's 500 / 4^10, or about 0.0005. A rough guess will do. Go higher if losing a real value is worse than keeping a false one, and lower if it's the other way around.
+
+**Some stray misreadings are then kept as originals too.** Errors make each of them rarely, but there are many that they could make. A stray takes its readings away from its true original, and like any other original it can absorb rarer variants, be a suspected splice, or be the source of one. One simulation had 3,000 tags of 10 symbols, read 6 times each on average at an `error_rate` of 0.002, which made 352 different misreadings:
+
+| `min_expected` | Real tags lost | Misreadings kept |
+|-|-|-|
+| 0 | 546 | 14 |
+| 0.0005 | 71 | 37 |
+| 0.01 | 9 | 262 |
+| 0.1 | 0 | 352 |
+
+A value near 1 can keep nearly every misreading. It's slower too, since there are more originals to compare with: at 1, the benchmark's 250-symbol variants took 11 times as long. At 0.001, its times were about the same as at 0.
+
 ## What comes out
 - `variants` has one for each sequence, commonest first. Each has its `count`, its `corrected` count (0 if it was absorbed), the position of its `parent` (none for an original), the copies that errors are `expected` to make, and a `p_value`.
 - `splices` has the originals that look like the start of one commoner original (`left`) and the end of another (`right`), joined after `cut` symbols.
@@ -81,6 +97,6 @@ The proofs about `expected`, `p_value` and the choice of parent show that the ri
 - The Poisson formula that turns a count and `expected` into `p_value`. So that a count far above `expected` gets a small p-value, and is promoted, is tested and not proved.
 - That the arithmetic on odds is accurate and compares them correctly, and that the allowance for ties covers its rounding.
 
-These are only tested too: that no splice is missed, which sources and cut it gets, the automatic `min_splice_part`, and `confidence_from_chance`. Folding and splices are compared with a slow model, and with the truth behind a simulated reader.
+These are only tested too: that no splice is missed, which sources and cut it gets, the automatic `min_splice_part`, the advice on choosing `min_expected`, and `confidence_from_chance`. Folding and splices are compared with a slow model, and with the truth behind a simulated reader.
 
 **Checked at run time:** a count or an option is checked against its range where you make it. If you build or edit an `Outcome` yourself, each `parent` has to stay a position in its `variants`, or that panics. The package's proof that it never panics doesn't carry over to your program's own `must not panic`, which refuses a call of `fold`.

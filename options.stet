@@ -18,7 +18,8 @@ pub data Options {
   // The most symbols that can be changed, dropped or added between a variant and its parent.
   max_distance: Distance = 2,
   // A variant is promoted if its p-value is below this. So it's about the largest share of
-  // misreadings that will be taken for originals, provided that the rates aren't too low.
+  // misreadings that will be taken for originals, provided that the rates aren't too low and
+  // `min_expected` is 0.
   significance: Chance = 1e-6,
   // A variant stands alone if errors explain fewer copies of it than this, whatever its count or
   // its p-value. That keeps real values that were read once or twice, and some stray misreadings.

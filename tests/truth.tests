@@ -64,6 +64,31 @@ test "splices are found among hundreds of unrelated tags, which aren't suspected
   expect suspects.sorted() == splices.sorted()
 }
 
+test "the min_expected that README.md suggests saves most crowded tags, for a few strays" {
+  var rng = random.new(each(1, 2, 3)), truth = Map<Text, Int>()
+  reader = Reader { ..noisy, error_rate: 0.002, indel_rate: 0.0 }
+  for _ in 0..3000 {
+    // A tag has 6 copies on average, and one tag in 6 has just one.
+    var copies = 1
+    while not rng.chance(1.0 / 6.0) { copies += 1 }
+    truth[reader.random_sequence(10, edit rng)] = copies
+  }
+
+  readings = reader.read_all(truth, edit rng)
+  (lost_by_default, strays_by_default) = mistakes(readings, truth, reader.options())
+  (lost, strays) = mistakes(readings, truth, Options { ..reader.options(), min_expected: 0.0005 })
+  expect lost_by_default > 500 and lost < 100
+  expect strays_by_default < strays < 50
+}
+
+// Returns how many true sequences were absorbed, and how many misreadings stand alone.
+fn mistakes(readings: [Reading], truth: Map<Text, Int>, options: Options) -> (Int, Int) {
+  variants = denoise.fold(readings, options).variants
+  lost = variants.count(variant => truth.has(variant.sequence) and not variant.is_original())
+  strays = variants.count(variant => not truth.has(variant.sequence) and variant.is_original())
+  (lost, strays)
+}
+
 // A share of a reader's symbols, and the score that it truthfully gives them.
 data Grade { score: u8, share: F64 }
 
