@@ -1,18 +1,20 @@
 # Notes
 
 ## Open questions
-None.
+- **Can a true symbol whose total is 0 be read as a symbol that isn't listed for it?** That takes `alphabet_size` − 1 or more listed pairs, all at 0, an `error_rate` above 0, and input with a symbol beyond those. The pair has the usual rate, but its odds divide by the total. For now such a symbol is never changed, whatever the scores, since that can't lose a real variant.
 
 ## What must always hold
 1. No reading is lost or made up: the corrected counts add up exactly to the input counts.
 2. A variant's readings go to its parent and nowhere else.
 3. A variant is absorbed only by an original that was read more often than it was.
 4. A variant is never further from its parent than the distance limit, so a chain of small errors can't join distant values.
-5. The order of the input never changes the outcome.
+5. Neither the order of the readings nor that of `pair_rates` ever changes an outcome or a learned list.
 6. A variant that errors can't explain stands alone, and one that they can explain is folded, unless rule 7 keeps it.
 7. No variant is absorbed whose `expected` is below `min_expected`. At the default of 0, that keeps none.
 8. A suspected splice really is the start of one commoner original and the end of another.
 9. No input makes the package panic or run forever.
+10. A true symbol with no listed pair is treated as if there were no list. For any other, a change whose rate is 0 never happens, whatever the scores.
+11. Folding accepts every learned list. If learning settled, measuring the outcome that the list gives yields the same list.
 
 ## Other rules
 - A symbol is a Unicode code point. Case and accents count, and nothing is normalized.
@@ -22,8 +24,11 @@ None.
 - Variants that are equally common never absorb each other, and are listed in the order of their text.
 - A parent ties with the best if it falls short by no more than 1 part in 10^11, since equal odds can round differently. Of parents that tie, the one that's listed first wins.
 - Only the variant's own scores count, and only for changed symbols.
-- A variant's confidence in a symbol is the mean of its rows' scores, weighted by their counts. A row with no scores counts as having the score of `error_rate`, so if that's 0, none of the variant's symbols can have been changed.
-- A mean score that's worse than a guess counts as a guess.
+- A variant's confidence in a symbol is the mean of its rows' scores, weighted by their counts. A row with no scores counts as having the score of the true symbol's chance of an error, so if that's 0, the symbol can't have been changed. That chance is `error_rate`, or for a symbol with listed pairs, its total capped at 0.5.
+- A mean score that's worse than a guess counts as a guess, which is wrong all but 1 time in `alphabet_size`.
+- A pair that isn't in `pair_rates` has the usual rate, `error_rate` / (`alphabet_size` − 1). A true symbol with n listed pairs has a total: their rates, plus max(0, `alphabet_size` − 1 − n) usual rates.
+- The odds that such a symbol is changed to another are e × (the pair's rate / the total) / (1 − e), but at most 1, where e is the chance of an error at the variant's mean score.
+- The odds of dropped and added symbols go by `indel_rate` and `error_rate`, and never by `pair_rates`.
 - A variant that no error could have made stands alone, even if `significance` is 0.
 - `min_expected` is compared with the `expected` that the outcome reports, which adds up every commoner original's share. If the two are equal, it isn't below.
 - A variant that `min_expected` keeps is an original like any other, and its `expected` and `p_value` are worked out in the same way.
@@ -33,4 +38,9 @@ None.
 - A splice with a part that chance could have matched isn't reported, unless the caller sets `min_splice_part`.
 - A suspected splice is only reported. It stays an original, and keeps its count.
 - A variant that was absorbed is never reported as a splice, or as the source of one.
-- If several rows have a problem, the same one is reported for every order of the input.
+- Each round of learning folds the readings with the latest list, at first the caller's, and measures a new one. A pair's new rate is (wrong(a, b) + 1) / (seen(a) + 1 / guess):
+  - wrong(a, b) adds up the counts of the absorbed variants that differ from their parent only in one a that was read as b.
+  - seen(a) is the number of a's in each original times its input count, added up, plus wrong(a, b) for every b.
+  - The guess is the pair's rate in the caller's own options, in every round. A guess of 0 stays 0, and no other is learned as 0, however small it is.
+- Learning settles when a round gives every variant the same parent, or none, as the round before. So it takes at least two rounds, and can still settle in its 20th and last.
+- If there are several problems, the same one is reported for every order of the input. A problem with the readings comes first, then one with `pair_rates`, and then for learning an `error_rate` of 0, and too many symbols.
