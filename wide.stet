@@ -63,6 +63,18 @@ pub fn Wide.over(self, divisor: F64) -> Wide {
   if @is_zero { zero } else { positive(@fraction / divisor, @scale) }
 }
 
+// The divisor can be of any size, but can't be zero.
+pub fn Wide.divided_by(self, divisor: Wide) -> Wide {
+  proved require not divisor.is_zero
+  claim result.is_zero == @is_zero
+
+  if @is_zero {
+    zero
+  } else {
+    positive(@fraction / divisor.fraction, @scale - divisor.scale)
+  }
+}
+
 // The exponent has to be finite, and can't be negative.
 pub fn Wide.pow(self, exponent: F64) -> Wide {
   claim result.is_zero == (@is_zero and exponent != 0.0)

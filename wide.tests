@@ -18,6 +18,10 @@ fn expect_same_as_floats(a: F64, b: F64) {
   if F64.smallest_normal() < a * b < F64.infinity() or a == 0.0 or b == 0.0 {
     expect Wide.of(a).times(Wide.of(b)) == Wide.of(a * b)
   }
+
+  if b > 0.0 and (a == 0.0 or F64.smallest_normal() < a / b < F64.infinity()) {
+    expect Wide.of(a).divided_by(Wide.of(b)) == Wide.of(a / b)
+  }
 }
 
 test "within the range of a float, the answers are exactly a float's" {
@@ -63,7 +67,7 @@ fn power(base: F64, exponent: Int) -> Wide {
 
 test "nothing is lost far outside that range" {
   (tiny, huge) = (power(0.5, 10_000), power(2.0, 10_000))
-  expect tiny.times(huge) == one
+  expect tiny.times(huge) == one and one.divided_by(tiny) == huge
   expect tiny.plus(tiny).plus(tiny).times(huge).to_float() == 3.0
   expect huge.plus(tiny) == huge and tiny.plus(huge) == huge
   expect zero.is_below(tiny) and tiny.is_below(power(0.5, 9999)) and not huge.is_below(huge)
