@@ -10,6 +10,7 @@ import ./distance
 import ./folding
 import ./misreading
 import ./options as choices
+import ./pairs
 import ./readings as input
 import ./splices as splicing
 import ./variants as judged
@@ -19,6 +20,7 @@ pub type Count = input.Count
 pub type Confidence = input.Confidence
 pub type Problem = input.Problem
 pub type Options = choices.Options
+pub type PairRate = choices.PairRate
 pub type Rate = choices.Rate
 pub type Chance = choices.Chance
 pub type AlphabetSize = choices.AlphabetSize
@@ -74,7 +76,12 @@ pub fn fold(readings: [Reading], options: Options) -> Outcome fails Problem {
   // - The odds of a single error, the Poisson tail and the arithmetic itself are only tested.
   claim if succeeds {
     every at, tally in input.tally(input.in_standard_order(readings)) {
-      folding.is_judged_rightly(result.variants, at, misreading.Suspect(tally, options), options)
+      folding.is_judged_rightly(
+        result.variants,
+        at,
+        misreading.Suspect(tally, pairs.Rates(options), options),
+        options,
+      )
     }
   }
 

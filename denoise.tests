@@ -247,6 +247,76 @@ test "README.md's example is the same at the highest min_expected" {
     == "GATTACA=3012 CATTACA=90 GATTACT>GATTACA"
 }
 
+// The usual rate is 0.001.
+const digits = Options { error_rate: 0.009, alphabet_size: 10 }
+const look_alikes = [("8000", 1000), ("3000", 40), ("5000", 40)]
+
+fn with_pairs(options: Options, entries: [(Char, Char, Rate)]) -> Options {
+  pair_rates =
+    entries.map(((true_symbol, read_as, rate)) => PairRate { true_symbol, read_as, rate })
+  Options { ..options, pair_rates }
+}
+
+// Compares each variant's `expected` with a figure that has five digits.
+fn expect_figures(outcome: Outcome, figures: [F64]) {
+  expect outcome.variants.size == figures.size
+  for at, figure in figures { expect is_close(outcome.variants[at].expected, figure, 1e-4) }
+}
+
+test "a listed pair explains more, in its own direction only" {
+  options = each(digits, with_pairs(digits, [('3', '8', 0.04)]))
+  usual = fold(rows(look_alikes), options)
+  expect summary(usual) == "8000=1000 3000=40 5000=40"
+  expect_figures(usual, [0.0, 1.0091, 1.0091])
+
+  listed = fold(rows(look_alikes), with_pairs(digits, [('8', '3', 0.04)]))
+  expect summary(listed) == "8000=1040 3000>8000 5000=40"
+  expect_figures(listed, [0.0, 42.017, 1.0504])
+}
+
+test "a listed pair can make a rarer original the parent" {
+  counts = [("11", 300), ("77", 100), ("17", 1)]
+  expect folded(counts, digits) == "11=301 77=100 17>11"
+
+  outcome = fold(rows(counts), with_pairs(digits, [('7', '1', 0.02)]))
+  expect summary(outcome) == "11=300 77=101 17>77"
+  expect is_close(outcome.variants[2].expected, 2.3603, 1e-4)
+}
+
+test "scores say how likely a change is, and the list says how it's shared" {
+  (score, verdicts, figures) = each(
+    (20, "8000=1000 3000=40 5000=40", [0.0, 8.4175, 0.21044]),
+    (0, "8000=1080 3000>8000 5000>8000", [0.0, 1000.0, 187.5]),
+  )
+
+  var readings = rows(look_alikes)
+  for edit reading in readings[1..] { reading.confidence = List.filled(4, u8(score)) }
+  outcome = fold(readings, with_pairs(digits, [('8', '3', 0.04)]))
+  expect summary(outcome) == verdicts
+  expect_figures(outcome, figures)
+}
+
+test "a change whose rate is 0 never happens" {
+  options = Options { ..with_pairs(digits, [('8', '3', 0.0)]), significance: each(1e-6, 0.0) }
+  variant = Reading { sequence: "3000", confidence: List.filled(each(0, 4), u8(3)) }
+  outcome = fold([Reading { sequence: "8000", count: 1000 }, variant], options)
+  expect summary(outcome) == "8000=1000 3000=1" and outcome.variants[1].expected == 0.0
+}
+
+test "a symbol that can't be changed can still be dropped, and another added" {
+  options = Options { ..with_pairs(digits, [('8', '3', 0.0)]), indel_rate: 0.001 }
+  outcome = fold(rows([("8000", 1000), ("3000", 1)]), options)
+  expect summary(outcome) == "8000=1001 3000>8000"
+  expect_figures(outcome, [0.0, 0.00020202])
+}
+
+test "a total above a half is shared as if it were a half" {
+  options = with_pairs(Options { ..digits, error_rate: 0.0 }, [('8', '3', 0.5), ('8', '0', 0.5)])
+  outcome = fold(rows(look_alikes), options)
+  expect summary(outcome) == "8000=1040 3000>8000 5000=40"
+  expect outcome.variants.map(variant => variant.expected) == [0.0, 500.0, 0.0]
+}
+
 expect [0.0, 0.5, 0.9, 0.98, 0.999, 1.0].map(chance => confidence_from_chance(chance))
   == [0, 3, 10, 17, 30, 255]
 

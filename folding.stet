@@ -5,6 +5,7 @@ part proofs/folding
 import ./distance
 import ./misreading { Suspect }
 import ./options { Distance, Options }
+import ./pairs { Rates }
 import ./readings { Count, Tally }
 import ./variants { CommonerOriginals, Variant }
 import ./verdict { Verdict }
@@ -23,37 +24,38 @@ pub fn fold(tallies: [Tally], options: Options) -> List<Variant> {
   }
 
   claim every at, tally in tallies {
-    is_judged_rightly(result, at, Suspect(tally, options), options)
+    is_judged_rightly(result, at, Suspect(tally, Rates(options), options), options)
   }
 
   claim every variant in result { follows_its_figures(variant, options) }
   claim every variant in result { overlooks_nobody(result, variant, options) }
 
+  rates = Rates(options)
   var variants = List<Variant>(), commoner = CommonerOriginals()
   for done, tally in tallies {
     invariant variants.size == done and have_fit_parents(variants, options)
 
     // A verdict depends only on earlier variants, so it never has to be looked at again.
     invariant every at in 0..done {
-      is_judged_rightly(variants, at, Suspect(tallies[at], options), options)
+      is_judged_rightly(variants, at, Suspect(tallies[at], rates, options), options)
     }
 
     commoner.add_those_above(tally.count, variants)
-    variants.push(judge(tally, commoner, variants, options))
+    variants.push(judge(tally, commoner, variants, rates, options))
   }
 
   spec judged = variants
   move_counts_to_parents(edit variants)
   prove every at, tally in tallies {
-    is_judged_rightly(variants, at, Suspect(tally, options), options)
+    is_judged_rightly(variants, at, Suspect(tally, rates, options), options)
   } by {
-    stays_right(judged, variants, at, Suspect(tally, options), options)
+    stays_right(judged, variants, at, Suspect(tally, rates, options), options)
   }
 
   prove every at in 0..variants.size {
     follows_its_figures(variants[at], options) and overlooks_nobody(variants, variants[at], options)
   } by {
-    right_verdict_does_no_harm(variants, at, Suspect(tallies[at], options), options)
+    right_verdict_does_no_harm(variants, at, Suspect(tallies[at], rates, options), options)
   }
 
   variants
@@ -147,6 +149,7 @@ fn judge(
   tally: Tally,
   commoner: CommonerOriginals,
   earlier: [Variant],
+  rates: Rates,
   options: Options,
 ) -> Variant {
   proved require tally.is_sound() and commoner.is_complete(earlier)
@@ -154,12 +157,12 @@ fn judge(
   claim result.sequence == tally.sequence
     and result.count == tally.count
     and result.corrected == tally.count
-  claim is_right_after(earlier, result, Suspect(tally, options), options)
+  claim is_right_after(earlier, result, Suspect(tally, rates, options), options)
   claim if result.parent is some(at) {
     at < earlier.size and is_fit_parent(earlier[at], result, options)
   }
 
-  suspect = Suspect(tally, options)
+  suspect = Suspect(tally, rates, options)
   near = commoner.index.near(suspect.symbols, options)
   shares = near.map(at => share(earlier[at], suspect, tally.count, options.max_distance))
   among_near = Verdict(tally.count, shares, options)

@@ -8,20 +8,35 @@ part proofs/misreading
 
 import ./distance
 import ./options { Distance, Options }
+import ./pairs { Rates }
 import ./readings { Tally }
 import ./wide { Wide, one, zero }
 
 // Each 10 points of a score multiply the chance of an error by this.
 const tenth = Wide.of(0.1)
 
+const half = Wide.of(0.5)
+
 // A sequence that may be a misreading, with the odds of each error that could have made it.
 pub data Suspect {
   symbols: List<Char>,
-  // The odds that each symbol would be read in place of some other one.
+  scores: List<MeanScore>,
+  rates: read Rates,
+  // The odds that each symbol would be read in place of one that has no listed pair.
   change_odds: List<Wide>,
   drop_odds: Wide,
   add_odds: Wide,
-} where change_odds.size == symbols.size
+  other_symbols: Int,
+} where scores.size == symbols.size and change_odds.size == symbols.size
+
+// The mean of a tally's scores for one symbol. What a row with no scores counts as depends on the
+// true symbol, so this keeps those rows' share of the count apart from the other rows' chance.
+pub data MeanScore { from_scored: Wide, unscored_share: F64 }
+
+// Returns the chance of an error at this score, given the chance for a row that has no scores.
+fn MeanScore.error_chance(self, if_unscored: Wide) -> Wide {
+  if_unscored.pow(@unscored_share).times(@from_scored)
+}
 
 // Whether it has this sequence's symbols, and odds for each kind of error that has a rate.
 pub spec fn Suspect.is_for(self, sequence: Str, options: Options) -> Bool {
@@ -33,36 +48,41 @@ pub spec fn Suspect.is_for(self, sequence: Str, options: Options) -> Bool {
     }
 }
 
-pub fn Suspect.new(tally: Tally, options: Options) -> Suspect {
+pub fn Suspect.new(tally: Tally, rates: Rates, options: Options) -> Suspect {
   proved require tally.is_sound()
   claim result.is_for(tally.sequence, options)
 
   symbols = tally.sequence.char_list()
-  chances = error_chances(tally, symbols.size, options)
+  scores = mean_scores(tally, symbols.size)
+  error_rate = Wide.of(options.error_rate)
+  other_symbols = options.alphabet_size - 1
+  change_odds =
+    scores.map(score => odds_of_one_change(score.error_chance(error_rate), other_symbols))
   indel_rate = Wide.of(options.indel_rate)
   no_error = (1.0 - options.indel_rate) * (1.0 - options.error_rate)
   Suspect {
     symbols,
-    change_odds: chances.map(wrong => odds_of_one_change(wrong, options)),
+    scores,
+    rates,
+    change_odds,
     drop_odds: indel_rate.over(no_error),
     add_odds: indel_rate.over(F64(options.alphabet_size)),
+    other_symbols,
   }
 }
 
-// Returns the chance of an error in each symbol, at the mean of the tally's scores for it.
+// Returns the mean of the tally's scores for each symbol.
 //
 // A mean of the chances would be far too high. Misreadings are mostly doubtful readings to begin
 // with, and a few of those would outweigh any number of sure ones. With the mean score, the product
 // of all the readings' chances stays the same, and that's how likely they are to all be errors.
-fn error_chances(tally: Tally, size: Size, options: Options) -> List<Wide> {
+fn mean_scores(tally: Tally, size: Size) -> List<MeanScore> {
   proved require every row in tally.rows {
     row.confidence.is_empty() or row.confidence.size == size
   }
 
   claim result.size == size
-  claim if options.error_rate > 0.0 {
-    every wrong in result { not wrong.is_zero }
-  }
+  claim every score in result { not score.from_scored.is_zero }
 
   var score_totals = List.filled(size, 0.0), unscored = 0.0
   for row in tally.rows {
@@ -71,16 +91,30 @@ fn error_chances(tally: Tally, size: Size, options: Options) -> List<Wide> {
   }
 
   count = F64(tally.count)
-  from_unscored = Wide.of(options.error_rate).pow(unscored / count)
-  score_totals.map(total => from_unscored.times(tenth.pow(total / count / 10.0)))
+  score_totals.map(total => MeanScore {
+    from_scored: tenth.pow(total / count / 10.0),
+    unscored_share: unscored / count,
+  })
 }
 
 // The lowest scores say that a symbol is a pure guess, which makes every symbol equally likely.
-fn odds_of_one_change(wrong: Wide, options: Options) -> Wide {
+fn odds_of_one_change(wrong: Wide, other_symbols: Int) -> Wide {
   claim wrong.is_zero or not result.is_zero
 
-  right_per_other_symbol = (1.0 - wrong.to_float()) * F64(options.alphabet_size - 1)
+  right_per_other_symbol = (1.0 - wrong.to_float()) * F64(other_symbols)
   if wrong.to_float() >= right_per_other_symbol { one } else { wrong.over(right_per_other_symbol) }
+}
+
+// Returns the odds that a true symbol is read as the different one that the suspect has at `at`.
+fn Suspect.odds_of_change(self, true_symbol: Char, at: Int) -> Wide {
+  require 0 <= at < @symbols.size
+
+  total = @rates.total(true_symbol) else return @change_odds[at]
+  if total.is_zero { return zero }
+  wrong = @scores[at].error_chance(if half.is_below(total) { half } else { total })
+  of_any_change = odds_of_one_change(wrong, @other_symbols).times(Wide.of_count(@other_symbols))
+  of_this_one = of_any_change.times(@rates.of_pair(true_symbol, @symbols[at]).divided_by(total))
+  if one.is_below(of_this_one) { one } else { of_this_one }
 }
 
 pub fn Suspect.may_have_shifted(self) -> Bool { not (@drop_odds.is_zero and @add_odds.is_zero) }
@@ -101,7 +135,8 @@ spec fn odds_of_start(original: [Char], suspect: Suspect, errors: Int, i: Int, j
   } else if original[i - 1] == suspect.symbols[j - 1] {
     odds_of_start(original, suspect, errors, i - 1, j - 1)
   } else {
-    odds_of_start(original, suspect, errors - 1, i - 1, j - 1).times(suspect.change_odds[j - 1])
+    odds_of_start(original, suspect, errors - 1, i - 1, j - 1)
+      .times(suspect.odds_of_change(original[i - 1], j - 1))
   }
 
   dropping.plus(adding).plus(otherwise)
@@ -261,8 +296,10 @@ fn next_lane(
       if i == j and errors == 0 { one } else { zero }
     } else if original[i - 1] == suspect.symbols[j - 1] {
       latest
+    } else if cell(before_change, i - 1).is_zero {
+      zero  // Most cells are, and this saves looking up a rate.
     } else {
-      cell(before_change, i - 1).times(suspect.change_odds[j - 1])
+      cell(before_change, i - 1).times(suspect.odds_of_change(original[i - 1], j - 1))
     }
 
     latest = dropping.plus(adding).plus(otherwise)

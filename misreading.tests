@@ -5,7 +5,8 @@ const dna = Options { error_rate: 0.01, alphabet_size: 4 }
 
 fn odds_of_rows(original: Str, rows: [Reading], options: Options) -> F64 {
   tally = Tally { sequence: rows[0].sequence, count: rows.sum(row => row.count), rows }
-  odds(original.char_list(), Suspect(tally, options), options.max_distance).to_float()
+  odds(original.char_list(), Suspect(tally, Rates(options), options), options.max_distance)
+    .to_float()
 }
 
 fn odds_of(original: Str, sequence: Str, options: Options) -> F64 {
@@ -61,12 +62,13 @@ test "the table agrees with trying every way to misread" {
   max_distance = each(0, 1, 2, 3, Int.max_value())
   indel_rate = each(0.0, 0.2)
   options = Options { error_rate: 0.1, alphabet_size: 2, indel_rate, max_distance }
+  rates = Rates(options)
   for original in all_sequences("AB", 4) {
     for read in all_sequences("AB", 4) {
       change = List.filled_by(read.size, at => 0.1 + 0.1 * F64(at))
       kinds = PlainOdds { change, drop: indel_rate / (0.8 * 0.9), add: indel_rate / 2.0 }
-      unscored =
-        Suspect(Tally { sequence: read, count: 1, rows: [Reading { sequence: read }] }, options)
+      rows = [Reading { sequence: read }]
+      unscored = Suspect(Tally { sequence: read, count: 1, rows }, rates, options)
       suspect = Suspect { ..unscored, change_odds: change.map(odds => Wide.of(odds)) }
       expected = plain_odds(original.char_list(), read.char_list(), max_distance, kinds)
       expect is_close(odds(original.char_list(), suspect, max_distance).to_float(), expected)

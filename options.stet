@@ -8,6 +8,11 @@ pub type AlphabetSize = Int where it >= 2
 pub type Distance = Int where it >= 0
 pub type PartSize = Int where it >= 1
 
+// The chance that one symbol is read as a particular other one. It says nothing about the reverse.
+pub data PairRate { true_symbol: Char, read_as: Char, rate: Rate }
+
+pub fn PairRate.pair(self) -> (Char, Char) { (@true_symbol, @read_as) }
+
 pub data Options {
   // The chance that a symbol is read as another one. A reading's own scores take its place.
   error_rate: Rate,
@@ -28,6 +33,9 @@ pub data Options {
   // as chance would match at most 1 time in 20, which grows with the number of commoner originals.
   // A start or an end that both sources have then doesn't count.
   min_splice_part: PartSize? = none,
+  // The pairs that have a rate of their own. Any other has the usual rate, which is `error_rate`
+  // shared equally among the other symbols.
+  pair_rates: List<PairRate> = [],
 }
 
 // The furthest that misreading can move a symbol from its place.
