@@ -41,7 +41,7 @@ pub data Outcome {
 
 // Folds each variant that errors can explain into the original that it most likely came from.
 pub fn fold(readings: [Reading], options: Options) -> Outcome fails Problem {
-  claim succeeds == input.are_foldable(readings)
+  claim succeeds == (input.are_foldable(readings) and pairs.are_usable(options.pair_rates))
 
   // No reading is lost or made up, and each sequence has one variant with all of its readings.
   claim if succeeds {
@@ -119,8 +119,10 @@ pub fn fold(readings: [Reading], options: Options) -> Outcome fails Problem {
 
   sorted = input.in_standard_order(readings)
   input.check(sorted)
-  variants = folding.fold(input.tally(sorted), options)
-  splices = splicing.find(variants, options)
+  standard = pairs.in_standard_order(options)
+  pairs.check(standard.pair_rates)
+  variants = folding.fold(input.tally(sorted), standard)
+  splices = splicing.find(variants, standard)
 
   // allow(slow-guard): it's one more pass over the variants.
   Outcome { variants, splices }

@@ -317,6 +317,22 @@ test "a total above a half is shared as if it were a half" {
   expect outcome.variants.map(variant => variant.expected) == [0.0, 500.0, 0.0]
 }
 
+test "a pair that's listed twice, or a symbol that's paired with itself, is refused" {
+  readings = rows(look_alikes)
+  options = Options { ..digits, error_rate: each(0.0, 0.009) }
+  twice = with_pairs(options, [('8', '3', 0.5), ('8', '0', 0.5), ('8', '3', each(0.5, 0.1))])
+  expect fold(readings, twice) fails :pair_listed_twice('8', '3')
+
+  itself = with_pairs(options, [('8', '3', 0.5), ('8', '8', each(0.0, 0.1))])
+  expect fold(readings, itself) fails :symbol_paired_with_itself('8')
+}
+
+test "the same problem is reported for every order of the list" {
+  var entries: List<(Char, Char, Rate)> = [('8', '8', 0.1), ('7', '1', 0.1), ('7', '1', 0.2)]
+  entries.swap(0, each(0..3))
+  expect fold([], with_pairs(digits, entries)) fails :pair_listed_twice('7', '1')
+}
+
 expect [0.0, 0.5, 0.9, 0.98, 0.999, 1.0].map(chance => confidence_from_chance(chance))
   == [0, 3, 10, 17, 30, 255]
 

@@ -34,7 +34,7 @@ pub data Options {
   // A start or an end that both sources have then doesn't count.
   min_splice_part: PartSize? = none,
   // The pairs that have a rate of their own. Any other has the usual rate, which is `error_rate`
-  // shared equally among the other symbols.
+  // shared equally among the other symbols. No pair can be listed twice, or have one symbol twice.
   pair_rates: List<PairRate> = [],
 }
 

@@ -1,7 +1,30 @@
 // The rate at which each symbol is read as each other one.
 
-import ./options { Options, Rate }
+import ./options { Options, PairRate, Rate }
+import ./readings { Problem }
 import ./wide { Wide, zero }
+
+// Sorts the list by true symbol and then by read symbol. The totals, down to their rounding, and
+// any problem that's reported are then the same for every order of the list.
+pub fn in_standard_order(options: Options) -> Options {
+  Options { ..options, pair_rates: options.pair_rates.sorted_by(entry => entry.pair()) }
+}
+
+// Whether no symbol is paired with itself, and no pair is listed twice.
+pub spec fn are_usable(entries: [PairRate]) -> Bool {
+  (every entry in entries { entry.true_symbol != entry.read_as })
+    and entries.all_distinct(entry => entry.pair())
+}
+
+// Refuses a list that can't be used. It has to be in the standard order.
+pub fn check(sorted: [PairRate]) fails Problem {
+  for at, entry in sorted {
+    if entry.true_symbol == entry.read_as { fail :symbol_paired_with_itself(entry.true_symbol) }
+    if at > 0 and sorted[at - 1].pair() == entry.pair() {
+      fail :pair_listed_twice(entry.true_symbol, entry.read_as)
+    }
+  }
+}
 
 // The options' rates, arranged for looking up. `totals` only has the symbols with a listed pair.
 pub type Rates { usual: Wide, listed: Map<(Char, Char), Rate>, totals: Map<Char, Wide> }

@@ -11,13 +11,21 @@ pub data Reading { sequence: Text, count: Count = 1, confidence: List<Confidence
 
 Reading is Ordered
 
-pub type Problem = confidence_does_not_fit(Text) | total_too_large
+pub type Problem =
+  | confidence_does_not_fit(Text)
+  | total_too_large
+  // A true symbol, and the symbol that it's read as.
+  | pair_listed_twice(Char, Char)
+  | symbol_paired_with_itself(Char)
 
 Problem is Shown {
   fn text(self) -> Text {
     match self {
       :confidence_does_not_fit(sequence) => "{sequence} needs one score for each symbol, or none"
       :total_too_large => "the counts add up to more than {Int.max_value()}"
+      :pair_listed_twice(true_symbol, read_as) => "{true_symbol} read as {read_as} is listed twice"
+      :symbol_paired_with_itself(symbol) =>
+        "{symbol} read as {symbol} isn't an error, so it can't have a rate"
     }
   }
 }

@@ -1,6 +1,6 @@
 // Folds readings that strain floats: their odds are far out of range, or are rounded many times.
 
-import denoise { Options, Reading }
+import denoise { Options, PairRate, Reading }
 import random
 import ../helpers { is_close }
 
@@ -82,14 +82,31 @@ type Symbols = List<Bool> where it.size <= 6
 data Row { symbols: Symbols, count: denoise.Count, score: u8? }
 type Rows = List<Row> where it.size <= 12
 
-test "the statistics make sense for any options, counts and scores" (rows: Rows, options: Options) {
-  readings = rows.map(row => Reading {
+fn readings_of(rows: Rows) -> List<Reading> {
+  rows.map(row => Reading {
     sequence: row.symbols.map(is_a => if is_a { "A" } else { "C" }).join(""),
     count: row.count / rows.size,
     confidence: if row.score is some(score) { List.filled(row.symbols.size, score) } else { [] },
   })
+}
 
-  for variant in denoise.fold(readings, options).variants {
+// A generated list hardly ever names the rows' symbols, and may be refused. So this gives its rates
+// to different pairs that do.
+fn with_pairs_of_rows(options: Options) -> Options {
+  pairs = [('A', 'C'), ('C', 'G'), ('A', 'G'), ('C', 'A')]
+  pair_rates = List.filled_by(min(pairs.size, options.pair_rates.size), at => PairRate {
+    true_symbol: pairs[at].0,
+    read_as: pairs[at].1,
+    rate: options.pair_rates[at].rate,
+  })
+
+  Options { ..options, pair_rates }
+}
+
+test "the statistics make sense for any options, counts and scores" (rows: Rows, options: Options) {
+  listed = denoise.fold(readings_of(rows), with_pairs_of_rows(options))
+  unlisted = denoise.fold(readings_of(rows), Options { ..options, pair_rates: [] })
+  for variant in listed.variants + unlisted.variants {
     expect variant.expected >= 0.0 and 0.0 <= variant.p_value <= 1.0
 
     // No more copies than errors explain is no surprise, and vastly more always is.
