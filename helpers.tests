@@ -26,8 +26,9 @@ pub fn plain_distance(a: [Char], b: [Char]) -> Int {
   above[b.size]
 }
 
-// The odds of each kind of error. `change` has one for each symbol that was read.
-pub data PlainOdds { change: List<F64>, drop: F64, add: F64 }
+// The odds of each kind of error. For each symbol that was read, `change` has the odds from each
+// true symbol.
+pub data PlainOdds { change: List<Map<Char, F64>>, drop: F64, add: F64 }
 
 // Adds up the odds of every way to read `original` as `read` with at most `errors` errors, by
 // trying each thing that could have happened to the last symbol.
@@ -49,7 +50,7 @@ pub fn plain_odds(original: [Char], read: [Char], errors: Int, odds: PlainOdds) 
     sum += if original[i] == read[j] {
       plain_odds(original[..i], read[..j], errors, odds)
     } else {
-      odds.change[j] * plain_odds(original[..i], read[..j], errors - 1, odds)
+      odds.change[j][original[i]] * plain_odds(original[..i], read[..j], errors - 1, odds)
     }
   }
 

@@ -66,7 +66,13 @@ test "the table agrees with trying every way to misread" {
   for original in all_sequences("AB", 4) {
     for read in all_sequences("AB", 4) {
       change = List.filled_by(read.size, at => 0.1 + 0.1 * F64(at))
-      kinds = PlainOdds { change, drop: indel_rate / (0.8 * 0.9), add: indel_rate / 2.0 }
+      from_either = change.map(odds => Map.of_pairs([('A', odds), ('B', odds)]))
+      kinds = PlainOdds {
+        change: from_either,
+        drop: indel_rate / (0.8 * 0.9),
+        add: indel_rate / 2.0,
+      }
+
       rows = [Reading { sequence: read }]
       unscored = Suspect(Tally { sequence: read, count: 1, rows }, rates, options)
       suspect = Suspect { ..unscored, change_odds: change.map(odds => Wide.of(odds)) }

@@ -31,6 +31,40 @@ test "a single reading is folded, however rare its errors are" {
   expect denoise.fold(readings, options).corrections() == Map.of_pairs([(misread, "GATTACA")])
 }
 
+test "a listed symbol's changes never round to 0 either, whether they're listed or not" {
+  rate = each(5e-324, 1e-200, 0.5)
+  options = Options {
+    error_rate: each(5e-324, 1e-200, 0.5),
+    alphabet_size: each(4, Int.max_value()),
+    pair_rates: [PairRate { true_symbol: 'A', read_as: 'C', rate }],
+  }
+
+  misread = Reading { sequence: each("CC", "CG", "GG"), confidence: each([], [0, 255]) }
+  readings = [Reading { sequence: "AA", count: 2 }, misread]
+  expect denoise.fold(readings, options).variants[1].parent == 0
+}
+
+test "a pair's share of a total is right, however small they both are" {
+  // The listed pair has 2 parts of the total, and the other five have half a part each.
+  options = Options {
+    error_rate: 1.5e-323,
+    alphabet_size: 7,
+    pair_rates: [PairRate { true_symbol: 'A', read_as: 'C', rate: 1e-323 }],
+  }
+
+  (sequence, parts) = each(("C", 2.0), ("G", 0.5))
+  readings = [Reading { sequence: "A", count: 900 }, Reading { sequence, confidence: [10] }]
+  expect is_close(denoise.fold(readings, options).variants[1].expected, 100.0 * parts / 4.5)
+}
+
+test "a symbol whose total is 0 is never changed, even to one from outside the alphabet" {
+  pair_rates = [PairRate { true_symbol: 'A', read_as: 'B', rate: 0.0 }]
+  stray = Reading { sequence: "N", confidence: each([], [0]) }
+  options = Options { error_rate: 0.01, alphabet_size: 2, pair_rates }
+  variant = denoise.fold([Reading { sequence: "A", count: 900 }, stray], options).variants[1]
+  expect variant.expected == 0.0 and variant.is_original()
+}
+
 test "odds that are too small for a float still choose the parent" {
   options = Options { error_rate: 1e-200, alphabet_size: 4, max_distance: 3 }
   readings = [

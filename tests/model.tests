@@ -1,8 +1,26 @@
 // Compares the package with a slow model, on crowds of short sequences that are all close together.
 
-import denoise { Options, Outcome, Reading, Splice, Variant }
+import denoise { Options, Outcome, PairRate, Reading, Splice, Variant }
 import random
 import ../helpers { PlainOdds, all_sequences, is_close, plain_distance, plain_odds }
+
+const all_symbols = ['A', 'B', 'C', 'Ж']
+
+fn random_pair_rates(edit rng: random.Rng) -> List<PairRate> {
+  var entries = List<PairRate>()
+  share_listed = rng.float()
+  for true_symbol in all_symbols {
+    for read_as in all_symbols {
+      if true_symbol != read_as and rng.chance(share_listed) {
+        rate = [0.0, 0.0003, 0.02, 0.5 * rng.float(), 0.5][rng.below(5)]
+        entries.push(PairRate { true_symbol, read_as, rate })
+      }
+    }
+  }
+
+  rng.shuffle(edit entries)
+  entries
+}
 
 fn random_options(edit rng: random.Rng) -> Options {
   Options {
@@ -13,6 +31,7 @@ fn random_options(edit rng: random.Rng) -> Options {
     significance: [0.0, 1e-6, 0.03][rng.below(3)],
     min_expected: if rng.chance(0.5) { 0.0 } else { [1e-5, 0.003, 0.1, 1.0][rng.below(4)] },
     min_splice_part: if rng.chance(0.3) { none } else { rng.between(1, 2) },
+    pair_rates: if rng.chance(0.5) { [] } else { random_pair_rates(edit rng) },
   }
 }
 
@@ -38,21 +57,49 @@ fn times_read(readings: [Reading], sequence: Str) -> Int {
   readings.sum(reading => if reading.sequence == sequence { reading.count } else { 0 })
 }
 
-fn model_odds(readings: [Reading], sequence: Str, options: Options) -> PlainOdds {
-  symbols = F64(options.alphabet_size)
-  change = List.filled_by(sequence.char_count(), at => {
-    var wrong = 1.0
-    for reading in readings.filter(reading => reading.sequence == sequence) {
-      own_chance = match reading.confidence.get(at) {
-        some(score) => F64(0.1).pow(F64(score) / 10.0)
-        none => options.error_rate
-      }
+fn usual_rate(options: Options) -> F64 { options.error_rate / F64(options.alphabet_size - 1) }
 
-      wrong *= own_chance.pow(F64(reading.count) / F64(times_read(readings, sequence)))
+fn model_rate(options: Options, a: Char, b: Char) -> F64 {
+  listed = options.pair_rates.first_where(entry => entry.true_symbol == a and entry.read_as == b)
+  listed?.rate else usual_rate(options)
+}
+
+// The chance of an error at the mean score of a sequence's rows, or of a guess if that's lower.
+fn model_chance(rows: [Reading], at: Int, if_unscored: F64, options: Options) -> F64 {
+  var wrong = 1.0
+  for reading in rows {
+    own_chance = match reading.confidence.get(at) {
+      some(score) => F64(0.1).pow(F64(score) / 10.0)
+      none => if_unscored
     }
 
-    chance = min(wrong, 1.0 - 1.0 / symbols)
-    chance / (symbols - 1.0) / (1.0 - chance)
+    wrong *= own_chance.pow(F64(reading.count) / F64(rows.sum(row => row.count)))
+  }
+
+  min(wrong, 1.0 - 1.0 / F64(options.alphabet_size))
+}
+
+// The odds that a true `a` became the symbol that a sequence's rows have at `at`.
+fn model_change(rows: [Reading], at: Int, a: Char, options: Options) -> F64 {
+  listed = options.pair_rates.filter(entry => entry.true_symbol == a)
+  if listed.is_empty() {
+    chance = model_chance(rows, at, options.error_rate, options)
+    return chance / F64(options.alphabet_size - 1) / (1.0 - chance)
+  }
+
+  var total = F64(max(0, options.alphabet_size - 1 - listed.size)) * usual_rate(options)
+  for entry in listed { total += entry.rate }
+  rate = model_rate(options, a, rows[0].sequence.char_list()[at])
+  if rate == 0.0 or total == 0.0 { return 0.0 }
+  e = model_chance(rows, at, min(total, 0.5), options)
+  min(e * (rate / total) / (1.0 - e), 1.0)
+}
+
+fn model_odds(readings: [Reading], sequence: Str, options: Options) -> PlainOdds {
+  symbols = F64(options.alphabet_size)
+  rows = readings.filter(reading => reading.sequence == sequence)
+  change = List.filled_by(sequence.char_count(), at => {
+    Map.of(all_symbols, a => (a, model_change(rows, at, a, options)))
   })
 
   drop = options.indel_rate / (1.0 - options.indel_rate) / (1.0 - options.error_rate)
@@ -223,11 +270,21 @@ test "min_expected changes nothing before the first variant that it keeps" (seed
   expect outcome == without
 }
 
+test "listing pairs for a symbol that no sequence has changes nothing at all" (seed: u64) {
+  var rng = random.new(seed)
+  readings = random_readings(edit rng)
+  options = Options { ..random_options(edit rng), pair_rates: [] }
+  pair_rates = all_symbols.map(read_as => PairRate { true_symbol: 'Z', read_as, rate: 0.1 })
+  expect denoise.fold(readings, Options { ..options, pair_rates })
+    == denoise.fold(readings, options)
+}
+
 test "shuffling the input changes nothing" (seed: u64) {
   var rng = random.new(seed)
   var readings = random_readings(edit rng)
-  options = random_options(edit rng)
+  var options = random_options(edit rng)
   before = denoise.fold(readings, options)
   rng.shuffle(edit readings)
+  rng.shuffle(edit options.pair_rates)
   expect denoise.fold(readings, options) == before
 }
