@@ -8,6 +8,7 @@ must be proved
 
 import ./distance
 import ./folding
+import ./learning
 import ./misreading
 import ./options as choices
 import ./pairs
@@ -28,6 +29,7 @@ pub type Distance = choices.Distance
 pub type PartSize = choices.PartSize
 pub type Variant = judged.Variant
 pub type Splice = splicing.Splice
+pub type Learned = learning.Learned
 
 pub data Outcome {
   // One for each sequence that was read, commonest first, and then in the order of their text.
@@ -133,6 +135,16 @@ pub proof fn order_never_matters(a: [Reading], b: [Reading], options: Options) {
   claim if fold(a, options) returns outcome { identical(fold(b, options), outcome) }
 
   input.standard_order_is_unique(a, b)
+}
+
+// Learns a list for `pair_rates` from the readings themselves. The options' own rates are the first
+// guesses, and still count for much where there's little to go by.
+pub fn learn_pair_rates(readings: [Reading], options: Options) -> Learned fails Problem {
+  sorted = input.in_standard_order(readings)
+  input.check(sorted)
+  standard = pairs.in_standard_order(options)
+  pairs.check(standard.pair_rates)
+  learning.learn(input.tally(sorted), standard)
 }
 
 // Returns each original's corrected count.

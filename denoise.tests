@@ -322,15 +322,88 @@ test "a pair that's listed twice, or a symbol that's paired with itself, is refu
   options = Options { ..digits, error_rate: each(0.0, 0.009) }
   twice = with_pairs(options, [('8', '3', 0.5), ('8', '0', 0.5), ('8', '3', each(0.5, 0.1))])
   expect fold(readings, twice) fails :pair_listed_twice('8', '3')
+  expect learn_pair_rates(readings, twice) fails :pair_listed_twice('8', '3')
 
   itself = with_pairs(options, [('8', '3', 0.5), ('8', '8', each(0.0, 0.1))])
   expect fold(readings, itself) fails :symbol_paired_with_itself('8')
+  expect learn_pair_rates(readings, itself) fails :symbol_paired_with_itself('8')
 }
 
 test "the same problem is reported for every order of the list" {
   var entries: List<(Char, Char, Rate)> = [('8', '8', 0.1), ('7', '1', 0.1), ('7', '1', 0.2)]
   entries.swap(0, each(0..3))
   expect fold([], with_pairs(digits, entries)) fails :pair_listed_twice('7', '1')
+}
+
+// The usual rate is 0.001 here too.
+const bases = Options { error_rate: 0.003, alphabet_size: 4 }
+
+fn expect_settled_on(learned: Learned, entries: [(Char, Char, Rate)]) {
+  expect learned.has_settled and learned.pair_rates.size == entries.size
+  for at, entry in learned.pair_rates {
+    (true_symbol, read_as, rate) = entries[at]
+    expect entry.pair() == (true_symbol, read_as) and is_close(entry.rate, rate)
+  }
+}
+
+test "learning explains a common error, and leaves a real neighbor with the same count alone" {
+  counts = [("AAAA", 1000), ("AAAG", 6), ("AAGA", 8), ("AGAA", 14), ("CAAA", 14)]
+  expect folded(counts, bases) == "AAAA=1014 AGAA=14 CAAA=14 AAGA>AAAA AAAG>AAAA"
+
+  learned = learn_pair_rates(rows(counts), bases)
+  expect_settled_on(learned, [
+    ('A', 'C', 1.0 / 5070.0),
+    ('A', 'G', 29.0 / 5070.0),
+    ('C', 'A', 1.0 / 1014.0),
+    ('C', 'G', 1.0 / 1014.0),
+    ('G', 'A', 0.001),
+    ('G', 'C', 0.001),
+  ])
+
+  outcome = fold(rows(counts), Options { ..bases, pair_rates: learned.pair_rates })
+  expect summary(outcome) == "AAAA=1028 AGAA>AAAA CAAA=14 AAGA>AAAA AAAG>AAAA"
+  expect is_close(outcome.variants[1].expected, 5.7598, 1e-4)
+}
+
+test "learning counts only single changes, and keeps the caller's other entries" {
+  counts = [("AAAA", 1000), ("AAGG", 1), ("AAA", 2)]
+  options = with_pairs(Options { ..bases, indel_rate: 0.001 }, [('T', 'C', 0.02)])
+  expect folded(counts, options) == "AAAA=1003 AAA>AAAA AAGG>AAAA"
+  expect_settled_on(learn_pair_rates(rows(counts), options), [
+    ('A', 'G', 0.0002),
+    ('G', 'A', 0.001),
+    ('T', 'C', 0.02),
+  ])
+}
+
+test "learning needs no readings, but does need an error rate" {
+  expect_settled_on(learn_pair_rates([], bases), [])
+  expect learn_pair_rates([], Options { ..bases, error_rate: 0.0 }) fails :error_rate_is_zero
+}
+
+fn different_symbols(size: Int) -> Text {
+  var sequence = ""
+  for at in 0..size {
+    sequence.push_char(Char.of(u32(0x400 + at)) else panic("it's a letter"))
+  }
+
+  sequence
+}
+
+test "learning takes 256 different symbols, and no more" {
+  options = Options { error_rate: 0.01, alphabet_size: 256 }
+  (most, too_many) = (different_symbols(256), different_symbols(257))
+  expect learn_pair_rates(rows([(most, 1)]), options).pair_rates.size == 65_280
+  expect learn_pair_rates(rows([(too_many, 1)]), options) fails :too_many_symbols
+  expect learn_pair_rates(rows([(most, 1), ("A", 1)]), options) fails :too_many_symbols
+  expect_settled_on(learn_pair_rates(rows([(too_many, 0)]), options), [])
+}
+
+test "learning fails where folding does, before it looks for problems of its own" {
+  options = with_pairs(Options { ..bases, error_rate: 0.0 }, [('A', 'A', 0.1)])
+  misfit = Reading { sequence: "A", confidence: [1, 2] }
+  expect learn_pair_rates([misfit], options) fails :confidence_does_not_fit("A")
+  expect learn_pair_rates(rows([("A", Int.max_value()), ("C", 1)]), options) fails :total_too_large
 }
 
 expect [0.0, 0.5, 0.9, 0.98, 0.999, 1.0].map(chance => confidence_from_chance(chance))

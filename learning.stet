@@ -1,0 +1,40 @@
+// Learns the rate of each pair of symbols, by folding and measuring in turn.
+
+import ./folding
+import ./measuring { measure }
+import ./options { Options, PairRate }
+import ./readings { Problem, Tally, max_symbols }
+import ./variants { Variant }
+
+const max_rounds = 20
+
+pub data Learned {
+  // The last list that was measured, sorted by true symbol and then by read symbol.
+  pair_rates: List<PairRate>,
+  // Whether the last round gave every variant the same parent, or none, as the round before.
+  has_settled: Bool,
+}
+
+// The tallies have to come commonest first, and the options have to be in the standard order.
+pub fn learn(tallies: [Tally], options: Options) -> Learned fails Problem {
+  proved require readings.are_distinct(tallies) and every tally in tallies { tally.is_sound() }
+  proved require readings.are_in_order(tallies)
+    and tallies.sum(tally => tally.count) <= Int.max_value()
+
+  if options.error_rate == 0.0 { fail :error_rate_is_zero }
+  if measuring.symbols_in(tallies).size > max_symbols { fail :too_many_symbols }
+
+  // A list depends only on the parents that it's measured from, so if a round leaves them as they
+  // were, it would measure the list that it was given.
+  var parents = parents_of(folding.fold(tallies, options))
+  for _ in 2..=max_rounds {
+    pair_rates = measure(tallies, parents, options)
+    latest = parents_of(folding.fold(tallies, Options { ..options, pair_rates }))
+    if latest == parents { return Learned { pair_rates, has_settled: true } }
+    parents = latest
+  }
+
+  Learned { pair_rates: measure(tallies, parents, options), has_settled: false }
+}
+
+pub fn parents_of(variants: [Variant]) -> List<Size?> { variants.map(variant => variant.parent) }
