@@ -376,6 +376,22 @@ test "learning counts only single changes, and keeps the caller's other entries"
   ])
 }
 
+test "learning can settle in its 20th round, and otherwise returns what that round measured" {
+  // The first round absorbs the 58s. Each later one has a rate that explains just one more rung.
+  ladder = [61, 63, 65, 67, 69, 70, 72, 74, 76, 78, 81, 83, 85, 87, 90, 92, 94, 97, 99, 102]
+  (rungs, absorbed, has_settled) = each((18, 18, true), (19, 19, false), (20, 19, false))
+  var readings = rows([("A".repeat(50), 100_000_000)])
+  for at, count in List.filled(27, 58) + ladder[..rungs] {
+    readings.push(Reading { sequence: "{"A".repeat(at)}G{"A".repeat(49 - at)}", count })
+  }
+
+  learned = learn_pair_rates(readings, Options { error_rate: 3e-7, alphabet_size: 2 })
+  wrong = F64(27 * 58 + ladder[..absorbed].sum())
+  seen = 5e9 + wrong + 49.0 * F64(ladder[absorbed..rungs].sum())
+  expect learned.has_settled == has_settled
+  expect is_close(learned.pair_rates[0].rate, (wrong + 1.0) / (seen + 1.0 / 3e-7))
+}
+
 test "learning needs no readings, but does need an error rate" {
   expect_settled_on(learn_pair_rates([], bases), [])
   expect learn_pair_rates([], Options { ..bases, error_rate: 0.0 }) fails :error_rate_is_zero

@@ -149,6 +149,20 @@ test "the statistics make sense for any options, counts and scores" (rows: Rows,
   }
 }
 
+test "any options, counts and scores give a list that folding accepts" (
+  rows: Rows,
+  any_options: Options,
+) {
+  options = with_pairs_of_rows(any_options)
+  if options.error_rate == 0.0 {
+    expect denoise.learn_pair_rates(readings_of(rows), options) fails :error_rate_is_zero
+    return
+  }
+
+  pair_rates = denoise.learn_pair_rates(readings_of(rows), options).pair_rates
+  expect denoise.fold(readings_of(rows), Options { ..options, pair_rates }) succeeds
+}
+
 test "long parents tie too, though rounding has had longer to pile up" (seed: u64) {
   // A sequence that reads the same backward is explained equally by a parent and its mirror image.
   var rng = random.new(seed)
