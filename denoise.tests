@@ -365,6 +365,22 @@ test "learning explains a common error, and leaves a real neighbor with the same
   expect is_close(outcome.variants[1].expected, 5.7598, 1e-4)
 }
 
+test "a look-alike that the first guess can't explain at all is learned as rare" {
+  (error_rate, rate) = each((0.009, 1.0 / 10_700.0), (0.27, 301.0 / (10_000.0 + 1.0 / 0.03)))
+  learned = learn_pair_rates(rows([("8", 9700), ("3", 300)]), Options { ..digits, error_rate })
+  expect learned.has_settled and learned.pair_rates[1].pair() == ('8', '3')
+  expect is_close(learned.pair_rates[1].rate, rate)
+}
+
+test "a real neighbor that a high guess absorbs is counted as errors, and can stay absorbed" {
+  counts = [("AAAA", 1000), ("CAAA", 14)]
+  (error_rate, verdicts) = each((0.003, "AAAA=1000 CAAA=14"), (0.03, "AAAA=1014 CAAA>AAAA"))
+  options = Options { ..bases, error_rate }
+  learned = learn_pair_rates(rows(counts), options)
+  expect learned.has_settled
+  expect folded(counts, Options { ..options, pair_rates: learned.pair_rates }) == verdicts
+}
+
 test "learning counts only single changes, and keeps the caller's other entries" {
   counts = [("AAAA", 1000), ("AAGG", 1), ("AAA", 2)]
   options = with_pairs(Options { ..bases, indel_rate: 0.001 }, [('T', 'C', 0.02)])

@@ -1,9 +1,9 @@
-// Times folding on simulated readings, and says how close it came to the truth. Its argument is how
-// many true tags to simulate.
+// Times folding and learning on simulated readings, and says how close it came to the truth. Its
+// argument is how many true tags to simulate.
 
-import denoise
+import denoise { Options, Reading }
 import random
-import ./reader { Reader }
+import ./reader { Reader, printed_digits }
 
 const dna = Reader { alphabet: "ACGT", error_rate: 0.005, indel_rate: 0.0005 }
 const digits = Reader { alphabet: "0123456789", error_rate: 0.005, indel_rate: 0.0005 }
@@ -31,6 +31,8 @@ fn main() -> u8 {
     indel_rate: 0.00005,
   })
 
+  random_serials = List.filled_by(tags, _ => printed_digits.random_sequence(16, edit rng))
+  measure_learning("serial numbers with look-alike digits", random_serials, 200, printed_digits)
   0
 }
 
@@ -40,12 +42,40 @@ fn mutated(gene: Str, edit rng: random.Rng) -> Text {
 }
 
 fn measure(title: Str, sequences: [Text], most_copies: Int, reader: Reader) {
+  (truth, readings) = simulated(sequences, most_copies, reader)
+  time_folding(title, readings, truth, reader.options())
+}
+
+fn measure_learning(title: Str, sequences: [Text], most_copies: Int, reader: Reader) {
+  (truth, readings) = simulated(sequences, most_copies, reader)
+  time_folding(title, readings, truth, reader.options())
+
+  start = Clock.monotonic()
+  learned = denoise.learn_pair_rates(readings, reader.options())
+  elapsed = Clock.monotonic() - start
+
+  Console.print(
+    "learning its rates: {elapsed.float_seconds().to_fixed(2)} s, settled: {learned.has_settled}"
+  )
+  options = Options { ..reader.options(), pair_rates: learned.pair_rates }
+  time_folding("with the learned rates", readings, truth, options)
+}
+
+// Returns how many copies each sequence has, and what the reader made of them.
+fn simulated(
+  sequences: [Text],
+  most_copies: Int,
+  reader: Reader,
+) -> (Map<Text, Int>, List<Reading>) {
   var rng = random.new(2)
   truth = Map.of(sequences, sequence => (sequence, rng.between(20, most_copies)))
   readings = reader.read_all(truth, edit rng)
+  (truth, readings)
+}
 
+fn time_folding(title: Str, readings: [Reading], truth: Map<Text, Int>, options: Options) {
   start = Clock.monotonic()
-  outcome = denoise.fold(readings, reader.options())
+  outcome = denoise.fold(readings, options)
   elapsed = Clock.monotonic() - start
 
   counts = outcome.corrected_counts()

@@ -3,7 +3,7 @@
 
 import denoise { Options, Reading }
 import random
-import ../bench/reader { Reader }
+import ../bench/reader { Reader, printed_digits }
 
 const noisy = Reader { alphabet: "ACGT", error_rate: 0.02, indel_rate: 0.01 }
 
@@ -87,6 +87,41 @@ fn mistakes(readings: [Reading], truth: Map<Text, Int>, options: Options) -> (In
   lost = variants.count(variant => truth.has(variant.sequence) and not variant.is_original())
   strays = variants.count(variant => not truth.has(variant.sequence) and variant.is_original())
   (lost, strays)
+}
+
+// What README.md suggests: `alphabet_size` - 1 times the rate of the worst pair.
+const high_guess = 9.0 * 0.03
+
+// Returns 500 serial numbers, and 48 real neighbors that differ from one in a digit.
+fn serials_with_neighbors(edit rng: random.Rng) -> Map<Text, Int> {
+  var truth = Map<Text, Int>()
+  for n in 0..500 {
+    serial = printed_digits.random_sequence(8, edit rng)
+    truth[serial] = rng.between(100, 600)
+    if n < 48 { truth["{(serial[0] - '0' + 1) % 10}{serial[1..]}"] = 10 }
+  }
+
+  truth
+}
+
+test "learned rates fold look-alikes, and keep the real neighbors that a high guess loses" {
+  var rng = random.new(each(1, 2))
+  truth = serials_with_neighbors(edit rng)
+  readings = printed_digits.read_all(truth, edit rng)
+  high = Options { ..printed_digits.options(), error_rate: high_guess }
+  learned = denoise.learn_pair_rates(readings, high)
+  (lost, strays) = mistakes(readings, truth, Options { ..high, pair_rates: learned.pair_rates })
+  expect learned.has_settled and lost == 0 and strays < 10
+  expect mistakes(readings, truth, printed_digits.options()).1 > 500
+  expect mistakes(readings, truth, high).0 == 48
+
+  // The rates are the reader's own.
+  for entry in learned.pair_rates {
+    match printed_digits.look_alikes.first_where(pair => pair.pair() == entry.pair()) {
+      some(pair) => expect entry.rate.is_near(pair.rate, 0.15 * pair.rate)
+      none => expect entry.rate < 0.0005
+    }
+  }
 }
 
 // A share of a reader's symbols, and the score that it truthfully gives them.
