@@ -9,6 +9,7 @@ must be proved
 import ./distance
 import ./folding
 import ./learning
+import ./measuring
 import ./misreading
 import ./options as choices
 import ./pairs
@@ -76,12 +77,12 @@ pub fn fold(readings: [Reading], options: Options) -> Outcome fails Problem {
   // Each variant's `expected`, `p_value` and `parent` follow from all the commoner originals, as
   // verdict.is_right says.
   // - The odds of a single error, the Poisson tail and the arithmetic itself are only tested.
-  claim if succeeds {
+  claim if succeeds and pairs.Rates(pairs.in_standard_order(options)) returns rates {
     every at, tally in input.tally(input.in_standard_order(readings)) {
       folding.is_judged_rightly(
         result.variants,
         at,
-        misreading.Suspect(tally, pairs.Rates(options), options),
+        misreading.Suspect(tally, rates, pairs.in_standard_order(options)),
         options,
       )
     }
@@ -103,9 +104,15 @@ pub fn fold(readings: [Reading], options: Options) -> Outcome fails Problem {
   }
 
   // No original nearby is overlooked, and a stray misreading is never passed off as an original,
-  // unless its `expected` is below `min_expected`.
+  // unless its `expected` is below `min_expected`. That's if `error_rate` and all the listed rates
+  // are above 0.
   claim if succeeds {
     every variant in result.variants { folding.overlooks_nobody(result.variants, variant, options) }
+  }
+
+  // No reading is put down to a change that the caller says never happens.
+  claim if succeeds {
+    every variant in result.variants { folding.is_possible(result.variants, variant, options) }
   }
 
   // A splice is exactly the start of one commoner original and the end of another.
@@ -130,21 +137,78 @@ pub fn fold(readings: [Reading], options: Options) -> Outcome fails Problem {
   Outcome { variants, splices }
 }
 
-pub proof fn order_never_matters(a: [Reading], b: [Reading], options: Options) {
-  require is_permutation(a, b)
-  claim if fold(a, options) returns outcome { identical(fold(b, options), outcome) }
+pub proof fn order_never_matters(a: [Reading], b: [Reading], options: Options, reordered: Options) {
+  require is_permutation(a, b), is_permutation(options.pair_rates, reordered.pair_rates)
+  require identical(reordered, Options { ..options, pair_rates: reordered.pair_rates })
+  claim if fold(a, options) returns outcome { identical(fold(b, reordered), outcome) }
+  claim if learn_pair_rates(a, options) returns learned {
+    identical(learn_pair_rates(b, reordered), learned)
+  }
 
   input.standard_order_is_unique(a, b)
+  if pairs.are_usable(options.pair_rates) {
+    pairs.standard_order_is_unique(
+      pairs.in_standard_order(reordered).pair_rates,
+      pairs.in_standard_order(options).pair_rates,
+    )
+  }
 }
 
 // Learns a list for `pair_rates` from the readings themselves. The options' own rates are the first
 // guesses, and still count for much where there's little to go by.
 pub fn learn_pair_rates(readings: [Reading], options: Options) -> Learned fails Problem {
+  spec is_foldable = input.are_foldable(readings) and pairs.are_usable(options.pair_rates)
+
+  claim if is_foldable {
+    succeeds == learning.can_learn(input.tally(input.in_standard_order(readings)), options)
+  } else {
+    fails
+  }
+
+  // These are all that `fold` asks for, so it accepts every learned list.
+  claim if succeeds {
+    input.are_foldable(readings) and pairs.are_usable(result.pair_rates)
+  }
+
+  // The list is in order, and has each pair of the symbols that were read, the caller's other
+  // entries as they were, and nothing else.
+  claim if succeeds { pairs.are_sorted(result.pair_rates) }
+
+  claim if succeeds {
+    measuring.has_right_pairs(
+      result.pair_rates,
+      measuring.symbols_in(input.tally(input.in_standard_order(readings))),
+      options.pair_rates,
+    )
+  }
+
   sorted = input.in_standard_order(readings)
   input.check(sorted)
   standard = pairs.in_standard_order(options)
   pairs.check(standard.pair_rates)
   learning.learn(input.tally(sorted), standard)
+}
+
+pub proof fn settled_lists_are_measured_again(readings: [Reading], options: Options) {
+  claim if learn_pair_rates(readings, options) returns learned
+      and learned.has_settled
+      and fold(readings, Options { ..options, pair_rates: learned.pair_rates }) returns outcome {
+    identical(
+      measuring.measure(
+        input.tally(input.in_standard_order(readings)),
+        learning.parents_of(outcome.variants),
+        pairs.in_standard_order(options),
+      ),
+      learned.pair_rates,
+    )
+  }
+
+  if learn_pair_rates(readings, options) returns learned {
+    pairs.standard_order_is_unique(
+      pairs.in_standard_order(Options { ..options, pair_rates: learned.pair_rates }).pair_rates,
+      learned.pair_rates,
+    )
+  }
 }
 
 // Returns each original's corrected count.

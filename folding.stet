@@ -29,6 +29,7 @@ pub fn fold(tallies: [Tally], options: Options) -> List<Variant> {
 
   claim every variant in result { follows_its_figures(variant, options) }
   claim every variant in result { overlooks_nobody(result, variant, options) }
+  claim every variant in result { is_possible(result, variant, options) }
 
   rates = Rates(options)
   var variants = List<Variant>(), commoner = CommonerOriginals()
@@ -53,7 +54,9 @@ pub fn fold(tallies: [Tally], options: Options) -> List<Variant> {
   }
 
   prove every at in 0..variants.size {
-    follows_its_figures(variants[at], options) and overlooks_nobody(variants, variants[at], options)
+    follows_its_figures(variants[at], options)
+      and overlooks_nobody(variants, variants[at], options)
+      and is_possible(variants, variants[at], options)
   } by {
     right_verdict_does_no_harm(variants, at, Suspect(tallies[at], rates, options), options)
   }
@@ -136,11 +139,25 @@ pub spec fn follows_its_figures(variant: Variant, options: Options) -> Bool {
 }
 
 pub spec fn overlooks_nobody(variants: [Variant], variant: Variant, options: Options) -> Bool {
-  if options.error_rate > 0.0 and variants.any(other => is_fit_parent(other, variant, options)) {
+  if pairs.allow_every_change(options)
+      and variants.any(other => is_fit_parent(other, variant, options)) {
     variant.expected > 0.0
       and (variant.count > 1
         or variant.expected < options.min_expected
         or variant.parent is not none)
+  }
+}
+
+// Whether a variant's parent could have been misread as it, without a change whose rate is 0. With
+// an `indel_rate`, any symbol can be dropped and another added.
+pub spec fn is_possible(variants: [Variant], variant: Variant, options: Options) -> Bool {
+  if options.indel_rate == 0.0 and variant.parent is some(at) {
+    at < variants.size
+      and pairs.allow_changes(
+        options,
+        variants[at].sequence.char_list(),
+        variant.sequence.char_list(),
+      )
   }
 }
 
@@ -152,7 +169,7 @@ fn judge(
   rates: Rates,
   options: Options,
 ) -> Variant {
-  proved require tally.is_sound() and commoner.is_complete(earlier)
+  proved require tally.is_sound() and commoner.is_complete(earlier) and rates.are_for(options)
   proved require every variant in earlier[commoner.passed..] { variant.count <= tally.count }
   claim result.sequence == tally.sequence
     and result.count == tally.count

@@ -3,6 +3,7 @@
 import ./folding
 import ./measuring { measure }
 import ./options { Options, PairRate }
+import ./pairs
 import ./readings { Problem, Tally, max_symbols }
 import ./variants { Variant }
 
@@ -15,11 +16,35 @@ pub data Learned {
   has_settled: Bool,
 }
 
+pub spec fn can_learn(tallies: [Tally], options: Options) -> Bool {
+  options.error_rate > 0.0 and measuring.symbols_in(tallies).size <= 256
+}
+
 // The tallies have to come commonest first, and the options have to be in the standard order.
 pub fn learn(tallies: [Tally], options: Options) -> Learned fails Problem {
   proved require readings.are_distinct(tallies) and every tally in tallies { tally.is_sound() }
   proved require readings.are_in_order(tallies)
     and tallies.sum(tally => tally.count) <= Int.max_value()
+  proved require pairs.are_usable(options.pair_rates)
+  claim succeeds == can_learn(tallies, options)
+  claim if succeeds {
+    pairs.are_sorted(result.pair_rates) and pairs.are_usable(result.pair_rates)
+  }
+
+  claim if succeeds {
+    measuring.has_right_pairs(result.pair_rates, measuring.symbols_in(tallies), options.pair_rates)
+  }
+
+  claim if succeeds and result.has_settled {
+    identical(
+      measure(
+        tallies,
+        parents_of(folding.fold(tallies, Options { ..options, pair_rates: result.pair_rates })),
+        options,
+      ),
+      result.pair_rates,
+    )
+  }
 
   if options.error_rate == 0.0 { fail :error_rate_is_zero }
   if measuring.symbols_in(tallies).size > max_symbols { fail :too_many_symbols }

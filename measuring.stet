@@ -7,12 +7,36 @@ import ./readings { Tally }
 import ./wide { Wide, one }
 
 pub fn symbols_in(tallies: [Tally]) -> Set<Char> {
+  claim every symbol: Char {
+    result.has(symbol) == any tally in tallies { tally.sequence.char_list().has(symbol) }
+  }
+
   var symbols = Set<Char>()
   for tally in tallies {
-    for symbol in tally.sequence.chars { symbols.add(symbol) }
+    for symbol in tally.sequence.char_list() { symbols.add(symbol) }
   }
 
   symbols
+}
+
+// Whether there's an entry for each ordered pair of different symbols, and the entries for other
+// pairs are just those that were given.
+pub spec fn has_right_pairs(entries: [PairRate], symbols: Set<Char>, given: [PairRate]) -> Bool {
+  (every a in symbols {
+    every b in symbols {
+      a == b or any entry in entries { entry.pair() == (a, b) }
+    }
+  })
+    and (every entry in entries {
+      is_among(entry, symbols) or any other in given { identical(entry, other) }
+    })
+    and every other in given {
+      is_among(other, symbols) or any entry in entries { identical(entry, other) }
+    }
+}
+
+spec fn is_among(entry: PairRate, symbols: Set<Char>) -> Bool {
+  symbols.has(entry.true_symbol) and symbols.has(entry.read_as)
 }
 
 // Returns a rate for each ordered pair of the tallies' symbols, and the options' other entries as
@@ -22,14 +46,54 @@ pub fn measure(tallies: [Tally], parents: [Size?], options: Options) -> List<Pai
     if parent is some(at) { at < tallies.size }
   }
 
+  proved require pairs.are_usable(options.pair_rates)
+  claim pairs.are_sorted(result) and pairs.are_usable(result)
+  claim has_right_pairs(result, symbols_in(tallies), options.pair_rates)
+
   evidence = Evidence(tallies, parents)
   guesses = Rates(options)
   symbols = symbols_in(tallies)
   var rates = Map.of(options.pair_rates, entry => (entry.pair(), entry.rate))
+  spec given = rates
   for a in symbols {
+    invariant differ_only_among(rates, given, symbols)
+
     for b in symbols {
+      invariant differ_only_among(rates, given, symbols)
+
       if a != b { rates[(a, b)] = evidence.rate(a, b, guesses.of_pair(a, b)) }
     }
+  }
+
+  prove every a in symbols {
+    every b in symbols { a == b or rates.has((a, b)) }
+  }
+
+  prove every entry in options.pair_rates {
+    given.has(entry.pair()) and identical(given[entry.pair()], entry.rate)
+  }
+
+  sorted_list(rates)
+}
+
+spec fn differ_only_among(
+  rates: Map<(Char, Char), Rate>,
+  given: Map<(Char, Char), Rate>,
+  symbols: Set<Char>,
+) -> Bool {
+  every a: Char, b: Char {
+    a != b and symbols.has(a) and symbols.has(b) or identical(rates.get((a, b)), given.get((a, b)))
+  }
+}
+
+fn sorted_list(rates: Map<(Char, Char), Rate>) -> List<PairRate> {
+  claim pairs.are_sorted(result) and result.all_distinct(entry => entry.pair())
+  claim every entry in result {
+    rates.has(entry.pair()) and identical(rates[entry.pair()], entry.rate)
+  }
+
+  claim every pair, _ in rates {
+    any entry in result { entry.pair() == pair }
   }
 
   rates

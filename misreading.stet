@@ -38,18 +38,29 @@ fn MeanScore.error_chance(self, if_unscored: Wide) -> Wide {
   if_unscored.pow(@unscored_share).times(@from_scored)
 }
 
-// Whether it has this sequence's symbols, and odds for each kind of error that has a rate.
+// Whether it has this sequence's symbols, and odds for just the errors that can happen.
 pub spec fn Suspect.is_for(self, sequence: Str, options: Options) -> Bool {
   @symbols == sequence.char_list()
     and @drop_odds.is_zero == (options.indel_rate == 0.0)
     and @add_odds.is_zero == (options.indel_rate == 0.0)
-    and if options.error_rate > 0.0 {
-      every odds in @change_odds { not odds.is_zero }
+    and (if pairs.allow_every_change(options) { @has_odds_of_every_change() })
+    and every at in 0..@symbols.size {
+      every true_symbol: Char {
+        if pairs.rule_out(options, true_symbol, @symbols[at]) {
+          @odds_of_change(true_symbol, at).is_zero
+        }
+      }
     }
 }
 
+pub spec fn Suspect.has_odds_of_every_change(self) -> Bool {
+  every at in 0..@symbols.size {
+    every true_symbol: Char { not @odds_of_change(true_symbol, at).is_zero }
+  }
+}
+
 pub fn Suspect.new(tally: Tally, rates: Rates, options: Options) -> Suspect {
-  proved require tally.is_sound()
+  proved require tally.is_sound() and rates.are_for(options)
   claim result.is_for(tally.sequence, options)
 
   symbols = tally.sequence.char_list()
@@ -108,6 +119,7 @@ fn odds_of_one_change(wrong: Wide, other_symbols: Int) -> Wide {
 // Returns the odds that a true symbol is read as the different one that the suspect has at `at`.
 fn Suspect.odds_of_change(self, true_symbol: Char, at: Int) -> Wide {
   require 0 <= at < @symbols.size
+  claim if @rates.total(true_symbol) is none { identical(result, @change_odds[at]) }
 
   total = @rates.total(true_symbol) else return @change_odds[at]
   if total.is_zero { return zero }
@@ -167,7 +179,7 @@ pub proof fn only_near_ones_have_odds(original: [Char], suspect: Suspect, limit:
 
 // If any symbol can be changed, every sequence that's near has odds, however small they are.
 pub proof fn all_near_ones_have_odds(original: [Char], suspect: Suspect, limit: Int) {
-  require every odds in suspect.change_odds { not odds.is_zero }
+  require suspect.has_odds_of_every_change()
   require suspect.drop_odds.is_zero == suspect.add_odds.is_zero
   require distance.is_near(original, suspect.symbols, limit, suspect.may_have_shifted())
   claim not odds_within(original, suspect, limit).is_zero
@@ -176,6 +188,27 @@ pub proof fn all_near_ones_have_odds(original: [Char], suspect: Suspect, limit: 
     fewest_edits_have_odds(original, suspect, original.size, suspect.symbols.size)
   } else {
     changes_have_odds(original, suspect, original.size)
+  }
+}
+
+// Unless symbols can shift, a sequence only has odds if each of its changes does.
+pub proof fn each_change_has_odds(
+  original: [Char],
+  suspect: Suspect,
+  options: Options,
+  sequence: Str,
+  limit: Int,
+) {
+  require suspect.is_for(sequence, options), options.indel_rate == 0.0
+  claim if not odds_within(original, suspect, limit).is_zero {
+    pairs.allow_changes(options, original, suspect.symbols)
+  }
+
+  decreases max(limit + 1, 0)
+
+  if limit >= 0 {
+    each_change_has_odds(original, suspect, options, sequence, limit - 1)
+    needs_each_change(original, suspect, limit, original.size, suspect.symbols.size)
   }
 }
 

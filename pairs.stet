@@ -7,7 +7,24 @@ import ./wide { Wide, zero }
 // Sorts the list by true symbol and then by read symbol. The totals, down to their rounding, and
 // any problem that's reported are then the same for every order of the list.
 pub fn in_standard_order(options: Options) -> Options {
+  claim identical(result, Options { ..options, pair_rates: result.pair_rates })
+  claim is_permutation(result.pair_rates, options.pair_rates) and are_sorted(result.pair_rates)
+  claim are_usable(result.pair_rates) == are_usable(options.pair_rates)
+
   Options { ..options, pair_rates: options.pair_rates.sorted_by(entry => entry.pair()) }
+}
+
+pub proof fn standard_order_is_unique(a: [PairRate], b: [PairRate]) {
+  require is_permutation(a, b), are_sorted(a), are_sorted(b), are_usable(b)
+  claim identical(a, b)
+
+  permutation_sorted(a, b, (x, y) => x.pair() < y.pair())
+}
+
+pub spec fn are_sorted(entries: [PairRate]) -> Bool {
+  every j in 0..entries.size {
+    every i in 0..j { entries[i].pair() <= entries[j].pair() }
+  }
 }
 
 // Whether no symbol is paired with itself, and no pair is listed twice.
@@ -18,6 +35,9 @@ pub spec fn are_usable(entries: [PairRate]) -> Bool {
 
 // Refuses a list that can't be used. It has to be in the standard order.
 pub fn check(sorted: [PairRate]) fails Problem {
+  proved require are_sorted(sorted)
+  claim succeeds == are_usable(sorted)
+
   for at, entry in sorted {
     if entry.true_symbol == entry.read_as { fail :symbol_paired_with_itself(entry.true_symbol) }
     if at > 0 and sorted[at - 1].pair() == entry.pair() {
@@ -26,28 +46,79 @@ pub fn check(sorted: [PairRate]) fails Problem {
   }
 }
 
-// The options' rates, arranged for looking up. `totals` only has the symbols with a listed pair.
-pub type Rates { usual: Wide, listed: Map<(Char, Char), Rate>, totals: Map<Char, Wide> }
+// Whether `error_rate` and all the listed rates are above 0.
+pub spec fn allow_every_change(options: Options) -> Bool {
+  options.error_rate > 0.0 and every entry in options.pair_rates { entry.rate > 0.0 }
+}
 
-// How many pairs are listed for one true symbol, and the sum of their rates.
-type Listed { pairs: Int = 0, sum: Wide = zero }
+pub spec fn has_listed_pair(options: Options, true_symbol: Char) -> Bool {
+  any entry in options.pair_rates { entry.true_symbol == true_symbol }
+}
+
+// Whether a pair's rate is 0, either as it's listed, or as the usual rate if it isn't.
+pub spec fn has_rate_of_zero(options: Options, true_symbol: Char, read_as: Char) -> Bool {
+  (every entry in options.pair_rates {
+    entry.pair() != (true_symbol, read_as) or entry.rate == 0.0
+  })
+    and (options.error_rate == 0.0
+      or any entry in options.pair_rates { entry.pair() == (true_symbol, read_as) })
+}
+
+// Whether a change never happens. Without a listed pair, a symbol can be changed if its scores say
+// so.
+pub spec fn rule_out(options: Options, true_symbol: Char, read_as: Char) -> Bool {
+  has_listed_pair(options, true_symbol) and has_rate_of_zero(options, true_symbol, read_as)
+}
+
+// Whether changed symbols alone could turn one sequence into the other.
+pub spec fn allow_changes(options: Options, original: [Char], read: [Char]) -> Bool {
+  original.size == read.size and every at in 0..read.size {
+    original[at] == read[at] or not rule_out(options, original[at], read[at])
+  }
+}
+
+// The options' rates, arranged for looking up. `totals` only has the symbols with a listed pair.
+pub type Rates { usual: Wide, listed: Map<(Char, Char), Rate>, totals: Map<Char, Total> }
+
+// The sum of a true symbol's listed rates, and how many other symbols are left at the usual rate.
+type Total { listed: Wide, unlisted: Int }
+
+pub spec fn Rates.are_for(self, options: Options) -> Bool {
+  (every a: Char { (@total(a) is not none) == has_listed_pair(options, a) })
+    and (every a: Char, b: Char {
+      if has_rate_of_zero(options, a, b) { @of_pair(a, b).is_zero }
+    })
+    and if allow_every_change(options) {
+      (every a: Char, b: Char { not @of_pair(a, b).is_zero }) and every a: Char {
+        if @total(a) is some(total) { not total.is_zero }
+      }
+    }
+}
 
 pub fn Rates.new(options: Options) -> Rates {
+  claim result.are_for(options)
+
   others = options.alphabet_size - 1
-  usual = Wide.of(options.error_rate).over(F64(others))
-  var by_symbol = Map<Char, Listed>()
-  for entry in options.pair_rates {
-    edit listed = by_symbol.get_or_insert(entry.true_symbol, Listed {})
-    listed.pairs += 1
-    listed.sum = listed.sum.plus(Wide.of(entry.rate))
+  var totals = Map<Char, Total>()
+  for done, entry in options.pair_rates {
+    invariant every a: Char {
+      totals.has(a) == any earlier in options.pair_rates[..done] { earlier.true_symbol == a }
+    }
+
+    invariant if allow_every_change(options) {
+      every _, total in totals { not total.listed.is_zero }
+    }
+
+    edit total = totals.get_or_insert(entry.true_symbol, Total { listed: zero, unlisted: others })
+    total.listed = total.listed.plus(Wide.of(entry.rate))
+    if total.unlisted > 0 { total.unlisted -= 1 }
   }
 
-  var totals = Map<Char, Wide>()
-  for symbol, listed in by_symbol {
-    totals[symbol] = listed.sum.plus(usual.times(Wide.of_count(max(0, others - listed.pairs))))
+  Rates {
+    usual: Wide.of(options.error_rate).over(F64(others)),
+    listed: Map.of(options.pair_rates, entry => (entry.pair(), entry.rate)),
+    totals,
   }
-
-  Rates { usual, listed: Map.of(options.pair_rates, entry => (entry.pair(), entry.rate)), totals }
 }
 
 pub fn Rates.of_pair(self, true_symbol: Char, read_as: Char) -> Wide {
@@ -55,4 +126,7 @@ pub fn Rates.of_pair(self, true_symbol: Char, read_as: Char) -> Wide {
 }
 
 // Returns the sum of a true symbol's rates, or none if it has no listed pair.
-pub fn Rates.total(self, true_symbol: Char) -> Wide? { @totals.get(true_symbol) }
+pub fn Rates.total(self, true_symbol: Char) -> Wide? {
+  total = try @totals.get(true_symbol)
+  total.listed.plus(@usual.times(Wide.of_count(total.unlisted)))
+}

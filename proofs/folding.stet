@@ -13,9 +13,20 @@ proof fn right_verdict_does_no_harm(
   require suspect.is_for(variants[at].sequence, options)
   claim follows_its_figures(variants[at], options)
     and overlooks_nobody(variants, variants[at], options)
+    and is_possible(variants, variants[at], options)
 
   spec variant = variants[at]
-  if options.error_rate > 0.0
+  if options.indel_rate == 0.0 and variant.parent is some(parent) {
+    misreading.each_change_has_odds(
+      variants[parent].sequence.char_list(),
+      suspect,
+      options,
+      variant.sequence,
+      options.max_distance,
+    )
+  }
+
+  if pairs.allow_every_change(options)
       and variants.find_where(other => is_fit_parent(other, variant, options)) is some(fit) {
     misreading.all_near_ones_have_odds(
       variants[fit].sequence.char_list(),

@@ -120,7 +120,7 @@ proof fn more_errors_add_nothing(original: [Char], suspect: Suspect, limit: Int)
 }
 
 proof fn fewest_edits_have_odds(original: [Char], suspect: Suspect, i: Int, j: Int) {
-  require every odds in suspect.change_odds { not odds.is_zero }
+  require suspect.has_odds_of_every_change()
   require not suspect.drop_odds.is_zero, not suspect.add_odds.is_zero
   require 0 <= i <= original.size, 0 <= j <= suspect.symbols.size
   decreases i + j
@@ -138,7 +138,7 @@ proof fn fewest_edits_have_odds(original: [Char], suspect: Suspect, i: Int, j: I
 }
 
 proof fn changes_have_odds(original: [Char], suspect: Suspect, i: Int) {
-  require every odds in suspect.change_odds { not odds.is_zero }
+  require suspect.has_odds_of_every_change()
   require 0 <= i <= min(original.size, suspect.symbols.size)
   claim not odds_of_start(
     original,
@@ -149,4 +149,19 @@ proof fn changes_have_odds(original: [Char], suspect: Suspect, i: Int) {
   ).is_zero
 
   if i > 0 { changes_have_odds(original, suspect, i - 1) }
+}
+
+proof fn needs_each_change(original: [Char], suspect: Suspect, errors: Int, i: Int, j: Int) {
+  require not suspect.may_have_shifted()
+  decreases max(i + j + 2, 0)
+  claim if not odds_of_start(original, suspect, errors, i, j).is_zero {
+    i == j and every at in 0..i {
+      original[at] == suspect.symbols[at] or not suspect.odds_of_change(original[at], at).is_zero
+    }
+  }
+
+  if i > 0 and j > 0 {
+    needs_each_change(original, suspect, errors - 1, i - 1, j - 1)
+    needs_each_change(original, suspect, errors, i - 1, j - 1)
+  }
 }
