@@ -36,13 +36,60 @@ A `Reading` has a `sequence`, a `count` (1 if it's left out) and, optionally, a 
 | `max_distance` | 2 | The most symbols that can be changed, dropped or added between a variant and its parent. A misreading with more errors than this stands alone. |
 | `significance` | 1e-6 | A variant is promoted if its p-value is below this. Lower it to fold more. |
 | `min_expected` | 0 | A variant is also promoted if its `expected` is below this, from 0 to 1, whatever its count or its p-value. Raise it to keep real values that were read once or twice. |
+| `pair_rates` | empty | Rates for particular errors, each a `PairRate { true_symbol: '8', read_as: '3', rate: 0.04 }`, from 0 to 0.5. Direction matters. A pair that isn't listed has the usual rate, `error_rate` / (`alphabet_size` − 1). |
 | `min_splice_part` | automatic | The fewest symbols that a splice takes from each source. By default, it's enough that a random sequence would match at most 1 time in 20, not counting a start or an end that both sources have. |
 
-**If you're unsure of a rate, guess high.** The model takes all wrong symbols to be equally likely. Where real errors are commoner than it expects, the misreadings of very common values get promoted.
+**If you're unsure of a rate, guess high.** Where real errors are commoner than the model expects, the misreadings of very common values get promoted. Without `pair_rates`, it takes all wrong symbols to be equally likely, so if some look alike, learn their rates as shown below.
 
 **By default, real values have to be read more than once.** Unless you set `min_expected`, a sequence that was read once is folded into a commoner original within the limit, however unlikely that error is.
 
-`fold` fails with a `Problem` if a reading has the wrong number of scores, or the counts add up to more than an Int holds. A count or an option that's out of its range panics where it's made, so check outside input with `Count.of(n)`, `Rate.of(x)` and the like.
+`fold` fails with a `Problem` if a reading has the wrong number of scores, the counts add up to more than an Int holds, a pair is listed twice, or a symbol is paired with itself. A count or an option that's out of its range panics where it's made, so check outside input with `Count.of(n)`, `Rate.of(x)` and the like.
+
+## Learning a rate for each pair of symbols
+Real readers mistake 8 for 3 far more often than for 5. One `error_rate` then either promotes the look-alikes or absorbs real neighbors. `learn_pair_rates` works out a list for `pair_rates` from the readings themselves, and you fold with that:
+
+```stet
+import local/denoise { Options, Reading }
+
+fn main() {
+  readings = [
+    Reading { sequence: "AAAA", count: 1000 },
+    Reading { sequence: "AAAG", count: 6 },
+    Reading { sequence: "AAGA", count: 8 },
+    Reading { sequence: "AGAA", count: 14 },  // This reader often takes an A for a G,
+    Reading { sequence: "CAAA", count: 14 },  // but not for a C.
+  ]
+
+  options = Options { error_rate: 0.003, alphabet_size: 4 }
+  learned = denoise.learn_pair_rates(readings, options)
+  if not learned.has_settled { Log.line("the rates were still changing, so check them") }
+
+  outcome = denoise.fold(readings, Options { ..options, pair_rates: learned.pair_rates })
+  for sequence, count in outcome.corrected_counts() { Console.print("{sequence} {count}") }
+}
+```
+```text
+AAAA 1028
+CAAA 14
+```
+Each round folds the readings with the latest list, and measures a new one from the absorbed variants that differ from their parent in one changed symbol. Your options' own rates are the guesses that it starts from. It has settled when a round gives every variant the same parent as the round before, and otherwise stops after 20 rounds. The list has every ordered pair of different symbols that were read, and your other entries as they were, sorted by true symbol and then by read symbol. NOTES.md has the formulas.
+
+It fails where `fold` does, and also if `error_rate` is 0, or more than 256 different symbols were read.
+
+One simulation had 500 serial numbers of 8 digits, read 100 to 600 times each with four look-alike pairs, and 48 real neighbors that were read 10 times each:
+
+| Options | Real neighbors lost | Misreadings kept |
+|-|-|-|
+| The true `error_rate`, 0.01 | 0 | 679 |
+| A high one, 0.27 | 48 | 6 |
+| Rates learned from that high one | 0 | 6 |
+
+**When learned rates mislead.** Learning takes whatever was absorbed for errors, and whatever stood alone for real. So settling doesn't show that the rates are right. Look at the highest ones, and ask whether your reader would make those mistakes.
+- **A guess that's too low can hide a look-alike.** If the first round absorbs none of a pair's misreadings, its rate is learned as lower still, and they all stay originals. That's likeliest when values are read thousands of times. If they are, start with an `error_rate` of about `alphabet_size` − 1 times the worst rate that you suspect, or list that pair with a high guess.
+- **Real neighbors that get absorbed are counted as errors.** They raise their pair's rate, which can keep them absorbed, and draw in others. That's likeliest with a high guess, with few different values, or where many real values differ by the same pair, as consecutive serial numbers do.
+- **With few readings, a rate mostly repeats your guess,** which counts for as much as 1 / guess readings of the true symbol. A guess of 0 stays 0.
+- **Only single changes that were absorbed count.** So rates come out too low if many readings have several errors, or if `min_expected` or a `max_distance` of 0 keeps misreadings as originals.
+- **A list describes one reader, on average.** It can't show errors that depend on the position or on nearby symbols, and may not suit another reader or font. Where a variant has scores, they say how likely a change is, and the list only says how that's shared among the wrong symbols.
 
 ## Keeping rare values
 Set `min_expected` if real values may be read only once or twice, and are crowded enough to fall within `max_distance` of each other, as serial numbers and short tags do. No `significance` keeps a single reading, since its p-value is 1. If your values are far apart, or each is read many times, leave it at 0.
@@ -75,10 +122,12 @@ Variants are judged from the commonest down. Each commoner original within the l
 
 On one core, with the default distance, bench/main.stet folded 1.5 million variants of 100,000 tags of 24 symbols in 18 seconds, and 160,000 variants of 250 symbols in 3. Crowded values are slower: 820,000 variants of consecutive serial numbers took 86 seconds. A fixed start or end on the tags costs little, unless there are many different ones: 16 took 5 times as long. A larger `max_distance` is slower too, so don't use a huge one to mean no limit. With an `indel_rate`, that takes 6 seconds for one pair of 800 symbols.
 
+Learning folds once in each round, so it takes about 2 to 20 times as long as folding. For a million variants of 16 look-alike digits, it took 30 seconds, and folding took 8, with the list or without it.
+
 ## What's proved, and what's tested
 **Proved,** for all readings and options:
 - No call panics or runs forever, short of running out of memory. Nothing is proved about how long it takes.
-- `fold` fails for the two reasons above, and only for those.
+- `fold` and `learn_pair_rates` fail for the reasons above, and only for those. Which problem they report is only tested.
 - The corrected counts add up exactly to the input counts, both in `variants` and in `corrected_counts()`.
 - Each sequence that was read is listed once, with the sum of its rows, commonest first and then in the order of their text.
 - An original's corrected count is its own count plus those of the variants that name it as their parent. An absorbed variant's is 0.
@@ -87,16 +136,20 @@ On one core, with the default distance, bench/main.stet folded 1.5 million varia
 - `expected` adds up what every commoner original explains, over every way to misread it within the limit. The search for nearby originals misses none.
 - A variant whose `expected` is below `min_expected` is never absorbed, and keeps all of its readings.
 - A variant stands alone exactly when its `expected` is 0 or below `min_expected`, or its `p_value` is below `significance`. Otherwise its parent is the original that explains the most, or the first listed of those that tie.
-- If `error_rate` is above 0 and some original could be a variant's parent, as above, then its `expected` is above 0, and if it was read only once, it's absorbed unless that's below `min_expected`.
-- Every order of the same readings gives an identical outcome.
+- If `error_rate` and all the listed rates are above 0, and some original could be a variant's parent, as above, then its `expected` is above 0, and if it was read only once, it's absorbed unless that's below `min_expected`.
+- If `indel_rate` is 0, no variant differs from its parent by a change whose rate is 0, where the true symbol has a listed pair. That holds whatever the scores.
+- Every order of the same readings and of the same `pair_rates` gives an identical outcome, and an identical learned list.
+- A learned list is sorted, and has each ordered pair of different symbols that were read, your other entries unchanged, and nothing else. `fold` accepts it.
+- If learning settled, then folding with its list and measuring that outcome, with the same guesses, gives an identical list.
 - A reported splice is exactly the start of one commoner original and the end of a different one, and neither part is shorter than a `min_splice_part` that you set. Splices are listed in their variants' order.
 - `confidence_from_fastq` gives each character's score, and refuses just the lines that have something other than `!` to `~`.
 
 The proofs about `expected`, `p_value` and the choice of parent show that the right numbers are combined in the right way. They stop at the numbers themselves, so these are **only tested:**
-- The odds of a single error, which come from the rates and the mean of a variant's scores.
+- The odds of a single error, which come from the rates, the listed pairs and the mean of a variant's scores. That includes that a symbol with no listed pair is treated as if there were no list.
+- The rates that learning measures, and the round in which it stops.
 - The Poisson formula that turns a count and `expected` into `p_value`. So that a count far above `expected` gets a small p-value, and is promoted, is tested and not proved.
 - That the arithmetic on odds is accurate and compares them correctly, and that the allowance for ties covers its rounding.
 
-These are only tested too: that no splice is missed, which sources and cut it gets, the automatic `min_splice_part`, the advice on choosing `min_expected`, and `confidence_from_chance`. Folding and splices are compared with a slow model, and with the truth behind a simulated reader.
+These are only tested too: that no splice is missed, which sources and cut it gets, the automatic `min_splice_part`, the advice on choosing `min_expected` and a first guess, and `confidence_from_chance`. Folding, learning and splices are compared with a slow model, and with the truth behind a simulated reader.
 
 **Checked at run time:** a count or an option is checked against its range where you make it. If you build or edit an `Outcome` yourself, each `parent` has to stay a position in its `variants`, or that panics. The package's proof that it never panics doesn't carry over to your program's own `must not panic`, which refuses a call of `fold`.

@@ -1,6 +1,6 @@
 #!/bin/sh
-# Adds the package to a new program, which is README.md's example. That program shouldn't be warned
-# of anything, should pass its own proofs, and should print what README.md says.
+# Adds the package to a new program, which runs README.md's examples. That program shouldn't be
+# warned of anything, should pass its own proofs, and should print what README.md says.
 set -eu
 
 package=$(pwd)
@@ -10,10 +10,24 @@ cd "$user"
 
 block() { sed -n "/^\`\`\`$1\$/,/^\`\`\`\$/p" "$package/README.md" | grep -v '^```'; }
 
+# Makes one program of the examples, since each program takes a long time to prove.
+join_examples() {
+  awk '
+    /^import / && seen[$0]++ { next }
+    /^fn main/ { sub("main", "example_" ++examples) }
+    { print }
+    END {
+      print "fn main() {"
+      for (n = 1; n <= examples; n++) print "  example_" n "()"
+      print "}"
+    }
+  '
+}
+
 {
   stet new . tool empty
   stet add "$package" local/denoise
-  block stet > src/main.stet
+  block stet | join_examples > src/main.stet
   stet prove
 } > report 2>&1 || { cat report; exit 1; }
 
