@@ -1,20 +1,23 @@
 # Notes
 
 ## Open questions
-- **Can a true symbol whose total is 0 be read as a symbol that isn't listed for it?** That takes `alphabet_size` − 1 or more listed pairs, all at 0, an `error_rate` above 0, and input with a symbol beyond those. The pair has the usual rate, but its odds divide by the total. For now such a symbol is never changed, whatever the scores, since that can't lose a real variant.
+- **Should a known value absorb a variant that was read as often as it was, or more often?** The ticket for `known_values` sends a variant to any known value that errors could turn into it, and doesn't mention counts. But rule 3, which is in SPEC.md, needs a parent to be commoner. For now rule 3 wins: if 8000 is known and read 40 times, 3000 stands alone when it's read 40 times or more.
 
 ## What must always hold
 1. No reading is lost or made up: the corrected counts add up exactly to the input counts.
 2. A variant's readings go to its parent and nowhere else.
 3. A variant is absorbed only by an original that was read more often than it was.
 4. A variant is never further from its parent than the distance limit, so a chain of small errors can't join distant values.
-5. Neither the order of the readings nor that of `pair_rates` ever changes an outcome or a learned list.
-6. A variant that errors can't explain stands alone, and one that they can explain is folded, unless rule 7 keeps it.
+5. The order of the readings, of `pair_rates` and of `known_values` never changes an outcome or a learned list. Nor do repeats in `known_values`.
+6. A variant that errors can explain is folded, unless rule 7 or 12 keeps it. One that they can't explain stands alone, unless rule 13 folds it.
 7. No variant is absorbed whose `expected` is below `min_expected`. At the default of 0, that keeps none.
 8. A suspected splice really is the start of one commoner original and the end of another.
 9. No input makes the package panic or run forever.
 10. A true symbol with no listed pair is treated as if there were no list. For any other, a change whose rate is 0 never happens, whatever the scores.
 11. Folding accepts every learned list. If learning settled, measuring the outcome that the list gives yields the same list.
+12. A known value that was read is an original, keeps all of its readings, and is never reported as a splice.
+13. Any other variant that would stand alone goes to a commoner known value instead, whatever its p-value, if errors could turn that value into it within the distance limit, unless rule 7 keeps it.
+14. A true symbol that has listed pairs and a total of 0 is never changed, whatever the scores, even to a symbol that isn't listed for it.
 
 ## Other rules
 - A symbol is a Unicode code point. Case and accents count, and nothing is normalized.
@@ -32,13 +35,17 @@
 - A variant that no error could have made stands alone, even if `significance` is 0.
 - `min_expected` is compared with the `expected` that the outcome reports, which adds up every commoner original's share. If the two are equal, it isn't below.
 - A variant that `min_expected` keeps is an original like any other, and its `expected` and `p_value` are worked out in the same way.
+- Known values match exactly. One that wasn't read plays no part, and stays out of the outcome.
+- If several known values could take a variant by rule 13, it goes to the one with the highest count times odds. Ties are judged among those alone.
+- A variant that isn't known, and whose p-value isn't below `significance`, gets its parent from all the commoner originals, with no preference for known ones.
+- `expected` and `p_value` are worked out in the same way for every variant, known or not. A known value can be the source of a splice.
 - Odds never round to 0. Expected copies that are too few for an F64 are reported as the smallest F64, and too many as infinity. The parent is still chosen by the true amounts.
 - A promoted variant keeps all of its readings, including the few that errors would explain.
 - A splice's sources are the commoner originals that share its longest start and its longest end, or the first listed of those that tie. It isn't a splice if they're the same one, or if either has the whole of it. Both parts have to match exactly. Its cut is the earliest that leaves both parts long enough.
 - A splice with a part that chance could have matched isn't reported, unless the caller sets `min_splice_part`.
 - A suspected splice is only reported. It stays an original, and keeps its count.
 - A variant that was absorbed is never reported as a splice, or as the source of one.
-- Each round of learning folds the readings with the latest list, at first the caller's, and measures a new one. A pair's new rate is (wrong(a, b) + 1) / (seen(a) + 1 / guess):
+- Each round of learning folds the readings with the known values and the latest list, at first the caller's, and measures a new one. A pair's new rate is (wrong(a, b) + 1) / (seen(a) + 1 / guess):
   - wrong(a, b) adds up the counts of the absorbed variants that differ from their parent only in one a that was read as b.
   - seen(a) is the number of a's in each original times its input count, added up, plus wrong(a, b) for every b.
   - The guess is the pair's rate in the caller's own options, in every round. A guess of 0 stays 0, and no other is learned as 0, however small it is.
