@@ -77,12 +77,12 @@ pub fn fold(readings: [Reading], options: Options) -> Outcome fails Problem {
   // Each variant's `expected`, `p_value` and `parent` follow from all the commoner originals, as
   // verdict.is_right says.
   // - The odds of a single error, the Poisson tail and the arithmetic itself are only tested.
-  claim if succeeds and pairs.Rates(pairs.in_standard_order(options)) returns rates {
+  claim if succeeds and pairs.Rates(choices.in_standard_order(options)) returns rates {
     every at, tally in input.tally(input.in_standard_order(readings)) {
       folding.is_judged_rightly(
         result.variants,
         at,
-        misreading.Suspect(tally, rates, pairs.in_standard_order(options)),
+        misreading.Suspect(tally, rates, choices.in_standard_order(options)),
         options,
       )
     }
@@ -128,7 +128,7 @@ pub fn fold(readings: [Reading], options: Options) -> Outcome fails Problem {
 
   sorted = input.in_standard_order(readings)
   input.check(sorted)
-  standard = pairs.in_standard_order(options)
+  standard = choices.in_standard_order(options)
   pairs.check(standard.pair_rates)
   variants = folding.fold(input.tally(sorted), standard)
   splices = splicing.find(variants, standard)
@@ -148,8 +148,8 @@ pub proof fn order_never_matters(a: [Reading], b: [Reading], options: Options, r
   input.standard_order_is_unique(a, b)
   if pairs.are_usable(options.pair_rates) {
     pairs.standard_order_is_unique(
-      pairs.in_standard_order(reordered).pair_rates,
-      pairs.in_standard_order(options).pair_rates,
+      choices.in_standard_order(reordered).pair_rates,
+      choices.in_standard_order(options).pair_rates,
     )
   }
 }
@@ -184,7 +184,7 @@ pub fn learn_pair_rates(readings: [Reading], options: Options) -> Learned fails 
 
   sorted = input.in_standard_order(readings)
   input.check(sorted)
-  standard = pairs.in_standard_order(options)
+  standard = choices.in_standard_order(options)
   pairs.check(standard.pair_rates)
   learning.learn(input.tally(sorted), standard)
 }
@@ -197,7 +197,7 @@ pub proof fn settled_lists_are_measured_again(readings: [Reading], options: Opti
       measuring.measure(
         input.tally(input.in_standard_order(readings)),
         learning.parents_of(outcome.variants),
-        pairs.in_standard_order(options),
+        choices.in_standard_order(options),
       ),
       learned.pair_rates,
     )
@@ -205,7 +205,7 @@ pub proof fn settled_lists_are_measured_again(readings: [Reading], options: Opti
 
   if learn_pair_rates(readings, options) returns learned {
     pairs.standard_order_is_unique(
-      pairs.in_standard_order(Options { ..options, pair_rates: learned.pair_rates }).pair_rates,
+      choices.in_standard_order(Options { ..options, pair_rates: learned.pair_rates }).pair_rates,
       learned.pair_rates,
     )
   }

@@ -1,5 +1,7 @@
 // What a caller says about the reader that made the errors, and about how much to fold.
 
+import ./pairs
+
 // Above a half, a symbol would be wrong more often than right, and the commoner of two sequences
 // would no longer be the likelier original.
 pub type Rate = F64 where 0.0 <= it <= 0.5
@@ -41,4 +43,15 @@ pub data Options {
 // The furthest that misreading can move a symbol from its place.
 pub fn Options.max_shift(self) -> Distance {
   if @indel_rate > 0.0 { @max_distance } else { 0 }
+}
+
+// Sorts the list by true symbol and then by read symbol. The totals, down to their rounding, and
+// any problem that's reported are then the same for every order of the list.
+pub fn in_standard_order(options: Options) -> Options {
+  claim identical(result, Options { ..options, pair_rates: result.pair_rates })
+  claim is_permutation(result.pair_rates, options.pair_rates)
+    and pairs.are_sorted(result.pair_rates)
+  claim pairs.are_usable(result.pair_rates) == pairs.are_usable(options.pair_rates)
+
+  Options { ..options, pair_rates: options.pair_rates.sorted_by(entry => entry.pair()) }
 }

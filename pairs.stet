@@ -4,16 +4,6 @@ import ./options { Options, PairRate, Rate }
 import ./readings { Problem }
 import ./wide { Wide, zero }
 
-// Sorts the list by true symbol and then by read symbol. The totals, down to their rounding, and
-// any problem that's reported are then the same for every order of the list.
-pub fn in_standard_order(options: Options) -> Options {
-  claim identical(result, Options { ..options, pair_rates: result.pair_rates })
-  claim is_permutation(result.pair_rates, options.pair_rates) and are_sorted(result.pair_rates)
-  claim are_usable(result.pair_rates) == are_usable(options.pair_rates)
-
-  Options { ..options, pair_rates: options.pair_rates.sorted_by(entry => entry.pair()) }
-}
-
 pub proof fn standard_order_is_unique(a: [PairRate], b: [PairRate]) {
   require is_permutation(a, b), are_sorted(a), are_sorted(b), are_usable(b)
   claim identical(a, b)
