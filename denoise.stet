@@ -88,8 +88,8 @@ pub fn fold(readings: [Reading], options: Options) -> Outcome fails Problem {
     }
   }
 
-  // A variant stands alone just if errors can't make it, its `expected` is below `min_expected`, or
-  // its p-value is below the significance.
+  // A variant stands alone just if it's known, errors can't make it, its `expected` is below
+  // `min_expected`, or its p-value is below the significance.
   claim if succeeds {
     every variant in result.variants { folding.follows_its_figures(variant, options) }
   }
@@ -104,8 +104,8 @@ pub fn fold(readings: [Reading], options: Options) -> Outcome fails Problem {
   }
 
   // No original nearby is overlooked, and a stray misreading is never passed off as an original,
-  // unless its `expected` is below `min_expected`. That's if `error_rate` and all the listed rates
-  // are above 0.
+  // unless it's known or its `expected` is below `min_expected`. That's if `error_rate` and all the
+  // listed rates are above 0.
   claim if succeeds {
     every variant in result.variants { folding.overlooks_nobody(result.variants, variant, options) }
   }

@@ -438,6 +438,34 @@ test "learning fails where folding does, before it looks for problems of its own
   expect learn_pair_rates(rows([("A", Int.max_value()), ("C", 1)]), options) fails :total_too_large
 }
 
+fn knowing(known_values: [Text], options: Options = digits) -> Options {
+  Options { ..options, known_values }
+}
+
+test "a known value is never absorbed, and the list's order, repeats and extras don't matter" {
+  counts = [("8000", 1000), ("8001", 3), ("8002", 2)]
+  expect folded(counts, digits) == "8000=1005 8001>8000 8002>8000"
+
+  outcome = fold(rows(counts), knowing(["8000", "8001"]))
+  expect summary(outcome) == "8000=1002 8001=3 8002>8000"
+  expect_figures(outcome, [0.0, 1.0091, 1.0121])
+  expect fold(rows(counts), knowing(["8001", "9999", "8000", "8001"])) == outcome
+}
+
+test "known values match exactly" {
+  options = knowing(["at", "AT ", "A", "ATT", "ÁT", ""], dna)
+  expect folded([("AA", 1000), ("AT", 1)], options) == "AA=1001 AT>AA"
+  expect folded([("A", 90), ("", 1)], Options { ..options, indel_rate: 0.01 }) == "A=90 =1"
+}
+
+test "a known value can be the source of a splice, but is never reported as one" {
+  counts = [("11111111", 100), ("22222222", 90), ("11112222", 5)]
+  sources = knowing(["11111111", "22222222"])
+  expect folded(counts, sources) == "11111111=100 22222222=90 11112222=5"
+  expect spliced(counts, sources) == "1111|2222=11111111+22222222"
+  expect spliced(counts, knowing(["11111111", "22222222", "11112222"])) == ""
+}
+
 expect [0.0, 0.5, 0.9, 0.98, 0.999, 1.0].map(chance => confidence_from_chance(chance))
   == [0, 3, 10, 17, 30, 255]
 

@@ -3,6 +3,7 @@
 part proofs/folding
 
 import ./distance
+import ./known
 import ./misreading { Suspect }
 import ./options { Distance, Options }
 import ./pairs { Rates }
@@ -17,6 +18,7 @@ pub fn fold(tallies: [Tally], options: Options) -> List<Variant> {
   proved require readings.are_distinct(tallies) and every tally in tallies { tally.is_sound() }
   proved require readings.are_in_order(tallies)
     and tallies.sum(tally => tally.count) <= Int.max_value()
+  proved require known.are_in_order(options.known_values)
   claim result.sum(variant => variant.corrected) == tallies.sum(tally => tally.count)
   claim have_fit_parents(result, options) and have_corrected_counts(result)
   claim result.size == tallies.size and every at, variant in result {
@@ -116,6 +118,7 @@ pub spec fn is_right_after(
   verdict.is_right(
     Verdict { expected: variant.expected, p_value: variant.p_value, parent: variant.parent },
     variant.count,
+    options.known_values.has(variant.sequence),
     earlier.map(source => share_of(source, suspect, variant.count, options.max_distance)),
     options,
   )
@@ -133,7 +136,8 @@ pub spec fn is_judged_rightly(
 
 pub spec fn follows_its_figures(variant: Variant, options: Options) -> Bool {
   (variant.parent is none)
-    == (variant.expected == 0.0
+    == (options.known_values.has(variant.sequence)
+      or variant.expected == 0.0
       or variant.expected < options.min_expected
       or variant.p_value < options.significance)
 }
@@ -143,6 +147,7 @@ pub spec fn overlooks_nobody(variants: [Variant], variant: Variant, options: Opt
       and variants.any(other => is_fit_parent(other, variant, options)) {
     variant.expected > 0.0
       and (variant.count > 1
+        or options.known_values.has(variant.sequence)
         or variant.expected < options.min_expected
         or variant.parent is not none)
   }
@@ -170,6 +175,7 @@ fn judge(
   options: Options,
 ) -> Variant {
   proved require tally.is_sound() and commoner.is_complete(earlier) and rates.are_for(options)
+  proved require known.are_in_order(options.known_values)
   proved require every variant in earlier[commoner.passed..] { variant.count <= tally.count }
   claim result.sequence == tally.sequence
     and result.count == tally.count
@@ -182,7 +188,8 @@ fn judge(
   suspect = Suspect(tally, rates, options)
   near = commoner.index.near(suspect.symbols, options)
   shares = near.map(at => share(earlier[at], suspect, tally.count, options.max_distance))
-  among_near = Verdict(tally.count, shares, options)
+  is_known = known.has(options.known_values, tally.sequence)
+  among_near = Verdict(tally.count, is_known, shares, options)
   Verdict { expected, p_value, parent } = Verdict {
     ..among_near,
     parent: among_near.parent.map(i => near[i]),
@@ -213,6 +220,7 @@ fn judge(
     among_near,
     Verdict { expected, p_value, parent },
     tally.count,
+    is_known,
     options,
   )
   Variant {

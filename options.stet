@@ -1,5 +1,6 @@
 // What a caller says about the reader that made the errors, and about how much to fold.
 
+import ./known
 import ./pairs
 
 // Above a half, a symbol would be wrong more often than right, and the commoner of two sequences
@@ -38,6 +39,8 @@ pub data Options {
   // The pairs that have a rate of their own. Any other has the usual rate, which is `error_rate`
   // shared equally among the other symbols. No pair can be listed twice, or have one symbol twice.
   pair_rates: List<PairRate> = [],
+  // The values that were issued, in any order. They're never absorbed, or reported as splices.
+  known_values: List<Text> = [],
 }
 
 // The furthest that misreading can move a symbol from its place.
@@ -45,13 +48,24 @@ pub fn Options.max_shift(self) -> Distance {
   if @indel_rate > 0.0 { @max_distance } else { 0 }
 }
 
-// Sorts the list by true symbol and then by read symbol. The totals, down to their rounding, and
-// any problem that's reported are then the same for every order of the list.
+// Sorts the known values, and the pairs by true symbol and then by read symbol. The totals, down to
+// their rounding, and any problem that's reported are then the same for every order of the lists.
 pub fn in_standard_order(options: Options) -> Options {
-  claim identical(result, Options { ..options, pair_rates: result.pair_rates })
+  claim identical(result, Options {
+    ..options,
+    pair_rates: result.pair_rates,
+    known_values: result.known_values,
+  })
+
   claim is_permutation(result.pair_rates, options.pair_rates)
     and pairs.are_sorted(result.pair_rates)
   claim pairs.are_usable(result.pair_rates) == pairs.are_usable(options.pair_rates)
+  claim known.are_in_order(result.known_values)
+    and known.are_the_same(result.known_values, options.known_values)
 
-  Options { ..options, pair_rates: options.pair_rates.sorted_by(entry => entry.pair()) }
+  Options {
+    ..options,
+    pair_rates: options.pair_rates.sorted_by(entry => entry.pair()),
+    known_values: known.in_standard_order(options.known_values),
+  }
 }

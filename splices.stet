@@ -1,6 +1,7 @@
 // Finds originals that look like the start of one commoner original joined to the end of another.
 
 import ./distance { shared_end, shared_start }
+import ./known
 import ./options { Options, PartSize }
 import ./variants { CommonerOriginals, Variant, are_distinct }
 
@@ -50,9 +51,9 @@ pub spec fn are_in_order(splices: [Splice]) -> Bool {
   }
 }
 
-// The variants have to come commonest first.
+// The variants have to come commonest first, and the options have to be in the standard order.
 pub fn find(variants: [Variant], options: Options) -> List<Splice> {
-  proved require are_distinct(variants)
+  proved require are_distinct(variants) and known.are_in_order(options.known_values)
   claim every splice in result { is_true_splice(variants, splice) }
   claim are_in_order(result)
     and every splice in result { has_long_parts(variants, splice, options) }
@@ -61,7 +62,7 @@ pub fn find(variants: [Variant], options: Options) -> List<Splice> {
   for at, variant in variants {
     invariant are_in_order(splices) and every splice in splices { splice.variant < at }
 
-    if not variant.is_original() { continue }
+    if not variant.is_original() or known.has(options.known_values, variant.sequence) { continue }
     commoner.add_those_above(variant.count, variants)
     symbols = variant.sequence.char_list()
     left = commoner.index.most_alike_at_start(symbols) else continue

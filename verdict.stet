@@ -35,12 +35,19 @@ pub spec fn is_likeliest(shares: [Wide], at: Int) -> Bool {
   }
 }
 
-// A variant stands alone if errors couldn't make it, hardly ever would, or are unlikely to make so
-// many copies. Otherwise it goes to whoever explains the most.
-pub spec fn is_right(verdict: Verdict, count: Count, shares: [Wide], options: Options) -> Bool {
+// A variant stands alone if it's known, or if errors couldn't make it, hardly ever would, or are
+// unlikely to make so many copies. Otherwise it goes to whoever explains the most.
+pub spec fn is_right(
+  verdict: Verdict,
+  count: Count,
+  is_known: Bool,
+  shares: [Wide],
+  options: Options,
+) -> Bool {
   if count == 0 or not identical(verdict.expected, total_of(shares).to_float()) { return false }
   if not verdict.expected > 0.0 { return verdict.p_value == 0.0 and verdict.parent is none }
-  is_promoted = verdict.expected < options.min_expected or verdict.p_value < options.significance
+  is_promoted =
+    is_known or verdict.expected < options.min_expected or verdict.p_value < options.significance
   identical(verdict.p_value, poisson.tail_given_one(count, verdict.expected))
     and match verdict.parent {
       none => is_promoted
@@ -48,9 +55,9 @@ pub spec fn is_right(verdict: Verdict, count: Count, shares: [Wide], options: Op
     }
 }
 
-pub fn Verdict.new(count: Count, shares: [Wide], options: Options) -> Verdict {
+pub fn Verdict.new(count: Count, is_known: Bool, shares: [Wide], options: Options) -> Verdict {
   require count > 0
-  claim is_right(result, count, shares, options)
+  claim is_right(result, count, is_known, shares, options)
 
   var total = zero, largest = zero
   for done, share in shares {
@@ -65,7 +72,7 @@ pub fn Verdict.new(count: Count, shares: [Wide], options: Options) -> Verdict {
   expected = total.to_float()
   if total.is_zero { return Verdict { expected, p_value: 0.0, parent: none } }
   p_value = poisson.tail_given_one(count, expected)
-  if expected < options.min_expected or p_value < options.significance {
+  if is_known or expected < options.min_expected or p_value < options.significance {
     return Verdict { expected, p_value, parent: none }
   }
 
@@ -92,16 +99,17 @@ pub proof fn zeros_can_be_left_out(
   of_few: Verdict,
   of_all: Verdict,
   count: Count,
+  is_known: Bool,
   options: Options,
 ) {
-  require are_picked_from(few, positions, all), is_right(of_few, count, few, options)
+  require are_picked_from(few, positions, all), is_right(of_few, count, is_known, few, options)
   require identical(of_few.expected, of_all.expected), identical(of_few.p_value, of_all.p_value)
   require match of_few.parent {
     none => of_all.parent is none
     some(i) => of_all.parent == positions[i]
   }
 
-  claim is_right(of_all, count, all, options)
+  claim is_right(of_all, count, is_known, all, options)
 
   zeros_add_nothing(few, positions, all)
   if of_few.parent is some(i) { zeros_never_win(few, positions, all, i) }

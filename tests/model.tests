@@ -22,7 +22,18 @@ fn random_pair_rates(edit rng: random.Rng) -> List<PairRate> {
   entries
 }
 
-fn random_options(edit rng: random.Rng) -> Options {
+// The list has repeats, values with a count of 0, and others that no row has.
+fn random_known_values(readings: [Reading], edit rng: random.Rng) -> List<Text> {
+  share_known = rng.float()
+  var values = (readings.map(row => row.sequence) + all_sequences("AB", 2)).filter(
+    _ => rng.chance(share_known)
+  )
+
+  rng.shuffle(edit values)
+  values
+}
+
+fn random_options(readings: [Reading], edit rng: random.Rng) -> Options {
   Options {
     error_rate: [0.0, 0.002, 0.05, 0.3][rng.below(4)],
     alphabet_size: rng.between(2, 4),
@@ -32,6 +43,7 @@ fn random_options(edit rng: random.Rng) -> Options {
     min_expected: if rng.chance(0.5) { 0.0 } else { [1e-5, 0.003, 0.1, 1.0][rng.below(4)] },
     min_splice_part: if rng.chance(0.3) { none } else { rng.between(1, 2) },
     pair_rates: if rng.chance(0.5) { [] } else { random_pair_rates(edit rng) },
+    known_values: if rng.chance(0.5) { [] } else { random_known_values(readings, edit rng) },
   }
 }
 
@@ -143,7 +155,8 @@ fn expect_model_agrees(readings: [Reading], options: Options, outcome: Outcome) 
     expect variant.p_value.is_near(p_value, p_value * 1e-7 + 1e-250)
 
     // `min_expected` goes by the figure that's reported, which may round differently from ours.
-    if expected == 0.0
+    if options.known_values.has(variant.sequence)
+        or expected == 0.0
         or variant.expected < options.min_expected
         or p_value < options.significance {
       expect variant.parent is none
@@ -161,7 +174,7 @@ fn expect_model_agrees(readings: [Reading], options: Options, outcome: Outcome) 
 test "the outcome is the model's" (seed: u64) {
   var rng = random.new(seed)
   readings = random_readings(edit rng)
-  options = random_options(edit rng)
+  options = random_options(readings, edit rng)
   expect_model_agrees(readings, options, denoise.fold(readings, options))
 }
 
@@ -190,6 +203,7 @@ fn common_start(a: [Char], b: [Char]) -> Int {
 }
 
 fn model_splice(variants: [Variant], at: Size, options: Options) -> Splice? {
+  if options.known_values.has(variants[at].sequence) { return none }
   var sources = Map<Size, List<Char>>(), reversed = Map<Size, List<Char>>()
   for other, source in variants {
     if source.parent is none and source.count > variants[at].count {
@@ -227,7 +241,7 @@ fn model_splice(variants: [Variant], at: Size, options: Options) -> Splice? {
 test "the splices are the model's" (seed: u64) {
   var rng = random.new(seed)
   readings = random_readings(edit rng)
-  options = random_options(edit rng)
+  options = random_options(readings, edit rng)
   outcome = denoise.fold(readings, options)
   positions: List<Size> = List.filled_by(outcome.variants.size, at => at)
   expect outcome.splices == positions.filter_map(at => model_splice(outcome.variants, at, options))
@@ -236,7 +250,7 @@ test "the splices are the model's" (seed: u64) {
 test "every reading ends up with a commoner original nearby, or stays where it is" (seed: u64) {
   var rng = random.new(seed)
   readings = random_readings(edit rng)
-  options = random_options(edit rng)
+  options = random_options(readings, edit rng)
   outcome = denoise.fold(readings, options)
   corrections = outcome.corrections()
   var counts = Map<Text, Int>()
@@ -255,7 +269,7 @@ test "every reading ends up with a commoner original nearby, or stays where it i
 test "min_expected changes nothing before the first variant that it keeps" (seed: u64) {
   var rng = random.new(seed)
   readings = random_readings(edit rng)
-  options = Options { ..random_options(edit rng), min_expected: rng.float().powi(8) }
+  options = Options { ..random_options(readings, edit rng), min_expected: rng.float().powi(8) }
   without = denoise.fold(readings, Options { ..options, min_expected: 0.0 })
   outcome = denoise.fold(readings, options)
   for at, variant in outcome.variants {
@@ -273,19 +287,30 @@ test "min_expected changes nothing before the first variant that it keeps" (seed
 test "listing pairs for a symbol that no sequence has changes nothing at all" (seed: u64) {
   var rng = random.new(seed)
   readings = random_readings(edit rng)
-  options = Options { ..random_options(edit rng), pair_rates: [] }
+  options = Options { ..random_options(readings, edit rng), pair_rates: [] }
   pair_rates = all_symbols.map(read_as => PairRate { true_symbol: 'Z', read_as, rate: 0.1 })
   expect denoise.fold(readings, Options { ..options, pair_rates })
+    == denoise.fold(readings, options)
+}
+
+test "known values that are repeated, or weren't read, change nothing at all" (seed: u64) {
+  var rng = random.new(seed)
+  readings = random_readings(edit rng)
+  known_values = random_known_values(readings, edit rng)
+  options = Options { ..random_options(readings, edit rng), known_values }
+  were_read = Set.of(known_values.filter(value => times_read(readings, value) > 0)).keys()
+  expect denoise.fold(readings, Options { ..options, known_values: were_read })
     == denoise.fold(readings, options)
 }
 
 test "shuffling the input changes nothing" (seed: u64) {
   var rng = random.new(seed)
   var readings = random_readings(edit rng)
-  var options = random_options(edit rng)
+  var options = random_options(readings, edit rng)
   before = denoise.fold(readings, options)
   rng.shuffle(edit readings)
   rng.shuffle(edit options.pair_rates)
+  rng.shuffle(edit options.known_values)
   expect denoise.fold(readings, options) == before
 }
 
@@ -350,14 +375,17 @@ fn expect_same_rates(found: [PairRate], modeled: [PairRate]) {
   for at, entry in found { expect is_close(entry.rate, modeled[at].rate) }
 }
 
-fn options_for_learning(edit rng: random.Rng) -> Options {
-  Options { ..random_options(edit rng), error_rate: [0.002, 0.05, 0.3, 0.5][rng.below(4)] }
+fn options_for_learning(readings: [Reading], edit rng: random.Rng) -> Options {
+  Options {
+    ..random_options(readings, edit rng),
+    error_rate: [0.002, 0.05, 0.3, 0.5][rng.below(4)],
+  }
 }
 
 test "the learned list is the model's" (seed: u64) {
   var rng = random.new(seed)
   readings = random_readings(edit rng)
-  options = options_for_learning(edit rng)
+  options = options_for_learning(readings, edit rng)
   (learned, modeled) = (denoise.learn_pair_rates(readings, options), model_learn(readings, options))
   expect learned.has_settled == modeled.has_settled
   expect_same_rates(learned.pair_rates, modeled.pair_rates)
@@ -366,7 +394,7 @@ test "the learned list is the model's" (seed: u64) {
 test "a learned list can be folded with, and if it settled, is measured again" (seed: u64) {
   var rng = random.new(seed)
   readings = random_readings(edit rng)
-  options = options_for_learning(edit rng)
+  options = options_for_learning(readings, edit rng)
   Learned { pair_rates, has_settled } = denoise.learn_pair_rates(readings, options)
   outcome = denoise.fold(readings, Options { ..options, pair_rates })
   if has_settled {
@@ -376,9 +404,10 @@ test "a learned list can be folded with, and if it settled, is measured again" (
 
 test "shuffling the input changes nothing that's learned" (seed: u64) {
   var rng = random.new(seed)
-  var readings = random_readings(edit rng), options = options_for_learning(edit rng)
+  var readings = random_readings(edit rng), options = options_for_learning(readings, edit rng)
   before = denoise.learn_pair_rates(readings, options)
   rng.shuffle(edit readings)
   rng.shuffle(edit options.pair_rates)
+  rng.shuffle(edit options.known_values)
   expect denoise.learn_pair_rates(readings, options) == before
 }
