@@ -88,10 +88,13 @@ pub fn fold(readings: [Reading], options: Options) -> Outcome fails Problem {
     }
   }
 
-  // A variant stands alone just if it's known, errors can't make it, its `expected` is below
-  // `min_expected`, or its p-value is below the significance.
+  // A variant stands alone if it's known, errors can't make it, or its `expected` is below
+  // `min_expected`. Any other is absorbed, unless its p-value is below the significance, and then
+  // only a known value can take it.
   claim if succeeds {
-    every variant in result.variants { folding.follows_its_figures(variant, options) }
+    every variant in result.variants {
+      folding.follows_its_figures(result.variants, variant, options)
+    }
   }
 
   // A value that errors hardly ever make is never lost, however seldom it was read.

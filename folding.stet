@@ -29,11 +29,12 @@ pub fn fold(tallies: [Tally], options: Options) -> List<Variant> {
     is_judged_rightly(result, at, Suspect(tally, Rates(options), options), options)
   }
 
-  claim every variant in result { follows_its_figures(variant, options) }
+  claim every variant in result { follows_its_figures(result, variant, options) }
   claim every variant in result { overlooks_nobody(result, variant, options) }
   claim every variant in result { is_possible(result, variant, options) }
 
   rates = Rates(options)
+  are_known = tallies.map(tally => known.has(options.known_values, tally.sequence))
   var variants = List<Variant>(), commoner = CommonerOriginals()
   for done, tally in tallies {
     invariant variants.size == done and have_fit_parents(variants, options)
@@ -44,7 +45,7 @@ pub fn fold(tallies: [Tally], options: Options) -> List<Variant> {
     }
 
     commoner.add_those_above(tally.count, variants)
-    variants.push(judge(tally, commoner, variants, rates, options))
+    variants.push(judge(tally, commoner, variants, are_known, rates, options))
   }
 
   spec judged = variants
@@ -56,7 +57,7 @@ pub fn fold(tallies: [Tally], options: Options) -> List<Variant> {
   }
 
   prove every at in 0..variants.size {
-    follows_its_figures(variants[at], options)
+    follows_its_figures(variants, variants[at], options)
       and overlooks_nobody(variants, variants[at], options)
       and is_possible(variants, variants[at], options)
   } by {
@@ -109,6 +110,16 @@ pub spec fn share_of(source: Variant, suspect: Suspect, count: Int, limit: Int) 
     .times(Wide.of_count(source.count))
 }
 
+pub spec fn known_share_of(
+  source: Variant,
+  suspect: Suspect,
+  count: Int,
+  options: Options,
+) -> Wide {
+  if not options.known_values.has(source.sequence) { return zero }
+  share_of(source, suspect, count, options.max_distance)
+}
+
 pub spec fn is_right_after(
   earlier: [Variant],
   variant: Variant,
@@ -120,6 +131,7 @@ pub spec fn is_right_after(
     variant.count,
     options.known_values.has(variant.sequence),
     earlier.map(source => share_of(source, suspect, variant.count, options.max_distance)),
+    earlier.map(source => known_share_of(source, suspect, variant.count, options)),
     options,
   )
 }
@@ -134,12 +146,18 @@ pub spec fn is_judged_rightly(
   0 <= at < variants.size and is_right_after(variants[..at], variants[at], suspect, options)
 }
 
-pub spec fn follows_its_figures(variant: Variant, options: Options) -> Bool {
-  (variant.parent is none)
-    == (options.known_values.has(variant.sequence)
-      or variant.expected == 0.0
-      or variant.expected < options.min_expected
-      or variant.p_value < options.significance)
+pub spec fn follows_its_figures(variants: [Variant], variant: Variant, options: Options) -> Bool {
+  is_kept = options.known_values.has(variant.sequence)
+    or variant.expected == 0.0
+    or variant.expected < options.min_expected
+  is_surprising = variant.p_value < options.significance
+  match variant.parent {
+    none => is_kept or is_surprising
+    some(at) => not is_kept
+      and if is_surprising {
+        at < variants.size and options.known_values.has(variants[at].sequence)
+      }
+  }
 }
 
 pub spec fn overlooks_nobody(variants: [Variant], variant: Variant, options: Options) -> Bool {
@@ -167,15 +185,19 @@ pub spec fn is_possible(variants: [Variant], variant: Variant, options: Options)
 }
 
 // Only the originals that the index finds are asked for their shares, since the rest have none.
+// `are_known` goes by position, and the tally's is just after those of the earlier variants.
 fn judge(
   tally: Tally,
   commoner: CommonerOriginals,
   earlier: [Variant],
+  are_known: [Bool],
   rates: Rates,
   options: Options,
 ) -> Variant {
   proved require tally.is_sound() and commoner.is_complete(earlier) and rates.are_for(options)
-  proved require known.are_in_order(options.known_values)
+  proved require earlier.size < are_known.size
+    and are_known[earlier.size] == options.known_values.has(tally.sequence)
+    and every at, variant in earlier { are_known[at] == options.known_values.has(variant.sequence) }
   proved require every variant in earlier[commoner.passed..] { variant.count <= tally.count }
   claim result.sequence == tally.sequence
     and result.count == tally.count
@@ -188,8 +210,9 @@ fn judge(
   suspect = Suspect(tally, rates, options)
   near = commoner.index.near(suspect.symbols, options)
   shares = near.map(at => share(earlier[at], suspect, tally.count, options.max_distance))
-  is_known = known.has(options.known_values, tally.sequence)
-  among_near = Verdict(tally.count, is_known, shares, options)
+  known_shares = List.filled_by(near.size, i => if are_known[near[i]] { shares[i] } else { zero })
+  is_known = are_known[earlier.size]
+  among_near = Verdict(tally.count, is_known, shares, known_shares, options)
   Verdict { expected, p_value, parent } = Verdict {
     ..among_near,
     parent: among_near.parent.map(i => near[i]),
@@ -215,8 +238,10 @@ fn judge(
 
   proof verdict.zeros_can_be_left_out(
     shares,
+    known_shares,
     near,
     all,
+    earlier.map(source => known_share_of(source, suspect, tally.count, options)),
     among_near,
     Verdict { expected, p_value, parent },
     tally.count,

@@ -39,7 +39,9 @@ pub data Options {
   // The pairs that have a rate of their own. Any other has the usual rate, which is `error_rate`
   // shared equally among the other symbols. No pair can be listed twice, or have one symbol twice.
   pair_rates: List<PairRate> = [],
-  // The values that were issued, in any order. They're never absorbed, or reported as splices.
+  // The values that were issued, in any order. They're never absorbed, or reported as splices. Any
+  // other variant that its p-value would promote goes to a commoner one that could have made it, so
+  // the list has to be complete.
   known_values: List<Text> = [],
 }
 

@@ -1,5 +1,6 @@
 // The rule for whether a variant stands alone, and for who absorbs it if it doesn't. It goes by a
-// list of shares, which are the copies of the variant that each other variant explains.
+// list of shares, which are the copies of the variant that each other variant explains. The known
+// shares are the same list, with zero for each of those others that isn't a known value.
 
 import ./options { Options }
 import ./poisson
@@ -35,48 +36,80 @@ pub spec fn is_likeliest(shares: [Wide], at: Int) -> Bool {
   }
 }
 
-// A variant stands alone if it's known, or if errors couldn't make it, hardly ever would, or are
-// unlikely to make so many copies. Otherwise it goes to whoever explains the most.
+// Whether the parent is the likeliest, or is none because all the shares are zero.
+pub spec fn is_best_parent(shares: [Wide], parent: Size?) -> Bool {
+  match parent {
+    none => every share in shares { share.is_zero }
+    some(at) => is_likeliest(shares, at) and not shares[at].is_zero
+  }
+}
+
+// A variant stands alone if it's known, or if errors couldn't make it or hardly ever would.
+// Otherwise it goes to whoever explains the most. But if errors are unlikely to make so many
+// copies, only a known value can take it, and it stands alone if none of those explains any.
 pub spec fn is_right(
   verdict: Verdict,
   count: Count,
   is_known: Bool,
   shares: [Wide],
+  known_shares: [Wide],
   options: Options,
 ) -> Bool {
   if count == 0 or not identical(verdict.expected, total_of(shares).to_float()) { return false }
   if not verdict.expected > 0.0 { return verdict.p_value == 0.0 and verdict.parent is none }
-  is_promoted =
-    is_known or verdict.expected < options.min_expected or verdict.p_value < options.significance
   identical(verdict.p_value, poisson.tail_given_one(count, verdict.expected))
-    and match verdict.parent {
-      none => is_promoted
-      some(at) => not is_promoted and is_likeliest(shares, at) and not shares[at].is_zero
+    and if is_known or verdict.expected < options.min_expected {
+      verdict.parent is none
+    } else if verdict.p_value < options.significance {
+      is_best_parent(known_shares, verdict.parent)
+    } else {
+      is_best_parent(shares, verdict.parent)
     }
 }
 
-pub fn Verdict.new(count: Count, is_known: Bool, shares: [Wide], options: Options) -> Verdict {
+pub fn Verdict.new(
+  count: Count,
+  is_known: Bool,
+  shares: [Wide],
+  known_shares: [Wide],
+  options: Options,
+) -> Verdict {
   require count > 0
-  claim is_right(result, count, is_known, shares, options)
+  claim is_right(result, count, is_known, shares, known_shares, options)
 
-  var total = zero, largest = zero
+  var total = zero
   for done, share in shares {
-    invariant identical(total, total_of(shares[..done])) and largest.is_zero == total.is_zero
-    invariant every earlier in shares[..done] { not largest.is_below(earlier) }
-    invariant largest.is_zero or any at in 0..done { identical(shares[at], largest) }
+    invariant identical(total, total_of(shares[..done]))
 
     total = total.plus(share)
-    if largest.is_below(share) { largest = share }
   }
 
   expected = total.to_float()
   if total.is_zero { return Verdict { expected, p_value: 0.0, parent: none } }
   p_value = poisson.tail_given_one(count, expected)
-  if is_known or expected < options.min_expected or p_value < options.significance {
-    return Verdict { expected, p_value, parent: none }
+  parent = if is_known or expected < options.min_expected {
+    none
+  } else if p_value < options.significance {
+    best_parent(known_shares)
+  } else {
+    best_parent(shares)
   }
 
-  Verdict { expected, p_value, parent: shares.find_where(share => ties_with(share, largest)) }
+  Verdict { expected, p_value, parent }
+}
+
+fn best_parent(shares: [Wide]) -> Size? {
+  claim is_best_parent(shares, result)
+
+  var largest = zero
+  for done, share in shares {
+    invariant every earlier in shares[..done] { not largest.is_below(earlier) }
+    invariant largest.is_zero or any at in 0..done { identical(shares[at], largest) }
+
+    if largest.is_below(share) { largest = share }
+  }
+
+  if largest.is_zero { none } else { shares.find_where(share => ties_with(share, largest)) }
 }
 
 // Whether `few` are the shares at these positions of `all`, and all the others are zero.
@@ -94,25 +127,34 @@ pub spec fn are_picked_from(few: [Wide], positions: [Size], all: [Wide]) -> Bool
 // Leaving out shares that are zero only changes the parent's position.
 pub proof fn zeros_can_be_left_out(
   few: [Wide],
+  few_known: [Wide],
   positions: [Size],
   all: [Wide],
+  all_known: [Wide],
   of_few: Verdict,
   of_all: Verdict,
   count: Count,
   is_known: Bool,
   options: Options,
 ) {
-  require are_picked_from(few, positions, all), is_right(of_few, count, is_known, few, options)
+  require are_picked_from(few, positions, all), are_picked_from(few_known, positions, all_known)
+  require is_right(of_few, count, is_known, few, few_known, options)
   require identical(of_few.expected, of_all.expected), identical(of_few.p_value, of_all.p_value)
   require match of_few.parent {
     none => of_all.parent is none
     some(i) => of_all.parent == positions[i]
   }
 
-  claim is_right(of_all, count, is_known, all, options)
+  claim is_right(of_all, count, is_known, all, all_known, options)
 
   zeros_add_nothing(few, positions, all)
-  if of_few.parent is some(i) { zeros_never_win(few, positions, all, i) }
+  if of_few.parent is some(i) {
+    if of_few.p_value < options.significance {
+      zeros_never_win(few_known, positions, all_known, i)
+    } else {
+      zeros_never_win(few, positions, all, i)
+    }
+  }
 }
 
 proof fn zeros_add_nothing(few: [Wide], positions: [Size], all: [Wide]) {

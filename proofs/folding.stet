@@ -11,7 +11,7 @@ proof fn right_verdict_does_no_harm(
   require is_judged_rightly(variants, at, suspect, options)
   require every later in variants[at..] { later.count <= variants[at].count }
   require suspect.is_for(variants[at].sequence, options)
-  claim follows_its_figures(variants[at], options)
+  claim follows_its_figures(variants, variants[at], options)
     and overlooks_nobody(variants, variants[at], options)
     and is_possible(variants, variants[at], options)
 

@@ -76,6 +76,23 @@ test "odds that are too small for a float still choose the parent" {
   expect denoise.fold(readings, options).corrections() == Map.of_pairs([("AAAAAAAA", "AAAAAATT")])
 }
 
+test "a known value takes a variant however small its odds, and however large another's" {
+  options = Options {
+    error_rate: 1e-200,
+    alphabet_size: 4,
+    max_distance: 3,
+    known_values: ["CCCAAAAA"],
+  }
+
+  readings = [
+    Reading { sequence: "AAAAAAAT", count: 1 << 62 },
+    Reading { sequence: "CCCAAAAA", count: 3 },
+    Reading { sequence: "AAAAAAAA", count: 2 },
+  ]
+
+  expect denoise.fold(readings, options).corrections() == Map.of_pairs([("AAAAAAAA", "CCCAAAAA")])
+}
+
 test "repeats at such odds are promoted, unless the significance is 0" {
   significance = each(0.0, 1e-300)
   options = Options { error_rate: 1e-200, alphabet_size: 4, significance }

@@ -132,6 +132,12 @@ fn model_p_value(count: Int, mean: F64) -> F64 {
   tail / all
 }
 
+fn model_parent(explained: Map<Text, F64>) -> Text? {
+  explained.keys().first_where(original => {
+    explained.all((_, other) => other <= explained[original] * (1.0 + 1e-11))
+  })
+}
+
 fn expect_model_agrees(readings: [Reading], options: Options, outcome: Outcome) {
   sequences = Set.of(readings.filter(row => row.count > 0).map(row => row.sequence))
     .keys()
@@ -155,19 +161,18 @@ fn expect_model_agrees(readings: [Reading], options: Options, outcome: Outcome) 
     expect variant.p_value.is_near(p_value, p_value * 1e-7 + 1e-250)
 
     // `min_expected` goes by the figure that's reported, which may round differently from ours.
-    if options.known_values.has(variant.sequence)
-        or expected == 0.0
-        or variant.expected < options.min_expected
-        or p_value < options.significance {
-      expect variant.parent is none
-      originals.push(variant.sequence)
+    parent = if options.known_values.has(variant.sequence)
+        or variant.expected < options.min_expected {
+      none
+    } else if expected == 0.0 or p_value < options.significance {
+      explained.retain((original, copies) => options.known_values.has(original) and copies > 0.0)
+      model_parent(explained)
     } else {
-      best = explained.keys().first_where(original => {
-        explained.all((_, other) => other <= explained[original] * (1.0 + 1e-11))
-      })
-
-      expect variant.parent is some(at) and outcome.variants[at].sequence == best
+      model_parent(explained)
     }
+
+    expect variant.parent.map(at => outcome.variants[at].sequence) == parent
+    if parent is none { originals.push(variant.sequence) }
   }
 }
 
@@ -184,6 +189,16 @@ test "it's the model's too when the originals are equally common, and often tie"
   readings = rng.sample(all_sequences("ABC", 5), 40)
     .map(sequence => Reading { sequence, count: if rng.chance(0.5) { 37 } else { 1 } })
 
+  expect_model_agrees(readings, options, denoise.fold(readings, options))
+}
+
+test "it's the model's when known values tie, for variants that would be promoted" (seed: u64) {
+  var rng = random.new(seed)
+  readings = rng.sample(all_sequences("ABC", 5), 40)
+    .map(sequence => Reading { sequence, count: if rng.chance(0.5) { 37 } else { 12 } })
+
+  known_values = random_known_values(readings, edit rng)
+  options = Options { error_rate: 0.01, alphabet_size: 4, indel_rate: 0.001, known_values }
   expect_model_agrees(readings, options, denoise.fold(readings, options))
 }
 
