@@ -24,7 +24,7 @@ fn main() -> u8 {
   measure("12-symbol tags, no indels", short_tags, 200, Reader { ..dna, indel_rate: 0.0 })
   measure("12-symbol tags", short_tags, 200, dna)
   measure("24-symbol tags", long_tags, 200, dna)
-  measure("consecutive serial numbers", serials, 200, digits)
+  measure_knowing("consecutive serial numbers", serials, 200, digits)
   measure("250-symbol alleles", alleles, 40_000, Reader {
     ..dna,
     error_rate: 0.001,
@@ -44,6 +44,13 @@ fn mutated(gene: Str, edit rng: random.Rng) -> Text {
 fn measure(title: Str, sequences: [Text], most_copies: Int, reader: Reader) {
   (truth, readings) = simulated(sequences, most_copies, reader)
   time_folding(title, readings, truth, reader.options())
+}
+
+fn measure_knowing(title: Str, sequences: [Text], most_copies: Int, reader: Reader) {
+  (truth, readings) = simulated(sequences, most_copies, reader)
+  time_folding(title, readings, truth, reader.options())
+  options = Options { ..reader.options(), known_values: sequences }
+  time_folding("with the values known", readings, truth, options)
 }
 
 fn measure_learning(title: Str, sequences: [Text], most_copies: Int, reader: Reader) {

@@ -157,7 +157,15 @@ fn with_pairs_of_rows(options: Options) -> Options {
 test "the statistics make sense for any options, counts and scores" (rows: Rows, options: Options) {
   listed = denoise.fold(readings_of(rows), with_pairs_of_rows(options))
   unlisted = denoise.fold(readings_of(rows), Options { ..options, pair_rates: [] })
-  for variant in listed.variants + unlisted.variants {
+
+  // Generated options seldom make errors common, or name a sequence that was read.
+  noisy = denoise.fold(readings_of(rows), Options {
+    error_rate: 0.5,
+    alphabet_size: 2,
+    known_values: readings_of(rows).first_items(3).map(row => row.sequence),
+  })
+
+  for variant in listed.variants + unlisted.variants + noisy.variants {
     expect variant.expected >= 0.0 and 0.0 <= variant.p_value <= 1.0
 
     // No more copies than errors explain is no surprise, and vastly more always is.

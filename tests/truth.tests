@@ -124,6 +124,37 @@ test "learned rates fold look-alikes, and keep the real neighbors that a high gu
   }
 }
 
+// Returns 3,000 consecutive serial numbers, each with 20 to 200 copies.
+fn consecutive_serials(edit rng: random.Rng) -> Map<Text, Int> {
+  Map.of_pairs(List.filled_by(3000, n => ("{68_370_000 + n}", rng.between(20, 200))))
+}
+
+test "known values keep every consecutive serial number, and fold their look-alikes" {
+  var rng = random.new(1)
+  truth = consecutive_serials(edit rng)
+  readings = printed_digits.read_all(truth, edit rng)
+  options = printed_digits.options()
+  (lost_by_default, strays_by_default) = mistakes(readings, truth, options)
+  (lost, strays) = mistakes(readings, truth, Options { ..options, known_values: truth.keys() })
+  expect lost_by_default > 0 and lost == 0
+  expect strays_by_default > 700 and strays < 25
+
+  // This is why README.md says that the list has to be complete.
+  expect mistakes(readings, truth, Options { ..options, known_values: truth.keys()[..2700] }).0
+    == 300
+}
+
+test "a misreading that's a known value too isn't counted, so learned rates come out low" {
+  var rng = random.new(1)
+  truth = consecutive_serials(edit rng)
+  options = Options { ..printed_digits.options(), known_values: truth.keys() }
+  learned = denoise.learn_pair_rates(printed_digits.read_all(truth, edit rng), options)
+  for pair in printed_digits.look_alikes {
+    expect learned.pair_rates.first_where(entry => entry.pair() == pair.pair()) is some(entry)
+      and 0.7 * pair.rate < entry.rate < 0.9 * pair.rate
+  }
+}
+
 // A share of a reader's symbols, and the score that it truthfully gives them.
 data Grade { score: u8, share: F64 }
 
