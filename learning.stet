@@ -52,11 +52,14 @@ pub fn learn(tallies: [Tally], options: Options) -> Learned fails Problem {
 
   // A list depends only on the parents that it's measured from, so if a round leaves them as they
   // were, it would measure the list that it was given.
-  var parents = parents_of(folding.fold(tallies, options))
+  var parents = parents_of(folding.fold(tallies, options)), learned = copy options
   for _ in 2..=max_rounds {
-    pair_rates = measure(tallies, parents, options)
-    latest = parents_of(folding.fold(tallies, Options { ..options, pair_rates }))
-    if latest == parents { return Learned { pair_rates, has_settled: true } }
+    learned.pair_rates = measure(tallies, parents, options)
+    latest = parents_of(folding.fold(tallies, learned))
+    if latest == parents {
+      return Learned { pair_rates: learned.pair_rates, has_settled: true }
+    }
+
     parents = latest
   }
 
