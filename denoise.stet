@@ -8,6 +8,7 @@ must be proved
 
 import ./distance
 import ./folding
+import ./known
 import ./learning
 import ./measuring
 import ./misreading
@@ -83,7 +84,7 @@ pub fn fold(readings: [Reading], options: Options) -> Outcome fails Problem {
         result.variants,
         at,
         misreading.Suspect(tally, rates, choices.in_standard_order(options)),
-        options,
+        choices.in_standard_order(options),
       )
     }
   }
@@ -113,6 +114,31 @@ pub fn fold(readings: [Reading], options: Options) -> Outcome fails Problem {
     every variant in result.variants { folding.overlooks_nobody(result.variants, variant, options) }
   }
 
+  // A value that was issued and read is never lost, or suspected of being a splice.
+  claim if succeeds {
+    every value in options.known_values {
+      input.times_read(readings, value) == 0 or any variant in result.variants {
+        variant.sequence == value
+          and variant.parent is none
+          and variant.corrected >= input.times_read(readings, value)
+      }
+    }
+  }
+
+  claim if succeeds {
+    every splice in result.splices {
+      not options.known_values.has(result.variants[splice.variant].sequence)
+    }
+  }
+
+  // A value that wasn't issued never stands alone near a commoner one that was, unless its
+  // `expected` is below `min_expected`. That's if all the rates are above 0 too.
+  claim if succeeds {
+    every variant in result.variants {
+      folding.overlooks_no_known_value(result.variants, variant, options)
+    }
+  }
+
   // No reading is put down to a change that the caller says never happens.
   claim if succeeds {
     every variant in result.variants { folding.is_possible(result.variants, variant, options) }
@@ -134,6 +160,7 @@ pub fn fold(readings: [Reading], options: Options) -> Outcome fails Problem {
   standard = choices.in_standard_order(options)
   pairs.check(standard.pair_rates)
   variants = folding.fold(input.tally(sorted), standard)
+  proof folding.does_no_harm_in_any_order(variants, standard, options)
   splices = splicing.find(variants, standard)
 
   // allow(slow-guard): it's one more pass over the variants.
@@ -142,13 +169,24 @@ pub fn fold(readings: [Reading], options: Options) -> Outcome fails Problem {
 
 pub proof fn order_never_matters(a: [Reading], b: [Reading], options: Options, reordered: Options) {
   require is_permutation(a, b), is_permutation(options.pair_rates, reordered.pair_rates)
-  require identical(reordered, Options { ..options, pair_rates: reordered.pair_rates })
+  require known.are_the_same(options.known_values, reordered.known_values)
+  require identical(reordered, Options {
+    ..options,
+    pair_rates: reordered.pair_rates,
+    known_values: reordered.known_values,
+  })
+
   claim if fold(a, options) returns outcome { identical(fold(b, reordered), outcome) }
   claim if learn_pair_rates(a, options) returns learned {
     identical(learn_pair_rates(b, reordered), learned)
   }
 
   input.standard_order_is_unique(a, b)
+  known.standard_order_is_unique(
+    choices.in_standard_order(reordered).known_values,
+    choices.in_standard_order(options).known_values,
+  )
+
   if pairs.are_usable(options.pair_rates) {
     pairs.standard_order_is_unique(
       choices.in_standard_order(reordered).pair_rates,

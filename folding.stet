@@ -31,6 +31,7 @@ pub fn fold(tallies: [Tally], options: Options) -> List<Variant> {
 
   claim every variant in result { follows_its_figures(result, variant, options) }
   claim every variant in result { overlooks_nobody(result, variant, options) }
+  claim every variant in result { overlooks_no_known_value(result, variant, options) }
   claim every variant in result { is_possible(result, variant, options) }
 
   rates = Rates(options)
@@ -59,6 +60,7 @@ pub fn fold(tallies: [Tally], options: Options) -> List<Variant> {
   prove every at in 0..variants.size {
     follows_its_figures(variants, variants[at], options)
       and overlooks_nobody(variants, variants[at], options)
+      and overlooks_no_known_value(variants, variants[at], options)
       and is_possible(variants, variants[at], options)
   } by {
     right_verdict_does_no_harm(variants, at, Suspect(tallies[at], rates, options), options)
@@ -169,6 +171,23 @@ pub spec fn overlooks_nobody(variants: [Variant], variant: Variant, options: Opt
         or variant.expected < options.min_expected
         or variant.parent is not none)
   }
+}
+
+pub spec fn overlooks_no_known_value(
+  variants: [Variant],
+  variant: Variant,
+  options: Options,
+) -> Bool {
+  if pairs.allow_every_change(options)
+      and variants.any(other => is_known_and_fit(other, variant, options)) {
+    options.known_values.has(variant.sequence)
+      or variant.expected < options.min_expected
+      or variant.parent is not none
+  }
+}
+
+spec fn is_known_and_fit(parent: Variant, child: Variant, options: Options) -> Bool {
+  options.known_values.has(parent.sequence) and is_fit_parent(parent, child, options)
 }
 
 // Whether a variant's parent could have been misread as it, without a change whose rate is 0. With

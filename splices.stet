@@ -55,6 +55,10 @@ pub spec fn are_in_order(splices: [Splice]) -> Bool {
 pub fn find(variants: [Variant], options: Options) -> List<Splice> {
   proved require are_distinct(variants) and known.are_in_order(options.known_values)
   claim every splice in result { is_true_splice(variants, splice) }
+  claim every splice in result {
+    not options.known_values.has(variants[splice.variant].sequence)
+  }
+
   claim are_in_order(result)
     and every splice in result { has_long_parts(variants, splice, options) }
 
