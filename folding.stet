@@ -190,8 +190,8 @@ spec fn is_known_and_fit(parent: Variant, child: Variant, options: Options) -> B
   options.known_values.has(parent.sequence) and is_fit_parent(parent, child, options)
 }
 
-// Whether a variant's parent could have been misread as it, without a change whose rate is 0. With
-// an `indel_rate`, any symbol can be dropped and another added.
+// Whether a variant's parent could have been misread as it, without a change whose rate or total
+// is 0. With an `indel_rate`, any symbol can be dropped and another added.
 pub spec fn is_possible(variants: [Variant], variant: Variant, options: Options) -> Bool {
   if options.indel_rate == 0.0 and variant.parent is some(at) {
     at < variants.size

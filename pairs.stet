@@ -54,10 +54,26 @@ pub spec fn has_rate_of_zero(options: Options, true_symbol: Char, read_as: Char)
       or any entry in options.pair_rates { entry.pair() == (true_symbol, read_as) })
 }
 
+// Whether a symbol's listed rates are all 0, and no usual rate adds to them.
+pub spec fn has_total_of_zero(options: Options, true_symbol: Char) -> Bool {
+  are_all_zero(options.pair_rates, true_symbol)
+    and (options.error_rate == 0.0
+      or times_listed(options.pair_rates, true_symbol) >= options.alphabet_size - 1)
+}
+
+spec fn are_all_zero(entries: [PairRate], true_symbol: Char) -> Bool {
+  every entry in entries { entry.true_symbol != true_symbol or entry.rate == 0.0 }
+}
+
+spec fn times_listed(entries: [PairRate], true_symbol: Char) -> Int {
+  entries.count(entry => entry.true_symbol == true_symbol)
+}
+
 // Whether a change never happens. Without a listed pair, a symbol can be changed if its scores say
 // so.
 pub spec fn rule_out(options: Options, true_symbol: Char, read_as: Char) -> Bool {
-  has_listed_pair(options, true_symbol) and has_rate_of_zero(options, true_symbol, read_as)
+  has_listed_pair(options, true_symbol)
+    and (has_rate_of_zero(options, true_symbol, read_as) or has_total_of_zero(options, true_symbol))
 }
 
 // Whether changed symbols alone could turn one sequence into the other.
@@ -78,6 +94,9 @@ pub spec fn Rates.are_for(self, options: Options) -> Bool {
     and (every a: Char, b: Char {
       if has_rate_of_zero(options, a, b) { @of_pair(a, b).is_zero }
     })
+    and (every a: Char {
+      if has_total_of_zero(options, a) and @total(a) is some(total) { total.is_zero }
+    })
     and if allow_every_change(options) {
       (every a: Char, b: Char { not @of_pair(a, b).is_zero }) and every a: Char {
         if @total(a) is some(total) { not total.is_zero }
@@ -97,6 +116,13 @@ pub fn Rates.new(options: Options) -> Rates {
 
     invariant if allow_every_change(options) {
       every _, total in totals { not total.listed.is_zero }
+    }
+
+    invariant every a: Char {
+      if totals.get(a) is some(total) {
+        total.listed.is_zero == are_all_zero(options.pair_rates[..done], a)
+          and total.unlisted == max(0, others - times_listed(options.pair_rates[..done], a))
+      }
     }
 
     edit total = totals.get_or_insert(entry.true_symbol, Total { listed: zero, unlisted: others })
