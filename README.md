@@ -37,13 +37,51 @@ A `Reading` has a `sequence`, a `count` (1 if it's left out) and, optionally, a 
 | `significance` | 1e-6 | A variant is promoted if its p-value is below this. Lower it to fold more. |
 | `min_expected` | 0 | A variant is also promoted if its `expected` is below this, from 0 to 1, whatever its count or its p-value. Raise it to keep real values that were read once or twice. |
 | `pair_rates` | empty | Rates for particular errors, each a `PairRate { true_symbol: '8', read_as: '3', rate: 0.04 }`, from 0 to 0.5. Direction matters. A pair that isn't listed has the usual rate, `error_rate` / (`alphabet_size` − 1). |
+| `known_values` | empty | The sequences that were issued. They're never absorbed, and take the rarer variants near them that a p-value would promote. **The list has to be complete,** as explained below. |
 | `min_splice_part` | automatic | The fewest symbols that a splice takes from each source. By default, it's enough that a random sequence would match at most 1 time in 20, not counting a start or an end that both sources have. |
 
 **If you're unsure of a rate, guess high.** Where real errors are commoner than the model expects, the misreadings of very common values get promoted. Without `pair_rates`, it takes all wrong symbols to be equally likely, so if some look alike, learn their rates as shown below.
 
-**By default, real values have to be read more than once.** Unless you set `min_expected`, a sequence that was read once is folded into a commoner original within the limit, however unlikely that error is.
+**By default, real values have to be read more than once.** Unless you set `min_expected` or list it in `known_values`, a sequence that was read once is folded into a commoner original within the limit, however unlikely that error is.
 
 `fold` fails with a `Problem` if a reading has the wrong number of scores, the counts add up to more than an Int holds, a pair is listed twice, or a symbol is paired with itself. A count or an option that's out of its range panics where it's made, so check outside input with `Count.of(n)`, `Rate.of(x)` and the like.
+
+## When you know which values were issued
+Counts alone can't tell a rare real value from a misreading, or a common misreading from a real value. If you know which tags or serial numbers exist, list them in `known_values`:
+
+```stet
+import local/denoise { Options, Reading }
+
+fn main() {
+  readings = [
+    Reading { sequence: "8000", count: 1000 },
+    Reading { sequence: "3000", count: 40 },  // Without the list, this would stand alone,
+    Reading { sequence: "8001", count: 3 },   // and this would be absorbed.
+  ]
+
+  options = Options { error_rate: 0.009, alphabet_size: 10, known_values: ["8000", "8001", "8002"] }
+  outcome = denoise.fold(readings, options)
+  for sequence, count in outcome.corrected_counts() { Console.print("{sequence} {count}") }
+}
+```
+```text
+8000 1040
+8001 3
+```
+Values match exactly, and their order and any repeats make no difference. One that wasn't read plays no part, and stays out of the outcome.
+- **A known value is never absorbed,** and keeps all of its readings, even those that are really misreadings of another. It's never reported as a splice, but can be the source of one.
+- **Any other variant that would stand alone goes to a commoner known value instead,** whatever its p-value, if errors could turn that value into it within `max_distance`. Of several, it goes to the one that explains the most. `min_expected` still keeps the variants that are below it.
+- **A variant that would be absorbed anyway** goes to the original that explains the most, known or not. `expected` and `p_value` are worked out as usual for every variant.
+
+**The list has to be complete.** A real value that's missing from it can be folded into a commoner known value nearby, however often it was read. One simulation had 3,000 consecutive serial numbers, read 20 to 200 times each with four look-alike pairs:
+
+| `known_values` | Real numbers lost | Misreadings kept |
+|-|-|-|
+| Empty | 1 | 754 |
+| All 3,000 | 0 | 18 |
+| All but the last 300 | 300 | 80 |
+
+**An original isn't always a known value.** A misreading still stands alone if it's too far from every known value that was read more often than it was. So a value that's usually misread doesn't get those readings back. If you only want issued values, check the originals against your list.
 
 ## Learning a rate for each pair of symbols
 Real readers mistake 8 for 3 far more often than for 5. One `error_rate` then either promotes the look-alikes or absorbs real neighbors. `learn_pair_rates` works out a list for `pair_rates` from the readings themselves, and you fold with that:
@@ -72,7 +110,7 @@ fn main() {
 AAAA 1028
 CAAA 14
 ```
-Each round folds the readings with the latest list, and measures a new one from the absorbed variants that differ from their parent in one changed symbol. Your options' own rates are the guesses that it starts from. It has settled when a round gives every variant the same parent as the round before, and otherwise stops after 20 rounds. The list has every ordered pair of different symbols that were read, and your other entries as they were, sorted by true symbol and then by read symbol. NOTES.md has the formulas.
+Each round folds the readings with the latest list and your `known_values`, and measures a new one from the absorbed variants that differ from their parent in one changed symbol. Your options' own rates are the guesses that it starts from. It has settled when a round gives every variant the same parent as the round before, and otherwise stops after 20 rounds. The list has every ordered pair of different symbols that were read, and your other entries as they were, sorted by true symbol and then by read symbol. NOTES.md has the formulas.
 
 It fails where `fold` does, and also if `error_rate` is 0, or more than 256 different symbols were read.
 
@@ -88,7 +126,7 @@ One simulation had 500 serial numbers of 8 digits, read 100 to 600 times each wi
 - **A guess that's too low can hide a look-alike.** If the first round absorbs none of a pair's misreadings, its rate is learned as lower still, and they all stay originals. That's likeliest when values are read thousands of times. If they are, start with an `error_rate` of about `alphabet_size` − 1 times the worst rate that you suspect, or list that pair with a high guess.
 - **Real neighbors that get absorbed are counted as errors.** They raise their pair's rate, which can keep them absorbed, and draw in others. That's likeliest with a high guess, with few different values, or where many real values differ by the same pair, as consecutive serial numbers do.
 - **With few readings, a rate mostly repeats your guess,** which counts for as much as 1 / guess readings of the true symbol. A guess of 0 stays 0.
-- **Only single changes that were absorbed count.** So rates come out too low if many readings have several errors, or if `min_expected` or a `max_distance` of 0 keeps misreadings as originals.
+- **Only single changes that were absorbed count.** So rates come out too low if many readings have several errors, or if `min_expected` or a `max_distance` of 0 keeps misreadings as originals. They do too if misreadings often land on other known values, as with consecutive serial numbers.
 - **A list describes one reader, on average.** It can't show errors that depend on the position or on nearby symbols, and may not suit another reader or font. Where a variant has scores, they say how likely a change is, and the list only says how that's shared among the wrong symbols.
 
 ## Keeping rare values
@@ -113,7 +151,7 @@ A value near 1 can keep nearly every misreading. It's slower too, since there ar
 - `corrected_counts()` maps each original to its count, and `corrections()` maps each absorbed sequence to its parent.
 
 ## How it decides
-Variants are judged from the commonest down. Each commoner original within the limit explains its count times the odds of being misread as the variant, summed over every way that could happen. The p-value is the Poisson chance of at least the variant's count, given that it was seen at all. A variant that isn't promoted goes to the original that explains the most of it. NOTES.md has the finer rules. These ones have limits that you may meet:
+Variants are judged from the commonest down. Each commoner original within the limit explains its count times the odds of being misread as the variant, summed over every way that could happen. The p-value is the Poisson chance of at least the variant's count, given that it was seen at all. A variant that isn't promoted goes to the original that explains the most of it. `known_values` makes the exceptions above. NOTES.md has the finer rules. These ones have limits that you may meet:
 - **Only the variant's own scores count,** by their mean, and only for changed symbols. Errors mostly have poor scores, so where scores vary widely, `expected` is far too high for a misreading, and too low for a real variant. A real variant with about as many copies as errors add to it can be folded, though it would be kept with no scores and the right `error_rate`. And a misreading can be promoted if only its original has the poor scores, or if its poor score is on an added symbol.
 - **A splice with a short part isn't reported** unless you set `min_splice_part`, since chance could have matched that part. So an empty `splices` doesn't show that there are none: a tag of 12 DNA symbols is never suspected once it has more than 204 commoner originals. A smaller size reports more splices, along with false ones.
 - **A suspected splice keeps its count,** and stays an original. If you don't want it in `corrected_counts()`, take it out yourself.
@@ -122,7 +160,7 @@ Variants are judged from the commonest down. Each commoner original within the l
 
 On one core, with the default distance, bench/main.stet folded 1.5 million variants of 100,000 tags of 24 symbols in 18 seconds, and 160,000 variants of 250 symbols in 3. Crowded values are slower: 820,000 variants of consecutive serial numbers took 86 seconds. A fixed start or end on the tags costs little, unless there are many different ones: 16 took 5 times as long. A larger `max_distance` is slower too, so don't use a huge one to mean no limit. With an `indel_rate`, that takes 6 seconds for one pair of 800 symbols.
 
-Learning folds once in each round, so it takes about 2 to 20 times as long as folding. For a million variants of 16 look-alike digits, it took 30 seconds, and folding took 8, with the list or without it.
+Learning folds once in each round, so it takes about 2 to 20 times as long as folding. For a million variants of 16 look-alike digits, it took 30 seconds, and folding took 8, with the list or without it. Known values cost little: a list of 10 million added about 3 seconds to a fold.
 
 ## What's proved, and what's tested
 **Proved,** for all readings and options:
@@ -135,10 +173,11 @@ Learning folds once in each round, so it takes about 2 to 20 times as long as fo
 - `corrected_counts()` has just the originals, with their corrected counts, and `corrections()` has just the others, with their parents.
 - `expected` adds up what every commoner original explains, over every way to misread it within the limit. The search for nearby originals misses none.
 - A variant whose `expected` is below `min_expected` is never absorbed, and keeps all of its readings.
-- A variant stands alone exactly when its `expected` is 0 or below `min_expected`, or its `p_value` is below `significance`. Otherwise its parent is the original that explains the most, or the first listed of those that tie.
-- If `error_rate` and all the listed rates are above 0, and some original could be a variant's parent, as above, then its `expected` is above 0, and if it was read only once, it's absorbed unless that's below `min_expected`.
-- If `indel_rate` is 0, no variant differs from its parent by a change whose rate is 0, where the true symbol has a listed pair. That holds whatever the scores.
-- Every order of the same readings and of the same `pair_rates` gives an identical outcome, and an identical learned list.
+- A known value that was read is an original, keeps all of its readings, and is never reported as a splice. One that wasn't read isn't in the outcome.
+- Any other variant stands alone exactly when its `expected` is 0 or below `min_expected`, or when its `p_value` is below `significance` and no commoner known value explains any of it. Otherwise its parent is the original that explains the most, or the first listed of those that tie. If its `p_value` is below `significance`, that choice is among the known values alone.
+- If `error_rate` and all the listed rates are above 0, and some original could be a variant's parent, as above, then its `expected` is above 0, and if it was read only once, it's absorbed unless it's known or that's below `min_expected`. If a known value could be its parent, the same goes however often it was read.
+- If `indel_rate` is 0, no variant differs from its parent by a change whose rate is 0, where the true symbol has a listed pair, or by any change to such a symbol if its rates add up to 0. That holds whatever the scores.
+- Every order of the same readings, `pair_rates` and `known_values` gives an identical outcome, and an identical learned list. Repeats in `known_values` change neither.
 - A learned list is sorted, and has each ordered pair of different symbols that were read, your other entries unchanged, and nothing else. `fold` accepts it.
 - If learning settled, then folding with its list and measuring that outcome, with the same guesses, gives an identical list.
 - A reported splice is exactly the start of one commoner original and the end of a different one, and neither part is shorter than a `min_splice_part` that you set. Splices are listed in their variants' order.
@@ -146,10 +185,10 @@ Learning folds once in each round, so it takes about 2 to 20 times as long as fo
 
 The proofs about `expected`, `p_value` and the choice of parent show that the right numbers are combined in the right way. They stop at the numbers themselves, so these are **only tested:**
 - The odds of a single error, which come from the rates, the listed pairs and the mean of a variant's scores. That includes that a symbol with no listed pair is treated as if there were no list.
-- The rates that learning measures, and the round in which it stops.
+- The rates that learning measures, that every round uses the known values, and the round in which it stops.
 - The Poisson formula that turns a count and `expected` into `p_value`. So that a count far above `expected` gets a small p-value, and is promoted, is tested and not proved.
 - That the arithmetic on odds is accurate and compares them correctly, and that the allowance for ties covers its rounding.
 
-These are only tested too: that no splice is missed, which sources and cut it gets, the automatic `min_splice_part`, the advice on choosing `min_expected` and a first guess, and `confidence_from_chance`. Folding, learning and splices are compared with a slow model, and with the truth behind a simulated reader.
+These are only tested too: that no splice is missed, which sources and cut it gets, the automatic `min_splice_part`, that a known value which wasn't read changes nothing, the advice on choosing `min_expected` and a first guess, and `confidence_from_chance`. Folding, learning and splices are compared with a slow model, and with the truth behind a simulated reader.
 
 **Checked at run time:** a count or an option is checked against its range where you make it. If you build or edit an `Outcome` yourself, each `parent` has to stay a position in its `variants`, or that panics. The package's proof that it never panics doesn't carry over to your program's own `must not panic`, which refuses a call of `fold`.
