@@ -244,6 +244,7 @@ pub proof fn settled_lists_are_measured_again(readings: [Reading], options: Opti
     )
   }
 
+  // A learned list is already in the standard order, so `fold` uses it as it is.
   if learn_pair_rates(readings, options) returns learned {
     pairs.standard_order_is_unique(
       choices.in_standard_order(Options { ..options, pair_rates: learned.pair_rates }).pair_rates,

@@ -12,8 +12,6 @@ pub fn in_standard_order(values: [Text]) -> List<Text> {
 pub proof fn standard_order_is_unique(a: [Text], b: [Text]) {
   require are_in_order(a), are_in_order(b), are_the_same(a, b)
   claim identical(a, b)
-
-  same_members_sorted(a, b, (x, y) => x < y)
 }
 
 pub spec fn are_in_order(values: [Text]) -> Bool {

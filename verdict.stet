@@ -149,6 +149,7 @@ pub proof fn zeros_can_be_left_out(
 
   zeros_add_nothing(few, positions, all)
   if of_few.parent is some(i) {
+    // Whichever list the parent was chosen from, it's still the likeliest with the zeros put back.
     if of_few.p_value < options.significance {
       zeros_never_win(few_known, positions, all_known, i)
     } else {

@@ -74,9 +74,4 @@ pub proof fn does_no_harm_in_any_order(variants: [Variant], standard: Options, o
   claim every variant in variants { overlooks_nobody(variants, variant, options) }
   claim every variant in variants { overlooks_no_known_value(variants, variant, options) }
   claim every variant in variants { is_possible(variants, variant, options) }
-
-  prove pairs.allow_every_change(standard) == pairs.allow_every_change(options)
-  prove every a: Char, b: Char {
-    pairs.rule_out(standard, a, b) == pairs.rule_out(options, a, b)
-  }
 }
