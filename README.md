@@ -163,32 +163,48 @@ On one core, with the default distance, bench/main.stet folded 1.5 million varia
 Learning folds once in each round, so it takes about 2 to 20 times as long as folding. For a million variants of 16 look-alike digits, it took 30 seconds, and folding took 8, with the list or without it. Known values cost little: a list of 10 million added about 3 seconds to a fold.
 
 ## What's proved, and what's tested
-**Proved,** for all readings and options:
+These are **proved,** for all readings and options.
+
+Calls:
 - No call panics or runs forever, short of running out of memory. Nothing is proved about how long it takes.
-- `fold` and `learn_pair_rates` fail for the reasons above, and only for those. Which problem they report is only tested.
-- The corrected counts add up exactly to the input counts, both in `variants` and in `corrected_counts()`.
-- Each sequence that was read is listed once, with the sum of its rows, commonest first and then in the order of their text.
-- An original's corrected count is its own count plus those of the variants that name it as their parent. An absorbed variant's is 0.
-- A parent is an original, was read more often than its variant, and is within `max_distance` edits of it. So chains can't form. If `indel_rate` is 0, those edits are all changed symbols.
-- `corrected_counts()` has just the originals, with their corrected counts, and `corrections()` has just the others, with their parents.
-- `expected` adds up what every commoner original explains, over every way to misread it within the limit. The search for nearby originals misses none.
-- A variant whose `expected` is below `min_expected` is never absorbed, and keeps all of its readings.
-- A known value that was read is an original, keeps all of its readings, and is never reported as a splice. One that wasn't read isn't in the outcome.
-- Any other variant stands alone exactly when its `expected` is 0 or below `min_expected`, or when its `p_value` is below `significance` and no commoner known value explains any of it. Otherwise its parent is the original that explains the most, or the first listed of those that tie. If its `p_value` is below `significance`, that choice is among the known values alone.
-- If `error_rate` and all the listed rates are above 0, and some original could be a variant's parent, as above, then its `expected` is above 0, and if it was read only once, it's absorbed unless it's known or that's below `min_expected`. If a known value could be its parent, the same goes however often it was read.
-- If `indel_rate` is 0, no variant differs from its parent by a change whose rate is 0, where the true symbol has a listed pair, or by any change to such a symbol if its rates add up to 0. That holds whatever the scores.
+- `fold` and `learn_pair_rates` fail for the reasons above, and only for those.
 - Every order of the same readings, `pair_rates` and `known_values` gives an identical outcome, and an identical learned list. Repeats in `known_values` change neither.
-- A learned list is sorted, and has each ordered pair of different symbols that were read, your other entries unchanged, and nothing else. `fold` accepts it.
-- If learning settled, then folding with its list and measuring that outcome, with the same guesses, gives an identical list.
-- A reported splice is exactly the start of one commoner original and the end of a different one, and neither part is shorter than a `min_splice_part` that you set. Splices are listed in their variants' order.
 - `confidence_from_fastq` gives each character's score, and refuses just the lines that have something other than `!` to `~`.
 
-The proofs about `expected`, `p_value` and the choice of parent show that the right numbers are combined in the right way. They stop at the numbers themselves, so these are **only tested:**
-- The odds of a single error, which come from the rates, the listed pairs and the mean of a variant's scores. That includes that a symbol with no listed pair is treated as if there were no list.
-- The rates that learning measures, that every round uses the known values, and the round in which it stops.
-- The Poisson formula that turns a count and `expected` into `p_value`. So that a count far above `expected` gets a small p-value, and is promoted, is tested and not proved.
-- That the arithmetic on odds is accurate and compares them correctly, and that the allowance for ties covers its rounding.
+Counts:
+- The corrected counts add up exactly to the input counts, both in `variants` and in `corrected_counts()`.
+- `variants` has just the sequences that were read, each once and with the sum of its rows. They come commonest first, and then in the order of their text.
+- An original's corrected count is its own count plus those of the variants that it absorbed. An absorbed variant's is 0.
+- `corrected_counts()` has just the originals, with their corrected counts, and `corrections()` has just the others, with their parents.
 
-These are only tested too: that no splice is missed, which sources and cut it gets, the automatic `min_splice_part`, that a known value which wasn't read changes nothing, the advice on choosing `min_expected` and a first guess, and `confidence_from_chance`. Folding, learning and splices are compared with a slow model, and with the truth behind a simulated reader.
+Which variants are absorbed:
+- A parent is a *nearby original*: one that was read more often than the variant, and is within `max_distance` edits of it. So chains can't form. If `indel_rate` is 0, only changed symbols count as edits.
+- `expected` adds up what every nearby original explains, over every way to misread it within the limit. None is missed.
+- A known value stands alone, and keeps all of its readings. So does a variant whose `expected` is 0, or below `min_expected`.
+- Of the rest, one whose `p_value` is below `significance` goes to the nearby known value that explains the most of it. It stands alone if none explains any.
+- Every other variant goes to the nearby original that explains the most of it. In both cases, the first listed wins a tie.
+- If `error_rate` and all the listed rates are above 0, every nearby original explains some of a variant. So a single reading with a nearby original is absorbed, and so is any variant with a nearby known value, unless it's known itself or `min_expected` keeps it.
+- If `indel_rate` is 0, no variant is put down to a change that `pair_rates` rules out, whatever the scores. For a true symbol that has a listed pair, that's any change whose rate is 0, and every change if its rates add up to 0. With an `indel_rate`, the variant can still be absorbed, as a drop and an addition.
+
+Splices:
+- A reported splice is exactly the start of one commoner original and the end of a different one. It may still be a real value that matches them by chance.
+- It's never a known value, and neither part is shorter than a `min_splice_part` that you set. Splices are listed in their variants' order.
+
+Learning:
+- A learned list is sorted, and has each ordered pair of different symbols that were read, your other entries unchanged, and nothing else. `fold` accepts it.
+- If learning settled, one more round would give an identical list.
+
+The proofs about which variants are absorbed take the numbers as given. The numbers themselves are **only tested:**
+- The odds of a single error, which come from the rates, the listed pairs and the mean of a variant's scores. A symbol with no listed pair should get the same odds as with no list.
+- The Poisson formula that turns a count and `expected` into `p_value`. So it isn't proved that a count far above `expected` is promoted.
+- The arithmetic on odds, how they're compared, and how close two parents have to be to tie.
+
+These are **only tested** too:
+- That no splice is missed, which sources and cut it gets, and the automatic `min_splice_part`.
+- The rates that learning measures, that every round uses the known values, and the round in which it stops.
+- That a known value which wasn't read changes nothing.
+- Which `Problem` a failure reports, `confidence_from_chance`, and the advice on choosing `min_expected` and a first guess.
+
+The tests compare folding, learning and splices with a slow model, and with the truth behind a simulated reader.
 
 **Checked at run time:** a count or an option is checked against its range where you make it. If you build or edit an `Outcome` yourself, each `parent` has to stay a position in its `variants`, or that panics. The package's proof that it never panics doesn't carry over to your program's own `must not panic`, which refuses a call of `fold`.
