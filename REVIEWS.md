@@ -37,3 +37,44 @@ These follow the written rules, but could hurt a user. `error_rate` is 0.009 and
 6. **Learning can settle on a rate that's far too low.** With 8000 read 10,000 times and 3000 400 times, it learns 8→3 as 0.00009, where the readings suggest 0.04, and `has_settled` is true.
 7. **Short tags never show splices in a large run.** Among 4 symbols, AAAAAATTTTTT is reported as a splice of AAAAAACCCCCC and GGGGGGTTTTTT with 204 commoner originals, and not with 205.
 8. **Some inputs take minutes.** With an `indel_rate` and a `max_distance` of a million, one pair of 1,600 symbols took 80 s. README.md warns of that, but not of large alphabets: 300,000 variants of 6 symbols took 10 s with 36 different symbols, 47 s with 500, and 137 s with 5,000.
+
+## 2027-01-09, second review, of commit 76b4bb3
+**What was tried,** where the review above didn't look, through built callers that aren't committed:
+- Related sequences: every single change of one gene, short repeats, sequences that are cut short, a long fixed middle, and sequences of 10,000 symbols.
+- Learning together with scores, and an `alphabet_size` that's larger than the values use.
+- About 7,000 planted splices, of unrelated and of related sources. Of those that stood alone, 99% were reported, and nothing else was.
+- The same readings put differently: a row for each copy, each sequence reversed, and the usual rate given as scores or as listed pairs. Each gave the same originals, and folding the corrected counts again changed nothing.
+- Use from another program: catching a `Problem`, NaN for a rate, four folds at once, and editing an `Outcome`.
+
+No count or parent was seen to break a rule, and nothing panicked. The bug above is still open, since no code has changed.
+
+### Bug 1: numeric serial numbers become splices if the reader also knows letters
+The options are `error_rate` 0.001 and `alphabet_size` 36, for a reader of letters and digits. The rest are defaults.
+- **Input:** for each n from 1,001 to 3,000, `SN` and then n^5 mod 999,983 as 6 digits, read 20 + (37 × n) mod 181 times. That's 2,000 unrelated values, with no misreadings, no splices and no fixed middle.
+- **Right answer:** few splices or none. NOTES.md says that "a splice with a part that chance could have matched isn't reported", which README.md puts at 1 in 20, and that "`alphabet_size` only sets the odds". And 36 is what README.md asks for: "how many symbols the reader can give".
+- **What it did:** it reported 576 splices, and none with an `alphabet_size` of 10 or 12. One is `SN008189`, from `SN008301` and `SN174189`. Each part is 3 digits, which some other value among 2,000 usually has.
+
+Random digits do the same. Of 20,000 values of `SN` and 8 digits, about 6,150 were reported at 36, and at most 4 at 12. Counts aren't changed, but a caller who drops splices would lose 3 real values in 10.
+
+### Bug 2: the single changes of one gene take minutes to fold
+The options are `error_rate` 0.001 and `alphabet_size` 4. Labs make and read such sets to learn what each change does.
+- **Input:** a random DNA sequence read 1,000 times, and each sequence that differs from it in one symbol, read 100 times. Each of those has 20 single readings with one more random change.
+- **Right answer:** the same outcome, in seconds. README.md warns that "crowded values are slower", but its example takes 0.1 ms a variant, and the last row here takes 1 to 3 ms. For that row with no `indel_rate`, a plain C loop that compares each variant with every commoner original got the same parents and `expected` in 12 s.
+- **What it did:** it took 7 times as long, or so, each time that the length doubled. The times in brackets are for as many unrelated sequences, with the same length and counts.
+
+| Symbols | Variants | No `indel_rate` | `indel_rate` 0.0001 |
+|-|-|-|-|
+| 250 | 15,000 | 1.4 s (0.1) | 3.9 s (0.2) |
+| 500 | 31,000 | 8.7 s (0.4) | 28 s (0.8) |
+| 1,000 | 63,000 | 63 s (1.5) | 215 s (2.8) |
+
+### For the owner to decide
+These follow the written rules, but could hurt a user.
+1. **With scores, "guess high" can make learning undo a right answer.** AAAA is read 10,000 times, and each of its 12 single changes to C, G or T 30 times, all with scores of 20. `error_rate` is 0.27, and `alphabet_size` is 5, for a reader that can also give N.
+   - Folding alone absorbs all 12. But learning settles on A→C 0.000024, where the readings show 0.003, and folding with that list absorbs none.
+   - It learns 0.003 and absorbs all 12 if there are no scores, if `error_rate` is 0.01, or if one reading of NNNN is added.
+   - The formulas are the ticket's: a symbol that's never read keeps its high guess, and so takes most of each score's chance. README.md only warns of a high guess absorbing too much.
+2. **One certain score outweighs many doubtful ones.** 8000 is read 1,000 times, and 3000 nine times with scores of 10, at an `error_rate` of 0.009 with 10 symbols. With a tenth reading at `confidence_from_chance(0.99)`, 3000 is absorbed. At 1.0, which scores 255, it's promoted with a `p_value` of 6e-20. A reader that rounds its confidence gives 1.0 often.
+3. **Counts have to be of independent readings, and README.md doesn't say so.** With 2,000 tags of 10 DNA symbols at the true `error_rate` of 0.01, 28 misreadings were kept. With every count times 5, as when a reader repeats a scan's result, 2,657 were.
+4. **A splice's source is often another splice.** AAAAAAAACCCCCCCC (20 readings) is put down to AAAAAAAACGGGGGGG (30), itself a reported splice, and not to AAAAAAAAAAAAAAAA (1,000). With 3,000 splices of 300 tags of 24 DNA symbols, a third named another splice.
+5. **Sorting an outcome's `variants` silently changes the parents.** With 8000 read 100 times, 1234 50 times and 8001 once, sort them by `sequence`, and `corrections()` says that 8001 was 1234. README.md only warns of a position that's out of range.
