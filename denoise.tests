@@ -547,6 +547,19 @@ test "a symbol whose total is 0 isn't changed, whether or not its sequence is kn
   expect summary(outcome) == "AA=100 AC=1" and outcome.variants[1].expected == 0.0
 }
 
+test "one reading at a chance of 1.0 doesn't outweigh nine doubtful ones" {
+  original = Reading { sequence: "8000", count: 1000 }
+  doubtful = Reading { sequence: "3000", count: 9, confidence: [10, 10, 10, 10] }
+  certain = Reading { sequence: "3000", confidence: List.filled(4, confidence_from_chance(1.0)) }
+  outcome = fold([original, doubtful, certain], digits)
+  expect summary(outcome) == "8000=1010 3000>8000"
+  expect is_close(outcome.variants[1].expected, 5.86, 1e-3)
+
+  // A score that's given directly is taken at its word.
+  given = Reading { sequence: "3000", confidence: [255, 255, 255, 255] }
+  expect summary(fold([original, doubtful, given], digits)) == "8000=1000 3000=10"
+}
+
 expect [0.0, 0.5, 0.9, 0.98, 0.999, 1.0].map(chance => confidence_from_chance(chance))
   == [0, 3, 10, 17, 30, 255]
 
