@@ -331,6 +331,8 @@ pub proof fn maps_keep_the_rules(readings: [Reading], options: Options) {
 // Returns the nearest score to a chance that a symbol is right, such as 20 for 0.99. Certainty gets
 // the highest score there is.
 pub fn confidence_from_chance(chance: Chance) -> Confidence {
+  claim result <= 40
+
   score = -10.0 * (1.0 - chance).log10()
   u8(score.round().to_int_clamped(0, 255))
 }

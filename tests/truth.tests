@@ -230,6 +230,27 @@ test "the significance limits the share that are promoted when scores differ too
   expect misreadings > 300 and promoted <= misreadings / 20
 }
 
+test "misreadings are still folded if a reader rounds its confidence" (seed: u64) {
+  var rng = random.new(seed)
+  poor = 0.03 + 0.07 * rng.float()
+  grades = [
+    Grade { score: u8(rng.between(5, 10)), share: poor },
+    Grade { score: u8(rng.between(30, 45)), share: 1.0 - poor },
+  ]
+
+  error_rate = grades.sum(grade => grade.error_rate())
+  var readings =
+    read_with_scores("A", 3.0 * F64(rng.between(50, 200)) / error_rate, grades, edit rng)
+  steps = F64(10.0).powi(rng.between(1, 4))
+  for edit reading in readings {
+    chance = 1.0 - F64(0.1).pow(F64(reading.confidence[0]) / 10.0)
+    reading.confidence = [denoise.confidence_from_chance((chance * steps).round() / steps)]
+  }
+
+  counts = denoise.fold(readings, Options { error_rate, alphabet_size: 4 }).corrected_counts()
+  expect counts.keys() == ["A"]
+}
+
 test "few unrelated tags are suspected, and a fixed start and end add none" (seed: u64) {
   var rng = random.new(seed)
   reader = Reader { ..noisy, alphabet: ["AB", "ACGT", "0123456789"][rng.below(3)], indel_rate: 0.0 }
