@@ -26,7 +26,7 @@ GATTACT was GATTACA
 demo/main.stet is a longer example, with confidence scores and a splice. Build it with `stet build demo/main.stet -o tmp/demo`.
 
 ## What goes in
-A `Reading` has a `sequence`, a `count` (1 if it's left out) and, optionally, a `confidence` for each symbol. Rows with the same sequence are added up. A confidence is a Phred score, where 10 means wrong 1 time in 10, and 20 means 1 in 100. `confidence_from_chance(0.99)` makes one from a chance of being right, and `confidence_from_fastq(line)` reads a FASTQ quality line.
+A `Reading` has a `sequence`, a `count` (1 if it's left out) and, optionally, a `confidence` for each symbol. Rows with the same sequence are added up. A confidence is a Phred score, where 10 means wrong 1 time in 10, and 20 means 1 in 100. `confidence_from_chance(0.99)` makes one from a chance of being right, and `confidence_from_fastq(line)` reads a FASTQ quality line. A score that's made from a chance is at most 40, so that a confidence which was rounded to 1.0 doesn't outweigh many doubtful ones. Scores that are given directly or come from FASTQ are used as they are.
 
 | Option | Default | What it is |
 |-|-|-|
@@ -170,6 +170,7 @@ Calls:
 - `fold` and `learn_pair_rates` fail for the reasons above, and only for those.
 - Every order of the same readings, `pair_rates` and `known_values` gives an identical outcome, and an identical learned list. Repeats in `known_values` change neither.
 - `confidence_from_fastq` gives each character's score, and refuses just the lines that have something other than `!` to `~`.
+- `confidence_from_chance` never gives more than 40.
 
 Counts:
 - The corrected counts add up exactly to the input counts, both in `variants` and in `corrected_counts()`.
@@ -203,7 +204,7 @@ These are **only tested** too:
 - That no splice is missed, which sources and cut it gets, and the automatic `min_splice_part`.
 - The rates that learning measures, that every round uses the known values, and the round in which it stops.
 - That a known value which wasn't read changes nothing.
-- Which `Problem` a failure reports, `confidence_from_chance`, and the advice on choosing `min_expected` and a first guess.
+- Which `Problem` a failure reports, which score a chance gets, and the advice on choosing `min_expected` and a first guess.
 
 The tests compare folding, learning and splices with a slow model, and with the truth behind a simulated reader.
 

@@ -328,13 +328,14 @@ pub proof fn maps_keep_the_rules(readings: [Reading], options: Options) {
   }
 }
 
-// Returns the nearest score to a chance that a symbol is right, such as 20 for 0.99. Certainty gets
-// the highest score there is.
+// Returns the nearest score to a chance that a symbol is right, such as 20 for 0.99, but at
+// most 40. A chance of 1.0 has usually been rounded, and a higher score would outweigh many
+// doubtful ones.
 pub fn confidence_from_chance(chance: Chance) -> Confidence {
   claim result <= 40
 
   score = -10.0 * (1.0 - chance).log10()
-  u8(score.round().to_int_clamped(0, 255))
+  u8(score.round().to_int_clamped(0, 40))
 }
 
 // Returns the scores in a FASTQ record's quality line, or none if it has anything but ! to ~.

@@ -560,14 +560,16 @@ test "one reading at a chance of 1.0 doesn't outweigh nine doubtful ones" {
   expect summary(fold([original, doubtful, given], digits)) == "8000=1000 3000=10"
 }
 
-expect [0.0, 0.5, 0.9, 0.98, 0.999, 1.0].map(chance => confidence_from_chance(chance))
-  == [0, 3, 10, 17, 30, 255]
+expect [0.0, 0.5, 0.9, 0.98, 0.99, 0.999].map(chance => confidence_from_chance(chance))
+  == [0, 3, 10, 17, 20, 30]
 
-test "a score comes back from its own chance, and from any that's nearer to it than to the next" {
+expect [0.9999, 0.99999, 1.0].map(chance => confidence_from_chance(chance)) == [40, 40, 40]
+
+test "a chance gets the nearest score, up to 40" {
   offset = each(-0.45, 0.0, 0.45)
   for score in 1..=120 {
     chance = 1.0 - F64(10.0).pow((F64(score) + offset) / -10.0)
-    expect confidence_from_chance(chance) == score
+    expect confidence_from_chance(chance) == min(score, 40)
   }
 }
 
