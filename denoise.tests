@@ -175,6 +175,29 @@ test "a splice between such ends is still found, and a size that the caller sets
   expect spliced(counts, Options { ..dna, min_splice_part: 6 }) == ""
 }
 
+const serial = Options { error_rate: 0.001, alphabet_size: 10 }
+
+test "a fixed middle doesn't make a splice, or hide one" {
+  counts = [("1-2026-3", 100), ("4-2026-7", 90), ("1-2026-7", 80)]
+  expect spliced(counts, serial) == ""
+  expect spliced(counts, Options { ..serial, min_splice_part: 1 }) == "1|-2026-7=1-2026-3+4-2026-7"
+  expect spliced([("12-2026-34", 100), ("56-2026-78", 90), ("12-2026-78", 80)], serial)
+    == "12|-2026-78=12-2026-34+56-2026-78"
+}
+
+test "the units of ten lots aren't splices, wherever the year is written" {
+  (before, between) = each(("", "-2026-"), ("2026-", "-"))
+  var readings = List<Reading>()
+  for lot in 1..=10 {
+    for unit in 1..=100 {
+      sequence = "{before}{lot.zero_pad(2)}{between}{unit.zero_pad(4)}"
+      readings.push(Reading { sequence, count: 20 + (37 * lot + 11 * unit) % 181 })
+    }
+  }
+
+  expect fold(readings, serial).splices.size == 0
+}
+
 const careful = Options { error_rate: 0.002, alphabet_size: 4 }
 
 test "with min_expected, a serial number that was read twice doesn't absorb its neighbors" {
