@@ -198,6 +198,16 @@ test "the units of ten lots aren't splices, wherever the year is written" {
   expect fold(readings, serial).splices.size == 0
 }
 
+test "unrelated numbers aren't splices if the reader knows letters too, and a real one is found" {
+  options = Options { ..serial, alphabet_size: 36 }
+  numbers: List<Text> = List.filled_by(2000, i => "SN{((1001 + i).pow(5) % 999_983).zero_pad(6)}")
+  counts = List.filled_by(2000, i => (numbers[i][..], 20 + 37 * (1001 + i) % 181))
+  expect fold(rows(counts), options).splices.size == 0
+
+  longer = [("SN123456789012", 500), ("SN987654321098", 400), ("SN123456321098", 10)]
+  expect spliced(counts + longer, options) == "SN123456|321098=SN123456789012+SN987654321098"
+}
+
 const careful = Options { error_rate: 0.002, alphabet_size: 4 }
 
 test "with min_expected, a serial number that was read twice doesn't absorb its neighbors" {
