@@ -266,3 +266,19 @@ test "few unrelated tags are suspected, and a fixed start and end add none" (see
   expect suspects == denoise.fold(bare, reader.options()).splices
     .map(splice => denoise.Splice { ..splice, cut: start.size + splice.cut })
 }
+
+test "few unrelated values are suspected, whatever symbols each of their places takes" (seed: u64) {
+  // A place can be fixed, nearly fixed, or take any part of the reader's alphabet.
+  kinds = ["-", "-", "-", "0000000001", "AB", "ACGT", "0123456789", "ABCDEFGHIJKLMNOPQRSTUVWXYZ"]
+  var rng = random.new(seed), values = Set<Text>()
+  format = List.filled_by(rng.between(4, 16), _ => kinds[rng.below(kinds.size)])
+  for _ in 0..rng.between(40, 200) {
+    var value = ""
+    for symbols in format { value.push(symbols[rng.below(symbols.size)]) }
+    values.add(value)
+  }
+
+  readings = values.map(sequence => Reading { sequence, count: rng.between(100, 1000) })
+  options = Options { error_rate: 0.001, alphabet_size: rng.between(37, 128) }
+  expect denoise.fold(readings, options).splices.size <= 4 + values.size / 20
+}
