@@ -22,7 +22,7 @@
 ## Other rules
 - A symbol is a Unicode code point. Case and accents count, and nothing is normalized.
 - A sequence whose counts add up to 0 is left out of the outcome. The empty sequence is one like any other.
-- `alphabet_size` only sets the odds. Input that has more symbols than that isn't refused.
+- `alphabet_size` only sets the odds of errors and of chance matches. Input that has more symbols than that isn't refused.
 - "More abundant" and "commoner" go by input counts everywhere, and never by corrected ones.
 - Variants that are equally common never absorb each other, and are listed in the order of their text.
 - A parent ties with the best if it falls short by no more than 1 part in 10^11, since equal odds can round differently. Of parents that tie, the one that's listed first wins.
@@ -42,7 +42,9 @@
 - Odds never round to 0. Expected copies that are too few for an F64 are reported as the smallest F64, and too many as infinity. The parent is still chosen by the true amounts.
 - A promoted variant keeps all of its readings, including the few that errors would explain.
 - A splice's sources are the commoner originals that share its longest start and its longest end, or the first listed of those that tie. It isn't a splice if they're the same one, or if either has the whole of it. Both parts have to match exactly. Its cut is the earliest that leaves both parts long enough.
-- A splice with a part that chance could have matched isn't reported, unless the caller sets `min_splice_part`.
+- Unless the caller sets `min_splice_part`, a part is long enough if chance would match it at most 1 time in 20, by both of these measures. N is the number of commoner originals. Places count from the start for the left part and from the end for the right, and the start or end that both sources share is skipped.
+  - `alphabet_size` to the power of the number of its places is at least 20 × N.
+  - N times the product of its places' chances is at most 1/20, allowing 1 part in 10^11 for rounding. If m commoner originals besides the part's source have its symbol in a place, that place's chance is m / (N − 1). If none does, it's 1 over the larger of N and `alphabet_size`.
 - A suspected splice is only reported. It stays an original, and keeps its count.
 - A variant that was absorbed is never reported as a splice, or as the source of one.
 - Each round of learning folds the readings with the known values and the latest list, at first the caller's, and measures a new one. A pair's new rate is (wrong(a, b) + 1) / (seen(a) + 1 / guess):

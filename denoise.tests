@@ -208,6 +208,18 @@ test "unrelated numbers aren't splices if the reader knows letters too, and a re
   expect spliced(counts + longer, options) == "SN123456|321098=SN123456789012+SN987654321098"
 }
 
+test "a part whose chance is exactly 1 in 20 is enough" {
+  sources = [("1111", 100), ("2222", 100), ("3333", 100), ("4444", 100), ("5555", 100)]
+  expect spliced(sources + [("1122", 50)], serial) == "11|22=1111+2222"
+}
+
+test "the cut is later if another original has some of the left part's symbols" {
+  counts = [("AAACGCAAAAA", 90), ("TTTTTCGCTTT", 70), ("AAACGCTTT", 1)]
+  options = Options { ..serial, alphabet_size: 4 }
+  expect spliced(counts, options) == "AAA|CGCTTT=AAACGCAAAAA+TTTTTCGCTTT"
+  expect spliced(counts + [("CAAGGGGGGGG", 80)], options) == "AAAC|GCTTT=AAACGCAAAAA+TTTTTCGCTTT"
+}
+
 const careful = Options { error_rate: 0.002, alphabet_size: 4 }
 
 test "with min_expected, a serial number that was read twice doesn't absorb its neighbors" {

@@ -33,8 +33,9 @@ pub data Options {
   // its p-value. That keeps real values that were read once or twice, and some stray misreadings.
   min_expected: Chance = 0.0,
   // The fewest symbols that a splice takes from each of its sources. If it's none, that's as many
-  // as chance would match at most 1 time in 20, which grows with the number of commoner originals.
-  // A start or an end that both sources have then doesn't count.
+  // as chance would match at most 1 time in 20, going by how many commoner originals there are, and
+  // by the symbols that they have in each place. A start or an end that both sources have then
+  // doesn't count.
   min_splice_part: PartSize? = none,
   // The pairs that have a rate of their own. Any other has the usual rate, which is `error_rate`
   // shared equally among the other symbols. No pair can be listed twice, or have one symbol twice.

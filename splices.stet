@@ -3,6 +3,7 @@
 import ./distance { shared_end, shared_start }
 import ./known
 import ./options { Options, PartSize }
+import ./places { Places, Side }
 import ./variants { CommonerOriginals, Variant, are_distinct }
 
 // The first `cut` symbols of `variant` are the start of `left`, and the rest are the end of
@@ -13,6 +14,9 @@ pub data Splice { variant: Size, left: Size, right: Size, cut: Size }
 
 // By default, a part is long enough that only one unrelated sequence in this many would match it.
 const rarity_of_chance_match = 20
+
+// Chances that multiply to exactly that much can round to a little more.
+const highest_chance = (1.0 + 1e-11) / F64(rarity_of_chance_match)
 
 pub spec fn is_true_splice(variants: [Variant], splice: Splice) -> Bool {
   if max(splice.variant, max(splice.left, splice.right)) >= variants.size { return false }
@@ -62,7 +66,7 @@ pub fn find(variants: [Variant], options: Options) -> List<Splice> {
   claim are_in_order(result)
     and every splice in result { has_long_parts(variants, splice, options) }
 
-  var splices = List<Splice>(), commoner = CommonerOriginals()
+  var splices = List<Splice>(), commoner = CommonerOriginals(), places = Places()
   for at, variant in variants {
     invariant are_in_order(splices) and every splice in splices { splice.variant < at }
 
@@ -72,7 +76,16 @@ pub fn find(variants: [Variant], options: Options) -> List<Splice> {
     left = commoner.index.most_alike_at_start(symbols) else continue
     right = commoner.index.most_alike_at_end(symbols) else continue
     least = least_parts(variants[left].sequence, variants[right].sequence, commoner.size, options)
-    if splice_of(variants, at, left, right, least) is some(splice) { splices.push(splice) }
+    var splice = splice_of(variants, at, left, right, least) else continue
+
+    // Counting symbols takes time, so it's left until the parts are known to be long enough.
+    if options.min_splice_part is none {
+      places.add_originals(variants[..commoner.passed])
+      rare = rare_parts(variants, splice, least, edit places, options) else continue
+      splice = splice_of(variants, at, left, right, rare) else continue
+    }
+
+    splices.push(splice)
   }
 
   splices
@@ -104,6 +117,49 @@ fn beyond_chance(originals: Size, options: Options) -> PartSize {
   }
 
   size
+}
+
+// Values seldom use the whole alphabet in every place, and a symbol that most originals have in its
+// place is little sign of which one a part came from. So this lengthens the parts until their own
+// symbols are unlikely to match by accident. It's none if one of them can't get that long.
+fn rare_parts(
+  variants: [Variant],
+  splice: Splice,
+  least: LeastParts,
+  edit places: Places,
+  options: Options,
+) -> LeastParts? {
+  proved require max(splice.variant, max(splice.left, splice.right)) < variants.size
+
+  symbols = variants[splice.variant].sequence.char_list()
+  (a, b) = (variants[splice.left].sequence.char_list(), variants[splice.right].sequence.char_list())
+  start = symbols.first_items(shared_start(symbols, a))
+  end = symbols.last_items(shared_end(symbols, b))
+  LeastParts {
+    left: max(least.left, try rare_size(start, :start, shared_start(a, b), edit places, options)),
+    right: max(least.right, try rare_size(end, :end, shared_end(a, b), edit places, options)),
+  }
+}
+
+// Returns how much it takes of a source's start or end for chance to be unlikely to match it.
+fn rare_size(
+  part: [Char],
+  side: Side,
+  skipped: Size,
+  edit places: Places,
+  options: Options,
+) -> Size? {
+  originals = F64(places.size())
+  if_unique = 1.0 / F64(max(places.size(), options.alphabet_size))
+  var chance = originals
+  for place in skipped..part.size {
+    // The source itself is one of those that have the symbol.
+    others = F64(places.count(side, place, try side.symbol_at(part, place))) - 1.0
+    chance *= if others > 0.0 { others / (originals - 1.0) } else { if_unique }
+    if chance <= highest_chance { return place + 1 }
+  }
+
+  none
 }
 
 // The rule for what's a splice of two given sources.
