@@ -1,37 +1,52 @@
-// Checks that the single changes of a long gene don't take much longer to fold than unrelated
+// Checks that the close relatives of a long gene don't take much longer to fold than unrelated
 // sequences do. It compares the two times, so the speed of the machine doesn't matter.
 
 import denoise { Options, Outcome, Reading }
 import random
 
 const bases = "ACGT"
+const amino_acids = "ACDEFGHIKLMNPQRSTVWY"
+const gene_size = 1000
 
 // A relative has several originals to be weighed against, and an unrelated sequence has none.
-const allowed_slowdown = 15
+const allowed_slowdown = 25
 
-fn random_text(size: Int, edit rng: random.Rng) -> Text {
+// The symbols that sequences are made of, and whether they can be dropped and added.
+data Kind { alphabet: Str, may_shift: Bool }
+
+fn Kind.random_text(self, size: Int, edit rng: random.Rng) -> Text {
   var text = ""
-  for _ in 0..size { text.push(bases[rng.below(bases.size)]) }
+  for _ in 0..size { text.push(@alphabet[rng.below(@alphabet.size)]) }
   text
 }
 
-fn changes_at(sequence: Str, at: Int) -> List<Text> {
-  bases.bytes
-    .filter(base => base != sequence[at])
-    .map(base => "{sequence[..at]}{Char(base)}{sequence[at + 1..]}")
+fn Kind.edited(self, sequence: Str, edit rng: random.Rng) -> Text {
+  (dropped, added) = if @may_shift { [(1, 1), (1, 0), (0, 1)][rng.below(3)] } else { (1, 1) }
+  loop {
+    at = rng.below(sequence.size)
+    edited = "{sequence[..at]}{@random_text(added, edit rng)}{sequence[at + dropped..]}"
+    if edited != sequence { return edited }
+  }
 }
 
-// Returns the gene, its single changes, and a few misreadings of each of those.
-fn family(gene: Str, edit rng: random.Rng) -> List<Reading> {
-  var readings: List<Reading> = [Reading { sequence: gene, count: 1000 }]
+fn single_changes(gene: Str) -> List<Text> {
+  var changes = List<Text>()
   for at in 0..gene.size {
-    for relative in changes_at(gene, at) {
-      readings.push(Reading { sequence: relative, count: 100 })
-      for _ in 0..4 {
-        readings.push(Reading {
-          sequence: changes_at(relative, rng.below(gene.size))[rng.below(3)],
-        })
-      }
+    for base in bases.bytes {
+      if base != gene[at] { changes.push("{gene[..at]}{Char(base)}{gene[at + 1..]}") }
+    }
+  }
+
+  changes
+}
+
+// Returns the gene, its relatives, and a few misreadings of each of those.
+fn Kind.family(self, gene: Str, relatives: [Text], edit rng: random.Rng) -> List<Reading> {
+  var readings: List<Reading> = [Reading { sequence: gene, count: 1000 }]
+  for relative in relatives {
+    readings.push(Reading { sequence: relative, count: 100 })
+    for _ in 0..3 {
+      readings.push(Reading { sequence: @edited(relative, edit rng) })
     }
   }
 
@@ -45,10 +60,11 @@ fn timed_fold(readings: [Reading], options: Options) -> (Outcome, Duration) {
 }
 
 // A busy machine can spoil one measurement, so this gives it three tries.
-fn is_folded_quickly(readings: [Reading], options: Options, edit rng: random.Rng) -> Bool {
+fn Kind.is_folded_quickly(self, readings: [Reading], edit rng: random.Rng) -> Bool {
+  indel_rate = if @may_shift { 0.0001 } else { 0.0 }
+  options = Options { error_rate: 0.001, alphabet_size: @alphabet.size, indel_rate }
   real = Set.of(readings.filter(row => row.count > 1).map(row => row.sequence))
-  unrelated =
-    readings.map(row => Reading { ..row, sequence: random_text(row.sequence.size, edit rng) })
+  unrelated = readings.map(row => Reading { ..row, sequence: @random_text(gene_size, edit rng) })
   for _ in 0..3 {
     (outcome, time) = timed_fold(readings, options)
     if Set.of(outcome.corrected_counts().keys()) != real { panic("the originals are wrong") }
@@ -62,11 +78,24 @@ fn is_folded_quickly(readings: [Reading], options: Options, edit rng: random.Rng
 
 fn main() -> u8 {
   var rng = random.new(1), code: u8 = 0
-  for indel_rate in [0.0, 0.0001] {
-    readings = family(random_text(1000, edit rng), edit rng)
-    options = Options { error_rate: 0.001, alphabet_size: 4, indel_rate }
-    if not is_folded_quickly(readings, options, edit rng) {
-      Log.line("too slow, at an indel_rate of {indel_rate}")
+  for may_shift in [false, true] {
+    dna = Kind { alphabet: bases, may_shift }
+    gene = dna.random_text(gene_size, edit rng)
+    if not dna.is_folded_quickly(dna.family(gene, single_changes(gene), edit rng), edit rng) {
+      Log.line("too slow: every single change of a gene, with shifts: {may_shift}")
+      code = 1
+    }
+
+    protein = Kind { alphabet: amino_acids, may_shift }
+    var readings = List<Reading>()
+    for _ in 0..2 {
+      ancestor = protein.random_text(gene_size, edit rng)
+      relatives = Set.of(List.filled_by(2500, _ => protein.edited(ancestor, edit rng))).keys()
+      readings.append(protein.family(ancestor, relatives, edit rng))
+    }
+
+    if not protein.is_folded_quickly(readings, edit rng) {
+      Log.line("too slow: random relatives of two proteins, with shifts: {may_shift}")
       code = 1
     }
   }
