@@ -1,0 +1,67 @@
+// A few bits that sum up a sequence, and show at once that most others aren't near it.
+
+part proofs/sketch
+
+import ./distance
+
+// Each window of 8 symbols flips one bit, wherever it is. An edit only takes away 8 windows and
+// makes 8 new ones, so sequences that are near each other differ in few bits, at any length.
+pub type Sketch { words: [u64; 8] }
+
+const bits_per_edit = 16
+
+pub fn Sketch.new(symbols: [Char]) -> Sketch {
+  claim result.is_of(symbols)
+
+  var sketch = Sketch { words: [0; 8] }, window: u64 = 0
+  for done, symbol in symbols {
+    invariant window == last_window(symbols, done) and sketch == sketch_of_start(symbols, done)
+
+    window = slid(window, symbol)
+    sketch = sketch.flipped(bit_for(window))
+  }
+
+  sketch
+}
+
+pub spec fn Sketch.is_of(self, symbols: [Char]) -> Bool {
+  self == sketch_of_start(symbols, symbols.size)
+}
+
+// Returns false only if the two sequences are more than `limit` edits apart.
+pub fn Sketch.may_be_near(self, other: Sketch, limit: Size) -> Bool {
+  claim every a: List<Char>, b: List<Char> {
+    if @is_of(a) and other.is_of(b) and distance.edit_distance(a, b) <= limit { result }
+  } by {
+    edits_flip_few_bits(a, b, a.size, b.size)
+  }
+
+  @bits_apart(other) <= bits_per_edit * limit
+}
+
+// A window has a byte for each symbol. Two symbols may share one, which only costs some speed.
+fn slid(window: u64, symbol: Char) -> u64 { (window <<% 8) | u64(Int(symbol) % 256) }
+
+type Bit = Int where 0 <= it < 512
+
+// The top bits of this product depend on all of the window.
+fn bit_for(window: u64) -> Bit { Int((window *% 0x9e37_79b9_7f4a_7c15) >> 55) }
+
+fn Sketch.flipped(self, bit: Bit) -> Sketch {
+  var words = @words
+  words[bit / 64] ^= u64(1) << (bit % 64)
+  Sketch { words }
+}
+
+fn Sketch.bits_apart(self, other: Sketch) -> Int {
+  claim result == bits_apart_in(self, other, 8)
+
+  var bits = 0
+  for at in 0..8 {
+    invariant bits == bits_apart_in(self, other, at)
+
+    bits += (@words[at] ^ other.words[at]).count_ones()
+  }
+
+  bits
+}
