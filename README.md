@@ -161,6 +161,8 @@ Variants are judged from the commonest down. Each commoner original within the l
 
 On one core, with the default distance, bench/main.stet folded 1.5 million variants of 100,000 tags of 24 symbols in 18 seconds, and 160,000 variants of 250 symbols in 3. Crowded values are slower: 820,000 variants of consecutive serial numbers took 86 seconds. A fixed start or end on the tags costs little, unless there are many different ones: 16 took 5 times as long. A larger `max_distance` is slower too, so don't use a huge one to mean no limit. With an `indel_rate`, that takes 6 seconds for one pair of 800 symbols.
 
+A gene of 1,000 symbols, its 3,000 single changes read 100 times each, and 60,000 misreadings of those took 9 seconds, or 16 with an `indel_rate`. Other close families are slower. It took about a minute when the changes' counts varied, since each is then weighed against all the commoner ones, or when each change had real relatives of its own. A gene that's one short repeat is slow too.
+
 Learning folds once in each round, so it takes about 2 to 20 times as long as folding. For a million variants of 16 look-alike digits, it took 30 seconds, and folding took 8, with the list or without it. Known values cost little: a list of 10 million added about 3 seconds to a fold.
 
 ## What's proved, and what's tested

@@ -5,10 +5,17 @@ part proofs/neighbors
 import ./band { Budget }
 import ./distance
 import ./options { Options }
+import ./sketch { Sketch }
 import ./trie { Trie }
 
 // The samples are the first sequences that were added, and show what the rest start and end with.
-pub type Index { forward: Trie, backward: Trie, longest: Size, samples: List<List<Char>> }
+pub type Index {
+  forward: Trie,
+  backward: Trie,
+  longest: Size,
+  samples: List<List<Char>>,
+  sketches: Map<Size, Sketch>,
+}
 
 // This is enough for a few kinds of tag and a few strays, and costs little beside a search.
 const max_samples = 16
@@ -17,7 +24,11 @@ const max_samples = 16
 pub spec fn Index.has(self, symbols: [Char], id: Int) -> Bool {
   opaque
 
-  @forward.has(symbols, id) and @backward.has(symbols.reversed(), id) and symbols.size <= @longest
+  @forward.has(symbols, id)
+    and @backward.has(symbols.reversed(), id)
+    and symbols.size <= @longest
+    and @sketches.get(id) is some(sketch)
+    and sketch.is_of(symbols)
 }
 
 pub spec fn Index.has_ids_below(self, end: Int) -> Bool {
@@ -27,14 +38,16 @@ pub spec fn Index.has_ids_below(self, end: Int) -> Bool {
 pub fn Index.new() -> Index {
   claim result.has_ids_below(0)
 
-  Index { forward: Trie(), backward: Trie(), longest: 0, samples: [] }
+  Index { forward: Trie(), backward: Trie(), longest: 0, samples: [], sketches: Map() }
 }
 
-// Adds a sequence that isn't there yet.
+// Adds a sequence that isn't there yet, with an id that isn't either.
 pub fn Index.add(edit self, symbols: [Char], id: Size) {
   claim @has(symbols, id)
   claim every other: List<Char>, other_id: Size {
-    if other != symbols and (old self).has(other, other_id) { @has(other, other_id) }
+    if other != symbols and other_id != id and (old self).has(other, other_id) {
+      @has(other, other_id)
+    }
   }
 
   claim every end: Size {
@@ -43,6 +56,7 @@ pub fn Index.add(edit self, symbols: [Char], id: Size) {
 
   @forward.add(symbols, id)
   @backward.add(symbols.reversed(), id)
+  @sketches[id] = Sketch(symbols)
   @longest = max(@longest, symbols.size)
   if @samples.size < max_samples { @samples.push(symbols) }
 }
@@ -96,8 +110,9 @@ pub fn Index.near(self, query: [Char], options: Options) -> List<Size> {
   start_size = first + Size(i128(size) * i128(in_start + 1) / i128(total + 1))
   from_start = Budget { total, max_shift, head_size: start_size, in_head: in_start }
 
+  sketch = Sketch(query)
   var found = List<Size>()
-  @forward.search(query, from_start, edit found)
+  @forward.search(query, from_start, id => @may_be_near(id, sketch, total), edit found)
   if total > 0 {
     from_end = Budget {
       ..from_start,
@@ -105,7 +120,7 @@ pub fn Index.near(self, query: [Char], options: Options) -> List<Size> {
       in_head: total - in_start - 1,
     }
 
-    @backward.search(query.reversed(), from_end, edit found)
+    @backward.search(query.reversed(), from_end, id => @may_be_near(id, sketch, total), edit found)
     prove every key: List<Char>, id: Size {
       if @has(key, id)
           and distance.is_near(key, query, options.max_distance, options.indel_rate > 0.0) {
@@ -128,6 +143,10 @@ pub fn Index.near(self, query: [Char], options: Options) -> List<Size> {
   found.sort()
   found.dedup()
   found
+}
+
+fn Index.may_be_near(self, id: Size, query: Sketch, limit: Size) -> Bool {
+  @sketches.get(id) is some(sketch) and sketch.may_be_near(query, limit)
 }
 
 // Returns the position and size of what's left of the query, without the longest start and the

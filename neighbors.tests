@@ -69,3 +69,18 @@ test "errors are found wherever they are in a long sequence" {
 
   expect_same_as_scan([key], queries, each(2, 3), each(0.0, 0.01))
 }
+
+test "the index finds what a scan does, among the close relatives of a long sequence" (seed: u64) {
+  var rng = random.new(seed)
+  alphabet = ["AB", "AAAAAAB", "ACGT"][rng.below(3)]
+  var relatives: List<Text> = [""]
+  for _ in 0..rng.between(40, 60) { relatives[0].push(alphabet[rng.below(alphabet.size)]) }
+  for _ in 0..9 {
+    elder = relatives[rng.below(relatives.size)]
+    at = rng.below(elder.size)
+    relatives.push_unique("{elder[..at]}{["", "A", "B"][rng.below(3)]}{elder[at + rng.below(2)..]}")
+  }
+
+  keys = rng.sample(relatives, min(relatives.size, 6))
+  expect_same_as_scan(keys, relatives, rng.below(4), if rng.chance(0.3) { 0.0 } else { 0.01 })
+}

@@ -197,10 +197,17 @@ fn Trie.add_leaf(edit self, at: Size, key: [Char], id: Size) {
 // An edge that a search has yet to follow, and the depth that it starts at.
 type Branch { edge: Edge, start: Size }
 
-// Adds the id of each key that's within the budget of the query to `found`.
-pub fn Trie.search(self, query: [Char], budget: Budget, edit found: List<Size>) {
+// Adds the id of each key that's within the budget of the query to `found`. `may_be_near` is a
+// quick test of a key by its id, and those that fail it can be left out.
+pub fn Trie.search(
+  self,
+  query: [Char],
+  budget: Budget,
+  may_be_near: pure fn(Size) -> Bool,
+  edit found: List<Size>,
+) {
   claim every key: List<Char>, id: Size {
-    if @has(key, id) and band.is_within(key, query, budget) { found.has(id) }
+    if @has(key, id) and band.is_within(key, query, budget) and may_be_near(id) { found.has(id) }
   }
 
   claim every id in old found { found.has(id) }
@@ -223,7 +230,7 @@ pub fn Trie.search(self, query: [Char], budget: Budget, edit found: List<Size>) 
     invariant at < @nodes.size and table.query == query and table.budget == budget
     invariant @are_in_order(waiting, @nodes[at].depth)
     invariant every key: List<Char>, id: Size {
-      if @has(key, id) and band.is_within(key, query, budget) {
+      if @has(key, id) and band.is_within(key, query, budget) and may_be_near(id) {
         found.has(id) or @is_at(table, at, key) or @is_waiting(table, waiting, key)
       }
     }
@@ -240,7 +247,7 @@ pub fn Trie.search(self, query: [Char], budget: Budget, edit found: List<Size>) 
     }
 
     spec before = waiting
-    @add_branches(at, table, edit waiting)
+    @add_branches(at, table, may_be_near, edit waiting)
     proof frontier_moves_on(self, seen, nodes_of(before), at, nodes_of(waiting))
     spec seen = seen.with_item_at(at, true)
     at = @next_in_reach(edit waiting, edit table) else return
@@ -248,7 +255,13 @@ pub fn Trie.search(self, query: [Char], budget: Budget, edit found: List<Size>) 
 }
 
 // Adds the edges out of a node that could lead to a key within the budget.
-inline fn Trie.add_branches(self, at: Size, table: Table, edit waiting: List<Branch>) {
+inline fn Trie.add_branches(
+  self,
+  at: Size,
+  table: Table,
+  may_be_near: pure fn(Size) -> Bool,
+  edit waiting: List<Branch>,
+) {
   proved require at < @nodes.size and @are_in_order(waiting, @nodes[at].depth)
   claim @are_in_order(waiting, @symbols.size)
   claim adds_children(nodes_of(old waiting), nodes_of(waiting), @nodes[at].edges)
@@ -257,7 +270,10 @@ inline fn Trie.add_branches(self, at: Size, table: Table, edit waiting: List<Bra
   }
 
   claim every key: List<Char>, id: Size {
-    if @has(key, id) and @is_at(table, at, key) and key.size != @nodes[at].depth {
+    if @has(key, id)
+        and @is_at(table, at, key)
+        and key.size != @nodes[at].depth
+        and may_be_near(id) {
       @is_waiting(table, waiting, key)
     }
   }
@@ -268,16 +284,18 @@ inline fn Trie.add_branches(self, at: Size, table: Table, edit waiting: List<Bra
     invariant @are_in_order(waiting, node.depth) and (old waiting).is_prefix_of(waiting)
     invariant adds_children(nodes_of(old waiting), nodes_of(waiting), node.edges[..done])
     invariant every earlier in node.edges[..done] {
-      if has_bit(promising, earlier.symbol) {
+      if has_bit(promising, earlier.symbol) and not @is_dead_end(earlier, node.depth, may_be_near) {
         waiting.has(Branch { edge: earlier, start: node.depth })
       }
     }
 
-    if has_bit(promising, edge.symbol) { waiting.push(Branch { edge, start: node.depth }) }
+    if has_bit(promising, edge.symbol) and not @is_dead_end(edge, node.depth, may_be_near) {
+      waiting.push(Branch { edge, start: node.depth })
+    }
   }
 
   prove every key: List<Char>, id: Size {
-    if @has(key, id) and @is_at(table, at, key) and key.size != node.depth {
+    if @has(key, id) and @is_at(table, at, key) and key.size != node.depth and may_be_near(id) {
       @is_waiting(table, waiting, key)
     }
   } by {
@@ -286,6 +304,26 @@ inline fn Trie.add_branches(self, at: Size, table: Table, edit waiting: List<Bra
       prove waiting.has(Branch { edge, start: node.depth })
     }
   }
+}
+
+// A shorter edge is quick to follow, so short tags never pay for the test.
+const long_edge = 32
+
+// Whether a long edge leads to just one key, which isn't near. Each close relative of a long query
+// has such an edge, and following it could take hundreds of rows to come to one edit too many.
+inline fn Trie.is_dead_end(
+  self,
+  edge: Edge,
+  start: Size,
+  may_be_near: pure fn(Size) -> Bool,
+) -> Bool {
+  proved require edge.node < @nodes.size
+
+  node = @nodes[edge.node]
+  node.depth - start >= long_edge
+    and node.edges.is_empty()
+    and node.id is some(id)
+    and not may_be_near(id)
 }
 
 // Takes branches until one leads to a node that's within the budget. Newest first means that the
