@@ -42,6 +42,8 @@ A `Reading` has a `sequence`, a `count` (1 if it's left out) and, optionally, a 
 
 **If you're unsure of a rate, guess high.** Where real errors are commoner than the model expects, the misreadings of very common values get promoted. Without `pair_rates`, it takes all wrong symbols to be equally likely, so if some look alike, learn their rates as shown below.
 
+That advice has a limit: a high guess can spoil learning from readings with scores. A symbol that's never read keeps its high guess, and takes most of each score's chance of an error. Learning can then settle on rates that are over 100 times too low, and keep misreadings that folding alone would absorb. So **when you learn from readings with scores, `alphabet_size` should count only the symbols that occur in them.** For DNA in which no N was read, that's 4 and not 5.
+
 **By default, real values have to be read more than once.** Unless you set `min_expected` or list it in `known_values`, a sequence that was read once is folded into a commoner original within the limit, however unlikely that error is.
 
 `fold` fails with a `Problem` if a reading has the wrong number of scores, the counts add up to more than an Int holds, a pair is listed twice, or a symbol is paired with itself. A count or an option that's out of its range panics where it's made, so check outside input with `Count.of(n)`, `Rate.of(x)` and the like.
@@ -123,7 +125,7 @@ One simulation had 500 serial numbers of 8 digits, read 100 to 600 times each wi
 | Rates learned from that high one | 0 | 6 |
 
 **When learned rates mislead.** Learning takes whatever was absorbed for errors, and whatever stood alone for real. So settling doesn't show that the rates are right. Look at the highest ones, and ask whether your reader would make those mistakes.
-- **A guess that's too low can hide a look-alike.** If the first round absorbs none of a pair's misreadings, its rate is learned as lower still, and they all stay originals. That's likeliest when values are read thousands of times. If they are, start with an `error_rate` of about `alphabet_size` − 1 times the worst rate that you suspect, or list that pair with a high guess.
+- **A guess that's too low can hide a look-alike.** If the first round absorbs none of a pair's misreadings, its rate is learned as lower still, and they all stay originals. That's likeliest when values are read thousands of times. If they are, start with an `error_rate` of about `alphabet_size` − 1 times the worst rate that you suspect, or list that pair with a high guess. If the readings have scores, count only the symbols that occur in them in `alphabet_size`, as explained above.
 - **Real neighbors that get absorbed are counted as errors.** They raise their pair's rate, which can keep them absorbed, and draw in others. That's likeliest with a high guess, with few different values, or where many real values differ by the same pair, as consecutive serial numbers do.
 - **With few readings, a rate mostly repeats your guess,** which counts for as much as 1 / guess readings of the true symbol. A guess of 0 stays 0.
 - **Only single changes that were absorbed count.** So rates come out too low if many readings have several errors, or if `min_expected` or a `max_distance` of 0 keeps misreadings as originals. They do too if misreadings often land on other known values, as with consecutive serial numbers.

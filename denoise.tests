@@ -426,6 +426,28 @@ test "a real neighbor that a high guess absorbs is counted as errors, and can st
   expect folded(counts, Options { ..options, pair_rates: learned.pair_rates }) == verdicts
 }
 
+test "with scores, a symbol that's never read keeps its high guess, and spoils what's learned" {
+  var readings: List<Reading> = [Reading { sequence: "AAAA", count: 10_000 }]
+  for at in 0..4 {
+    for symbol in "CGT".chars {
+      readings.push(Reading { sequence: "{"A".repeat(at)}{symbol}{"A".repeat(3 - at)}", count: 30 })
+    }
+  }
+
+  for edit reading in readings { reading.confidence = [20, 20, 20, 20] }
+  (alphabet_size, rate, originals, corrected) =
+    each((4, 0.002997, 1, 10_360), (5, 0.0000243, 13, 10_000))
+  options = Options { error_rate: 0.27, alphabet_size }
+  expect fold(readings, options).corrected_counts() == Map.of_pairs([("AAAA", 10_360)])
+
+  Learned { pair_rates, has_settled } = learn_pair_rates(readings, options)
+  expect has_settled and pair_rates[0].pair() == ('A', 'C')
+  expect is_close(pair_rates[0].rate, rate, 2e-3)
+
+  counts = fold(readings, Options { ..options, pair_rates }).corrected_counts()
+  expect counts.size == originals and counts.get("AAAA") == corrected
+}
+
 test "learning counts only single changes, and keeps the caller's other entries" {
   counts = [("AAAA", 1000), ("AAGG", 1), ("AAA", 2)]
   options = with_pairs(Options { ..bases, indel_rate: 0.001 }, [('T', 'C', 0.02)])
