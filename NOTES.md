@@ -1,8 +1,5 @@
 # Notes
 
-## Open questions
-- **Should a known value absorb a variant that was read as often as it was, or more often?** The ticket for `known_values` sends a variant to any known value that errors could turn into it, and doesn't mention counts. But rule 3, which is in SPEC.md, needs a parent to be commoner. For now rule 3 wins: if 8000 is known and read 40 times, 3000 stands alone when it's read 40 times or more.
-
 ## What must always hold
 1. No reading is lost or made up: the corrected counts add up exactly to the input counts.
 2. A variant's readings go to its parent and nowhere else.
