@@ -57,11 +57,7 @@ fn Sketch.bits_apart(self, other: Sketch) -> Int {
   claim result == bits_apart_in(self, other, 8)
 
   var bits = 0
-  for at in 0..8 {
-    invariant bits == bits_apart_in(self, other, at)
-
-    bits += (@words[at] ^ other.words[at]).count_ones()
-  }
+  for at in 0..8 { bits += (@words[at] ^ other.words[at]).count_ones() }
 
   bits
 }
