@@ -156,7 +156,7 @@ A value near 1 can keep nearly every misreading. It's slower too, since there ar
 Variants are judged from the commonest down. Each commoner original within the limit explains its count times the odds of being misread as the variant, summed over every way that could happen. The p-value is the Poisson chance of at least the variant's count, given that it was seen at all. A variant that isn't promoted goes to the original that explains the most of it. `known_values` makes the exceptions above. NOTES.md has the finer rules. These ones have limits that you may meet:
 - **Only the variant's own scores count,** by their mean, and only for changed symbols. Errors mostly have poor scores, so where scores vary widely, `expected` is far too high for a misreading, and too low for a real variant. A real variant with about as many copies as errors add to it can be folded, though it would be kept with no scores and the right `error_rate`. And a misreading can be promoted if only its original has the poor scores, or if its poor score is on an added symbol.
 - **A splice with a short part isn't reported** unless you set `min_splice_part`, since chance could have matched that part. So an empty `splices` doesn't show that there are none: a tag of 12 DNA symbols is never suspected once it has more than 204 commoner originals. A smaller size reports more splices, along with false ones.
-- **The automatic size is still a guess.** It takes the places of a value to vary independently, so fields that vary together, such as a maker's code and its own range of models, can still make false splices. And a symbol that most originals have counts for little, so most splices of very close relatives, such as the alleles of one gene, are missed unless you set `min_splice_part`.
+- **The automatic size is still a guess.** It takes the places of a value to vary independently, so fields that vary together can still make false splices. A value that joins one of a few long product codes to one of a few long site codes usually looks like one. And a symbol that most originals have counts for little, so most splices of very close relatives, such as the alleles of one gene, are missed unless you set `min_splice_part`.
 - **A suspected splice keeps its count,** and stays an original. If you don't want it in `corrected_counts()`, take it out yourself.
 - **"Commoner" goes by input counts,** and never by corrected ones. Two variants that were read equally often never absorb each other, however many others one of them absorbs.
 - **Parents within 1 part in 10^11 tie,** since equal odds can round differently. The first listed then wins, even if the other explains very slightly more.

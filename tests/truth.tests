@@ -282,3 +282,26 @@ test "few unrelated values are suspected, whatever symbols each of their places 
   options = Options { error_rate: 0.001, alphabet_size: rng.between(37, 128) }
   expect denoise.fold(readings, options).splices.size <= 4 + values.size / 20
 }
+
+test "places that vary together can still make false splices" {
+  var rng = random.new(1)
+  codes = List.filled_by(20, _ => printed_digits.random_sequence(6, edit rng))
+  readings = List.filled_by(100, n => Reading {
+    sequence: "{codes[n / 10]}{codes[10 + n % 10]}",
+    count: rng.between(100, 1000),
+  })
+
+  expect denoise.fold(readings, Options { error_rate: 0.001, alphabet_size: 10 }).splices.size > 50
+}
+
+test "a splice of very close relatives is only found if min_splice_part is set" {
+  var rng = random.new(1)
+  gene = noisy.random_sequence(60, edit rng)
+  var readings =
+    List.filled_by(30, n => Reading { sequence: "{gene[..2 * n]}N{gene[2 * n + 1..]}", count: 100 })
+
+  readings.push(Reading { sequence: "{gene[..10]}N{gene[11..50]}N{gene[51..]}", count: 20 })
+  options = Options { error_rate: 0.001, alphabet_size: 5 }
+  expect denoise.fold(readings, options).splices.is_empty()
+  expect denoise.fold(readings, Options { ..options, min_splice_part: 10 }).splices.size == 1
+}
