@@ -5,7 +5,7 @@ part proofs/neighbors
 import ./band { Budget }
 import ./distance
 import ./options { Options }
-import ./sketch { Sketch }
+import ./sketch { Sieve, Sketch }
 import ./trie { Trie }
 
 // The samples are the first sequences that were added, and show what the rest start and end with.
@@ -110,9 +110,9 @@ pub fn Index.near(self, query: [Char], options: Options) -> List<Size> {
   start_size = first + Size(i128(size) * i128(in_start + 1) / i128(total + 1))
   from_start = Budget { total, max_shift, head_size: start_size, in_head: in_start }
 
-  sketch = Sketch(query)
+  sieve = Sieve { sketches: @sketches, query: Sketch(query), limit: total }
   var found = List<Size>()
-  @forward.search(query, from_start, id => @may_be_near(id, sketch, total), edit found)
+  @forward.search(query, from_start, sieve, edit found)
   if total > 0 {
     from_end = Budget {
       ..from_start,
@@ -120,7 +120,7 @@ pub fn Index.near(self, query: [Char], options: Options) -> List<Size> {
       in_head: total - in_start - 1,
     }
 
-    @backward.search(query.reversed(), from_end, id => @may_be_near(id, sketch, total), edit found)
+    @backward.search(query.reversed(), from_end, sieve, edit found)
     prove every key: List<Char>, id: Size {
       if @has(key, id)
           and distance.is_near(key, query, options.max_distance, options.indel_rate > 0.0) {
@@ -143,10 +143,6 @@ pub fn Index.near(self, query: [Char], options: Options) -> List<Size> {
   found.sort()
   found.dedup()
   found
-}
-
-fn Index.may_be_near(self, id: Size, query: Sketch, limit: Size) -> Bool {
-  @sketches.get(id) is some(sketch) and sketch.may_be_near(query, limit)
 }
 
 // Returns the position and size of what's left of the query, without the longest start and the

@@ -39,6 +39,13 @@ pub fn Sketch.may_be_near(self, other: Sketch, limit: Size) -> Bool {
   @bits_apart(other) <= bits_per_edit * limit
 }
 
+// A quick test of which sequences, by their ids, may be within `limit` edits of a query.
+pub data Sieve { sketches: read Map<Size, Sketch>, query: Sketch, limit: Size }
+
+pub fn Sieve.passes(self, id: Size) -> Bool {
+  @sketches.get(id) is some(sketch) and sketch.may_be_near(@query, @limit)
+}
+
 // A window has a byte for each symbol. Two symbols may share one, which only costs some speed.
 fn slid(window: u64, symbol: Char) -> u64 { (window <<% 8) | u64(Int(symbol) % 256) }
 
@@ -58,6 +65,5 @@ fn Sketch.bits_apart(self, other: Sketch) -> Int {
 
   var bits = 0
   for at in 0..8 { bits += (@words[at] ^ other.words[at]).count_ones() }
-
   bits
 }

@@ -3,6 +3,7 @@
 part proofs/trie
 
 import ./band { Budget, Table, has_bit }
+import ./sketch { Sieve }
 
 pub type Trie {
   // Every key, end to end.
@@ -197,17 +198,11 @@ fn Trie.add_leaf(edit self, at: Size, key: [Char], id: Size) {
 // An edge that a search has yet to follow, and the depth that it starts at.
 type Branch { edge: Edge, start: Size }
 
-// Adds the id of each key that's within the budget of the query to `found`. `may_be_near` is a
-// quick test of a key by its id, and those that fail it can be left out.
-pub fn Trie.search(
-  self,
-  query: [Char],
-  budget: Budget,
-  may_be_near: pure fn(Size) -> Bool,
-  edit found: List<Size>,
-) {
+// Adds the id of each key that's within the budget of the query to `found`. Those that the sieve
+// doesn't pass can be left out.
+pub fn Trie.search(self, query: [Char], budget: Budget, sieve: Sieve, edit found: List<Size>) {
   claim every key: List<Char>, id: Size {
-    if @has(key, id) and band.is_within(key, query, budget) and may_be_near(id) { found.has(id) }
+    if @has(key, id) and band.is_within(key, query, budget) and sieve.passes(id) { found.has(id) }
   }
 
   claim every id in old found { found.has(id) }
@@ -230,7 +225,7 @@ pub fn Trie.search(
     invariant at < @nodes.size and table.query == query and table.budget == budget
     invariant @are_in_order(waiting, @nodes[at].depth)
     invariant every key: List<Char>, id: Size {
-      if @has(key, id) and band.is_within(key, query, budget) and may_be_near(id) {
+      if @has(key, id) and band.is_within(key, query, budget) and sieve.passes(id) {
         found.has(id) or @is_at(table, at, key) or @is_waiting(table, waiting, key)
       }
     }
@@ -247,7 +242,7 @@ pub fn Trie.search(
     }
 
     spec before = waiting
-    @add_branches(at, table, may_be_near, edit waiting)
+    @add_branches(at, table, sieve, edit waiting)
     proof frontier_moves_on(self, seen, nodes_of(before), at, nodes_of(waiting))
     spec seen = seen.with_item_at(at, true)
     at = @next_in_reach(edit waiting, edit table) else return
@@ -259,7 +254,7 @@ inline fn Trie.add_branches(
   self,
   at: Size,
   table: Table,
-  may_be_near: pure fn(Size) -> Bool,
+  sieve: Sieve,
   edit waiting: List<Branch>,
 ) {
   proved require at < @nodes.size and @are_in_order(waiting, @nodes[at].depth)
@@ -273,7 +268,7 @@ inline fn Trie.add_branches(
     if @has(key, id)
         and @is_at(table, at, key)
         and key.size != @nodes[at].depth
-        and may_be_near(id) {
+        and sieve.passes(id) {
       @is_waiting(table, waiting, key)
     }
   }
@@ -284,18 +279,18 @@ inline fn Trie.add_branches(
     invariant @are_in_order(waiting, node.depth) and (old waiting).is_prefix_of(waiting)
     invariant adds_children(nodes_of(old waiting), nodes_of(waiting), node.edges[..done])
     invariant every earlier in node.edges[..done] {
-      if has_bit(promising, earlier.symbol) and not @is_dead_end(earlier, node.depth, may_be_near) {
+      if has_bit(promising, earlier.symbol) and not @is_dead_end(earlier, node.depth, sieve) {
         waiting.has(Branch { edge: earlier, start: node.depth })
       }
     }
 
-    if has_bit(promising, edge.symbol) and not @is_dead_end(edge, node.depth, may_be_near) {
+    if has_bit(promising, edge.symbol) and not @is_dead_end(edge, node.depth, sieve) {
       waiting.push(Branch { edge, start: node.depth })
     }
   }
 
   prove every key: List<Char>, id: Size {
-    if @has(key, id) and @is_at(table, at, key) and key.size != node.depth and may_be_near(id) {
+    if @has(key, id) and @is_at(table, at, key) and key.size != node.depth and sieve.passes(id) {
       @is_waiting(table, waiting, key)
     }
   } by {
@@ -311,19 +306,14 @@ const long_edge = 32
 
 // Whether a long edge leads to just one key, which isn't near. Each close relative of a long query
 // has such an edge, and following it could take hundreds of rows to come to one edit too many.
-inline fn Trie.is_dead_end(
-  self,
-  edge: Edge,
-  start: Size,
-  may_be_near: pure fn(Size) -> Bool,
-) -> Bool {
+inline fn Trie.is_dead_end(self, edge: Edge, start: Size, sieve: Sieve) -> Bool {
   proved require edge.node < @nodes.size
 
   node = @nodes[edge.node]
   node.depth - start >= long_edge
     and node.edges.is_empty()
     and node.id is some(id)
-    and not may_be_near(id)
+    and not sieve.passes(id)
 }
 
 // Takes branches until one leads to a node that's within the budget. Newest first means that the
