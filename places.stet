@@ -5,7 +5,7 @@ import ./variants { Variant }
 // Where places count from.
 pub type Side = start | end
 
-pub fn Side.symbol_at(self, symbols: [Char], place: Size) -> Char? {
+fn Side.symbol_at(self, symbols: [Char], place: Size) -> Char? {
   match self {
     :start => symbols.get(place)
     :end => symbols.get(symbols.size - 1 - place)

@@ -134,14 +134,15 @@ fn rare_parts(
   symbols = variants[splice.variant].sequence.char_list()
   (a, b) = (variants[splice.left].sequence.char_list(), variants[splice.right].sequence.char_list())
   start = symbols.first_items(shared_start(symbols, a))
-  end = symbols.last_items(shared_end(symbols, b))
+  end = symbols.last_items(shared_end(symbols, b)).reversed()
   LeastParts {
     left: max(least.left, try rare_size(start, :start, shared_start(a, b), edit places, options)),
     right: max(least.right, try rare_size(end, :end, shared_end(a, b), edit places, options)),
   }
 }
 
-// Returns how much it takes of a source's start or end for chance to be unlikely to match it.
+// Returns how much it takes of a source's start or end for chance to be unlikely to match it. The
+// part's symbols are in the order of their places.
 fn rare_size(
   part: [Char],
   side: Side,
@@ -154,7 +155,7 @@ fn rare_size(
   var chance = originals
   for place in skipped..part.size {
     // The source itself is one of those that have the symbol.
-    others = F64(places.count(side, place, try side.symbol_at(part, place))) - 1.0
+    others = F64(places.count(side, place, part[place])) - 1.0
     chance *= if others > 0.0 { others / (originals - 1.0) } else { if_unique }
     if chance <= highest_chance { return place + 1 }
   }
