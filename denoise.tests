@@ -642,3 +642,80 @@ test "a chance gets the nearest score, up to 40" {
 
 expect confidence_from_fastq("!+I~") is some(scores) and scores == [0, 10, 40, 93]
 expect confidence_from_fastq("II I") is none and confidence_from_fastq("IIé") is none
+
+test "a reader that repeats each scan's result gets a misreading promoted" {
+  expect folded([("AAAA", 1000), ("AAAC", 5)], bases) == "AAAA=1005 AAAC>AAAA"
+
+  outcome = fold(rows([("AAAA", 5000), ("AAAC", 25)]), bases)
+  expect summary(outcome) == "AAAA=5000 AAAC=25"
+  expect_figures(outcome, [0.0, 5.015])
+}
+
+test "a splice's source may itself be a splice" {
+  sources = [("AAAAAAAAAAAA", 100), ("CCCCCCCCCCCC", 90), ("GGGGGGGGGGGG", 80)]
+  expect spliced(sources + [("AAAACCCCCCCC", 30), ("AAAACCCCGGGG", 20)], bases)
+    == "AAAA|CCCCCCCC=AAAAAAAAAAAA+CCCCCCCCCCCC AAAACCCC|GGGG=AAAACCCCCCCC+GGGGGGGGGGGG"
+}
+
+test "another original only moves a splice's cut if it's commoner, whether or not it's known" {
+  counts = [("AAACGCAAAAA", 90), ("TTTTTCGCTTT", 70), ("AAACGCTTT", 2)]
+  (count, parts) = each((2, "AAA|CGCTTT"), (3, "AAAC|GCTTT"))
+  options = each(bases, knowing(["CAAGGGGGGGG"], bases))
+  expect spliced(counts + [("CAAGGGGGGGG", count)], options) == "{parts}=AAACGCAAAAA+TTTTTCGCTTT"
+}
+
+test "a commoner variant only makes a part's symbols less rare if it stands alone" {
+  counts = [("AAACGCAAAAA", 90), ("TTTTTCGCTTT", 70), ("AAACGCAAAAC", 3), ("AAACGCTTT", 2)]
+  options = Options { ..bases, error_rate: 0.03 }
+  expect folded(counts, options)
+    == "AAACGCAAAAA=93 TTTTTCGCTTT=70 AAACGCAAAAC>AAACGCAAAAA AAACGCTTT=2"
+  expect spliced(counts, options) == "AAA|CGCTTT=AAACGCAAAAA+TTTTTCGCTTT"
+
+  keeping = knowing(["AAACGCAAAAC"], options)
+  expect folded(counts, keeping) == "AAACGCAAAAA=90 TTTTTCGCTTT=70 AAACGCAAAAC=3 AAACGCTTT=2"
+  expect spliced(counts, keeping) == ""
+}
+
+test "case and accents count, and nothing is normalized" {
+  (composed, decomposed, capitals) = ("caf\u{e9}", "cafe\u{301}", "CAF\u{c9}")
+  counts = [(composed, 1000), (decomposed, 1), (capitals, 1)]
+  expect folded(counts, bases) == "{composed}=1000 {capitals}=1 {decomposed}=1"
+
+  outcome = fold(rows(counts), Options { ..bases, indel_rate: 0.001 })
+  expect summary(outcome) == "{composed}=1001 {capitals}=1 {decomposed}>{composed}"
+  expect_figures(outcome, [0.0, 0.0, 0.0005015])
+}
+
+test "a row with no scores counts as having the score of its true symbol's total" {
+  scored = Reading { sequence: "3000", count: 20, confidence: [30, 30, 30, 30] }
+  readings = rows([("8000", 1000), ("3000", 20)]) + [scored]
+  outcome = fold(readings, with_pairs(digits, [('8', '3', 0.04)]))
+  expect summary(outcome) == "8000=1000 3000=40"
+  expect_figures(outcome, [0.0, 5.814])
+}
+
+test "symbols that the search's quick tests can't tell apart still count as errors" {
+  // Ł is U+0141, so it has the same low byte as the A that it replaces.
+  gene = "ACGT".repeat(25)
+  two_errors = "Ł{gene[1..48]}Ł{gene[49..]}"
+  three_errors = "Ł{gene[1..48]}Ł{gene[49..96]}Ł{gene[97..]}"
+  readings = rows([(gene, 1000), (two_errors, 1), (three_errors, 1)])
+  outcome = fold(readings, Options { ..bases, indel_rate: each(0.0, 0.001) })
+  expect summary(outcome) == "{gene}=1001 {two_errors}>{gene} {three_errors}=1"
+  expect is_close(outcome.variants[1].expected, 0.001006, 1e-4)
+  expect outcome.variants[2].expected == 0.0
+}
+
+test "a problem with the readings comes first, then with the pairs, the error rate and the symbols" {
+  self_paired: List<(Char, Char, Rate)> = [('A', 'A', 0.1)]
+  unread = Reading { sequence: "AA", count: 0, confidence: [30] }
+  expect fold([unread], with_pairs(bases, self_paired)) fails :confidence_does_not_fit("AA")
+
+  too_many = rows([(different_symbols(257), 1)])
+  options = Options { ..bases, error_rate: 0.0 }
+  expect learn_pair_rates(too_many, options) fails :error_rate_is_zero
+  expect learn_pair_rates(
+    too_many,
+    with_pairs(options, self_paired),
+  ) fails :symbol_paired_with_itself('A')
+}
