@@ -61,6 +61,15 @@ pub fn Index.add(edit self, symbols: [Char], id: Size) {
   if @samples.size < max_samples { @samples.push(symbols) }
 }
 
+pub fn Index.size(self) -> Size { @forward.size() }
+
+// Returns the sequence that was added after n others.
+pub fn Index.nth_sequence(self, n: Size) -> [Char] {
+  proved require n < @size()
+
+  @forward.nth_key(n)
+}
+
 // These return the id of the sequence that shares the most of the query's start, or of its end. Of
 // those that tie, it's the one that was added first.
 pub fn Index.most_alike_at_start(self, query: [Char]) -> Size? {

@@ -50,6 +50,14 @@ test "it does so if most keys have the same start and end, which may have errors
   )
 }
 
+test "the index gives its sequences back in order, even those that start others" (seed: u64) {
+  var rng = random.new(seed), index = Index()
+  keys = rng.sample(all_sequences("AЖ", 4), rng.below(25))
+  for id, key in keys { index.add(key.char_list(), id) }
+  expect index.size() == keys.size
+  for n, key in keys { expect index.nth_sequence(n) == key.char_list() }
+}
+
 test "errors are found wherever they are in a long sequence" {
   key = "ACGTTGCAAGCTTAGGCATC"
   var queries = List<Text>()

@@ -2,7 +2,8 @@
 
 import ./distance { shared_end, shared_start }
 import ./known
-import ./options { Options, PartSize }
+import ./neighbors { Index }
+import ./options { AlphabetSize, Options, PartSize }
 import ./places { Places, Side }
 import ./variants { CommonerOriginals, Variant, are_distinct }
 
@@ -17,6 +18,149 @@ const rarity_of_chance_match = 20
 
 // Chances that multiply to exactly that much can round to a little more.
 const highest_chance = (1.0 + 1e-11) / F64(rarity_of_chance_match)
+
+// The variants have to come commonest first, and the options have to be in the standard order.
+pub fn find(variants: [Variant], options: Options) -> List<Splice> {
+  proved require are_distinct(variants) and known.are_in_order(options.known_values)
+  claim every splice in result { is_true_splice(variants, splice) }
+  claim every splice in result {
+    not options.known_values.has(variants[splice.variant].sequence)
+  }
+
+  claim are_in_order(result)
+    and every splice in result { has_long_parts(variants, splice, options) }
+
+  var splices = List<Splice>(), commoner = CommonerOriginals(), places = Places()
+  for at, variant in variants {
+    invariant are_in_order(splices) and every splice in splices { splice.variant < at }
+
+    if not variant.is_original() or known.has(options.known_values, variant.sequence) { continue }
+    commoner.add_those_above(variant.count, variants)
+    candidate = Candidate.of(variants, at, commoner) else continue
+    least = match options.min_splice_part {
+      some(size) => LeastParts { left: size, right: size }
+      none => automatic_parts(candidate, commoner.index, edit places, options) else continue
+    }
+
+    cut = candidate.earliest_cut(least) else continue
+    splices.push(Splice { variant: at, left: candidate.left.at, right: candidate.right.at, cut })
+  }
+
+  splices
+}
+
+// A variant's symbols, and the originals that share the most of its start and of its end.
+type Candidate { symbols: List<Char>, left: Source, right: Source }
+  where left.matched < symbols.size and right.matched < symbols.size
+
+// The original at position `at`. Counting from its own side, it has `matched` symbols in common
+// with the variant, and `in_both` with the other source.
+type Source { at: Size, side: Side, matched: Size, in_both: Size }
+
+// Returns none unless the variant has two different sources, and neither has the whole of it.
+fn Candidate.of(variants: [Variant], at: Size, commoner: CommonerOriginals) -> Candidate? {
+  proved require at < variants.size and commoner.passed <= variants.size
+
+  symbols = variants[at].sequence.char_list()
+  left = try commoner.index.most_alike_at_start(symbols)
+  right = try commoner.index.most_alike_at_end(symbols)
+  if left == right { return none }
+  if not may_be_source(variants[left], variants[at]) { return none }
+  if not may_be_source(variants[right], variants[at]) { return none }
+
+  (a, b) = (variants[left].sequence.char_list(), variants[right].sequence.char_list())
+  (from_left, from_right) = (shared_start(symbols, a), shared_end(symbols, b))
+
+  // If one source has all of it, it's just that source cut short.
+  if from_left == symbols.size or from_right == symbols.size { return none }
+  Candidate {
+    symbols,
+    left: Source { at: left, side: :start, matched: from_left, in_both: shared_start(a, b) },
+    right: Source { at: right, side: :end, matched: from_right, in_both: shared_end(a, b) },
+  }
+}
+
+fn may_be_source(source: Variant, variant: Variant) -> Bool {
+  source.is_original() and source.count > variant.count
+}
+
+// The fewest symbols that a splice takes from each of its sources.
+type LeastParts { left: PartSize, right: PartSize }
+
+// Returns none if no cut leaves two parts that match their sources and are long enough.
+fn Candidate.earliest_cut(self, least: LeastParts) -> Size? {
+  cut = max(@symbols.size - @right.matched, least.left)
+  if cut > @left.matched or @symbols.size - cut < least.right { none } else { cut }
+}
+
+// Among many originals, some start and some end like any sequence at all. So by default, each part
+// has to be unlikely to match by chance, both by the alphabet's size and by the symbols that the
+// originals have in its places. This is none if the parts can't be that long.
+//
+// A start or an end that both sources have, such as a primer or a fixed prefix, is no sign of which
+// one a part came from. So neither measure counts it.
+fn automatic_parts(
+  candidate: Candidate,
+  originals: Index,
+  edit places: Places,
+  options: Options,
+) -> LeastParts? {
+  (left, right) = (candidate.left, candidate.right)
+  own = size_by_alphabet(originals.size(), options.alphabet_size)
+  by_alphabet = LeastParts { left: left.in_both + own, right: right.in_both + own }
+
+  // Counting symbols takes time, so it's left until the first measure is met.
+  if candidate.earliest_cut(by_alphabet) is none { return none }
+  left_by_places = try size_by_places(candidate.symbols, left, originals, edit places, options)
+  right_by_places = try size_by_places(candidate.symbols, right, originals, edit places, options)
+  LeastParts {
+    left: max(by_alphabet.left, left_by_places),
+    right: max(by_alphabet.right, right_by_places),
+  }
+}
+
+// Returns how many symbols it takes for a match to be unlikely, if each place could have any symbol
+// of the alphabet.
+fn size_by_alphabet(originals: Size, alphabet_size: AlphabetSize) -> PartSize {
+  // A part of n symbols is one of alphabet_size^n, so this counts the digits of the last one
+  // needed.
+  var size: PartSize = 1, rest = rarity_of_chance_match * originals - 1
+  while rest >= alphabet_size {
+    decreases rest
+
+    size += 1
+    rest /= alphabet_size
+  }
+
+  size
+}
+
+// Values seldom use the whole alphabet in every place, and a symbol that most originals have in its
+// place is little sign of which one a part came from. So this returns how long the part from a
+// source has to be for its own symbols to be unlikely to match, or none if it can't be that long.
+fn size_by_places(
+  symbols: [Char],
+  source: Source,
+  originals: Index,
+  edit places: Places,
+  options: Options,
+) -> Size? {
+  proved require source.matched <= symbols.size
+
+  total = F64(originals.size())
+  if_unique = 1.0 / F64(max(originals.size(), options.alphabet_size))
+  var chance = total
+  for place in source.in_both..source.matched {
+    symbol = symbols[source.side.position_of(place, symbols.size)]
+
+    // The source itself is one of those that have the symbol.
+    others = F64(places.count(originals, source.side, place, symbol)) - 1.0
+    chance *= if others > 0.0 { others / (total - 1.0) } else { if_unique }
+    if chance <= highest_chance { return place + 1 }
+  }
+
+  none
+}
 
 pub spec fn is_true_splice(variants: [Variant], splice: Splice) -> Bool {
   if max(splice.variant, max(splice.left, splice.right)) >= variants.size { return false }
@@ -53,138 +197,4 @@ pub spec fn are_in_order(splices: [Splice]) -> Bool {
   every j in 0..splices.size {
     every i in 0..j { splices[i].variant < splices[j].variant }
   }
-}
-
-// The variants have to come commonest first, and the options have to be in the standard order.
-pub fn find(variants: [Variant], options: Options) -> List<Splice> {
-  proved require are_distinct(variants) and known.are_in_order(options.known_values)
-  claim every splice in result { is_true_splice(variants, splice) }
-  claim every splice in result {
-    not options.known_values.has(variants[splice.variant].sequence)
-  }
-
-  claim are_in_order(result)
-    and every splice in result { has_long_parts(variants, splice, options) }
-
-  var splices = List<Splice>(), commoner = CommonerOriginals(), places = Places()
-  for at, variant in variants {
-    invariant are_in_order(splices) and every splice in splices { splice.variant < at }
-
-    if not variant.is_original() or known.has(options.known_values, variant.sequence) { continue }
-    commoner.add_those_above(variant.count, variants)
-    symbols = variant.sequence.char_list()
-    left = commoner.index.most_alike_at_start(symbols) else continue
-    right = commoner.index.most_alike_at_end(symbols) else continue
-    least = least_parts(variants[left].sequence, variants[right].sequence, commoner.size, options)
-    var splice = splice_of(variants, at, left, right, least) else continue
-
-    // Counting symbols takes time, so it's left until the parts are known to be long enough.
-    if options.min_splice_part is none {
-      places.add_originals(variants[..commoner.passed])
-      rare = rare_parts(variants, splice, least, edit places, options) else continue
-      splice = splice_of(variants, at, left, right, rare) else continue
-    }
-
-    splices.push(splice)
-  }
-
-  splices
-}
-
-// The fewest symbols that a splice takes from each of its sources.
-type LeastParts { left: PartSize, right: PartSize }
-
-// A start or an end that both sources have, such as a primer or a fixed prefix, is no sign of which
-// one a part came from. So by default it doesn't count.
-fn least_parts(left: Str, right: Str, originals: Size, options: Options) -> LeastParts {
-  if options.min_splice_part is some(size) { return LeastParts { left: size, right: size } }
-  (a, b) = (left.char_list(), right.char_list())
-  own = beyond_chance(originals, options)
-  LeastParts { left: shared_start(a, b) + own, right: shared_end(a, b) + own }
-}
-
-// Among many originals, some start and some end like any sequence at all. This returns the size of
-// a part that's unlikely to match one of them by accident.
-fn beyond_chance(originals: Size, options: Options) -> PartSize {
-  // A part of n symbols is one of alphabet_size^n, so this counts the digits of the last one
-  // needed.
-  var size: PartSize = 1, rest = rarity_of_chance_match * originals - 1
-  while rest >= options.alphabet_size {
-    decreases rest
-
-    size += 1
-    rest /= options.alphabet_size
-  }
-
-  size
-}
-
-// Values seldom use the whole alphabet in every place, and a symbol that most originals have in its
-// place is little sign of which one a part came from. So this lengthens the parts until their own
-// symbols are unlikely to match by accident. It's none if one of them can't get that long.
-fn rare_parts(
-  variants: [Variant],
-  splice: Splice,
-  least: LeastParts,
-  edit places: Places,
-  options: Options,
-) -> LeastParts? {
-  proved require max(splice.variant, max(splice.left, splice.right)) < variants.size
-
-  symbols = variants[splice.variant].sequence.char_list()
-  (a, b) = (variants[splice.left].sequence.char_list(), variants[splice.right].sequence.char_list())
-  start = symbols.first_items(shared_start(symbols, a))
-  end = symbols.last_items(shared_end(symbols, b)).reversed()
-  LeastParts {
-    left: max(least.left, try rare_size(start, :start, shared_start(a, b), edit places, options)),
-    right: max(least.right, try rare_size(end, :end, shared_end(a, b), edit places, options)),
-  }
-}
-
-// Returns how much it takes of a source's start or end for chance to be unlikely to match it. The
-// part's symbols are in the order of their places.
-fn rare_size(
-  part: [Char],
-  side: Side,
-  skipped: Size,
-  edit places: Places,
-  options: Options,
-) -> Size? {
-  originals = F64(places.size())
-  if_unique = 1.0 / F64(max(places.size(), options.alphabet_size))
-  var chance = originals
-  for place in skipped..part.size {
-    // The source itself is one of those that have the symbol.
-    others = F64(places.count(side, place, part[place])) - 1.0
-    chance *= if others > 0.0 { others / (originals - 1.0) } else { if_unique }
-    if chance <= highest_chance { return place + 1 }
-  }
-
-  none
-}
-
-// The rule for what's a splice of two given sources.
-fn splice_of(variants: [Variant], at: Size, left: Size, right: Size, least: LeastParts) -> Splice? {
-  proved require max(at, max(left, right)) < variants.size
-  claim if result is some(splice) and variants[at].is_original() {
-    is_true_splice(variants, splice)
-  }
-
-  if left == right { return none }
-  if not may_be_source(variants[left], variants[at]) { return none }
-  if not may_be_source(variants[right], variants[at]) { return none }
-
-  symbols = variants[at].sequence.char_list()
-  from_left = shared_start(symbols, variants[left].sequence.char_list())
-  from_right = shared_end(symbols, variants[right].sequence.char_list())
-
-  // If one source has all of it, it's just that source cut short.
-  if from_left == symbols.size or from_right == symbols.size { return none }
-  cut = max(symbols.size - from_right, least.left)
-  if cut > from_left or symbols.size - cut < least.right { return none }
-  Splice { variant: at, left, right, cut }
-}
-
-fn may_be_source(source: Variant, variant: Variant) -> Bool {
-  source.is_original() and source.count > variant.count
 }

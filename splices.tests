@@ -1,9 +1,5 @@
-fn automatic_part(originals: Size, alphabet_size: Int) -> Int {
-  beyond_chance(originals, Options { error_rate: 0.01, alphabet_size })
-}
-
 // The size goes up just after there are exactly 20 possible parts for each original.
-test automatic_part {
+test size_by_alphabet {
   0, 2               => 1
   1, 19              => 2
   1, 20              => 1

@@ -8,6 +8,8 @@ import ./sketch { Sieve }
 pub type Trie {
   // Every key, end to end.
   symbols: List<Char> = [],
+  // Where each key is among those symbols, in the order that they were added.
+  keys: List<Span> = [],
   // The first node is the root.
   nodes: List<Node> = [
     Node {
@@ -21,6 +23,9 @@ pub type Trie {
   ],
 }
   claim is_well_formed(@symbols, @nodes) and is_tree(@nodes)
+  claim every key in @keys { key.start + key.size <= @symbols.size }
+
+type Span { start: Size, size: Size }
 
 // A node stands for the first `depth` symbols of the key at `key_at`. It has an id if those symbols
 // are a whole key. Below the root, `oldest_id` is the first key's that started with them.
@@ -72,6 +77,15 @@ pub fn Trie.add(edit self, key: [Char], id: Size) {
   (at, shared) = @descend(key)
   if shared < @nodes[at].depth { @split(at, shared, key) }
   if shared == key.size { @name(at, key, id) } else { @add_leaf(at, key, id) }
+}
+
+pub fn Trie.size(self) -> Size { @keys.size }
+
+// Returns the key that was added after n others.
+pub fn Trie.nth_key(self, n: Size) -> [Char] {
+  proved require n < @size()
+
+  @symbols[@keys[n].start..@keys[n].start + @keys[n].size]
 }
 
 // Returns the id of the key that shares the longest start with the query, or of the first that was
@@ -154,6 +168,7 @@ fn Trie.name(edit self, at: Size, key: [Char], id: Size) {
   }
 
   @nodes[at].id = id
+  @keys.push(Span { start: @nodes[at].key_at, size: key.size })
 }
 
 // Adds a node for the key below the one that it leaves at.
@@ -184,6 +199,7 @@ fn Trie.add_leaf(edit self, at: Size, key: [Char], id: Size) {
   })
 
   @symbols.extend(key)
+  @keys.push(Span { start: @nodes[leaf].key_at, size: key.size })
 
   proof leaf_is_well_formed(before, @symbols, @nodes, at, key)
   prove every other: List<Char>, other_id: Size {

@@ -38,11 +38,7 @@ pub spec fn are_in_order(variants: [Variant]) -> Bool {
 }
 
 // An index of the originals among the first `passed` variants, by their positions.
-pub type CommonerOriginals {
-  pub readonly index: Index,
-  pub readonly size: Size,
-  pub readonly passed: Size,
-} where size <= passed
+pub type CommonerOriginals { pub readonly index: Index, pub readonly passed: Size }
   claim @index.has_ids_below(@passed)
 
 // Whether no original that has been passed is missing from the index.
@@ -55,7 +51,7 @@ pub spec fn CommonerOriginals.is_complete(self, variants: [Variant]) -> Bool {
 pub fn CommonerOriginals.new() -> CommonerOriginals {
   claim result.passed == 0
 
-  CommonerOriginals { index: Index(), size: 0, passed: 0 }
+  CommonerOriginals { index: Index(), passed: 0 }
 }
 
 // Originals wait until something rarer comes along, so the many that were read once are never
@@ -73,7 +69,6 @@ pub fn CommonerOriginals.add_those_above(edit self, count: Count, variants: [Var
       }
 
       @index.add(variant.sequence.char_list(), @passed)
-      @size += 1
     }
 
     @passed += 1
