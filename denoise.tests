@@ -1,27 +1,10 @@
 import ./helpers { is_close }
-
-const dna = Options { error_rate: 0.01, alphabet_size: 4 }
-
-fn rows(counts: [(Str, Int)]) -> List<Reading> {
-  counts.map(((sequence, count)) => Reading { sequence, count })
-}
-
-// Lists the variants, as "AA=9" for an original and "AT>AA" for one that was absorbed.
-fn summary(outcome: Outcome) -> Text {
-  outcome.variants
-    .map(variant => match variant.parent {
-      some(at) => "{variant.sequence}>{outcome.variants[at].sequence}"
-      none => "{variant.sequence}={variant.corrected}"
-    })
-    .join(" ")
-}
-
-fn folded(counts: [(Str, Int)], options: Options = dna) -> Text {
-  summary(fold(rows(counts), options))
+import ./tests/cases {
+  digits, dna, expect_figures, folded, knowing, rows, spliced, summary, with_pairs,
 }
 
 test "a halo is absorbed, and a neighbor that errors can't explain is promoted" {
-  outcome = fold(rows([("ACGT", 2970), ("ACGA", 12), ("TCGT", 60), ("TCGA", 1)]), dna)
+  outcome = fold(rows([("ACGT", 2970), ("ACGA", 12), ("TCGT", 60), ("TCGA", 1)]), dna(0.01))
   expect summary(outcome) == "ACGT=2982 TCGT=61 ACGA>ACGT TCGA>TCGT"
   expect is_close(outcome.variants[1].expected, 10.0) and outcome.variants[1].p_value < 1e-20
   expect outcome.corrected_counts() == Map.of_pairs([("ACGT", 2982), ("TCGT", 61)])
@@ -34,18 +17,20 @@ test "the same count is a misreading at one error, and an original at two" {
 
 test "a chain of small errors doesn't join distant values" {
   chain = [("AAAA", 3000), ("AAAT", 10), ("AATT", 1)]
-  expect folded(chain, Options { ..dna, max_distance: 1 }) == "AAAA=3010 AAAT>AAAA AATT=1"
-  expect folded(chain, Options { ..dna, max_distance: 0 }) == "AAAA=3000 AAAT=10 AATT=1"
+  expect folded(chain, Options { ..dna(0.01), max_distance: 1 }) == "AAAA=3010 AAAT>AAAA AATT=1"
+  expect folded(chain, Options { ..dna(0.01), max_distance: 0 }) == "AAAA=3000 AAAT=10 AATT=1"
 }
 
 test "variants that are equally common never absorb each other" {
   expect folded([("AT", 1), ("AA", 1)]) == "AA=1 AT=1"
-  expect folded([("AT", 5), ("AA", 5)], Options { ..dna, significance: 0.0 }) == "AA=5 AT=5"
+  expect folded([("AT", 5), ("AA", 5)], Options { ..dna(0.01), significance: 0.0 }) == "AA=5 AT=5"
 }
 
 test "the parent is the original that explains the most, and not just the commonest" {
-  expect folded([("AAAA", 1000), ("AATT", 50), ("ACTT", 1)], Options { ..dna, max_distance: 3 })
-    == "AAAA=1000 AATT=51 ACTT>AATT"
+  expect folded([("AAAA", 1000), ("AATT", 50), ("ACTT", 1)], Options {
+    ..dna(0.01),
+    max_distance: 3,
+  }) == "AAAA=1000 AATT=51 ACTT>AATT"
 }
 
 test "of two parents that tie, the one whose text comes first wins" {
@@ -54,7 +39,7 @@ test "of two parents that tie, the one whose text comes first wins" {
 
 test "parents tie even if their odds are added up in different orders, and round differently" {
   counts = [("AAGTACC", 37), ("ACGTTCC", 37), ("AAAGTTCC", 1)]
-  expect folded(counts, Options { ..dna, indel_rate: 0.001 })
+  expect folded(counts, Options { ..dna(0.01), indel_rate: 0.001 })
     == "AAGTACC=38 ACGTTCC=37 AAAGTTCC>AAGTACC"
 }
 
@@ -63,7 +48,7 @@ test "a parent that explains only a billionth more still wins" {
   variant = Reading { sequence: "AT", confidence: [20, 30] }
   for (count, parent) in [(297_000_000_297, "TT"), (297_000_000_000, "AA")] {
     originals = rows([("AA", 2_997_000_000_000), ("TT", count)])
-    expect fold(originals + [variant], dna).corrections() == Map.of_pairs([("AT", parent)])
+    expect fold(originals + [variant], dna(0.01)).corrections() == Map.of_pairs([("AT", parent)])
   }
 }
 
@@ -76,8 +61,8 @@ test "low confidence in the symbol that differs turns an original into a misread
   original = Reading { sequence: "ACGT", count: 1000 }
   doubtful = Reading { sequence: "ACGA", count: 30, confidence: [35, 35, 35, 10] }
   sure = Reading { sequence: "ACGA", count: 30, confidence: [10, 10, 10, 35] }
-  expect summary(fold([original, doubtful], dna)) == "ACGT=1030 ACGA>ACGT"
-  expect summary(fold([original, sure], dna)) == "ACGT=1000 ACGA=30"
+  expect summary(fold([original, doubtful], dna(0.01))) == "ACGT=1030 ACGA>ACGT"
+  expect summary(fold([original, sure], dna(0.01))) == "ACGT=1000 ACGA=30"
 }
 
 test "a few doubtful readings don't hide a thousand sure ones" {
@@ -85,48 +70,38 @@ test "a few doubtful readings don't hide a thousand sure ones" {
   original = Reading { sequence: "ACGT", count: 1_000_000, confidence: [40, 40, 40, 40] }
   sure = Reading { sequence: "ACGA", count: 1000, confidence: [40, 40, 40, 40] }
   doubtful = Reading { sequence: "ACGA", count: 30, confidence: [40, 40, 40, 3] }
-  expect summary(fold([original, sure], dna)) == "ACGT=1000000 ACGA=1000"
-  expect summary(fold([original, sure, doubtful], dna)) == "ACGT=1000000 ACGA=1030"
+  expect summary(fold([original, sure], dna(0.01))) == "ACGT=1000000 ACGA=1000"
+  expect summary(fold([original, sure, doubtful], dna(0.01))) == "ACGT=1000000 ACGA=1030"
 }
 
 test "dropped and added symbols are folded only if they have a rate" {
   counts = [("ACGT", 5000), ("ACT", 4), ("ACGGT", 2)]
   expect folded(counts) == "ACGT=5000 ACT=4 ACGGT=2"
-  expect folded(counts, Options { ..dna, indel_rate: 0.001 }) == "ACGT=5006 ACT>ACGT ACGGT>ACGT"
+  expect folded(counts, Options { ..dna(0.01), indel_rate: 0.001 })
+    == "ACGT=5006 ACT>ACGT ACGGT>ACGT"
 }
 
 test "a reader that makes no errors has nothing folded" {
-  options = Options { ..dna, error_rate: 0.0, significance: each(0.0, 0.5) }
+  options = Options { ..dna(0.0), significance: each(0.0, 0.5) }
   expect folded([("AA", 1000), ("AT", 1)], options) == "AA=1000 AT=1"
 }
 
 test "a character is one symbol, however many bytes it takes" {
-  expect folded([("Ж12", 900), ("X12", 1)], Options { ..dna, max_distance: 1 }) == "Ж12=901 X12>Ж12"
+  expect folded([("Ж12", 900), ("X12", 1)], Options { ..dna(0.01), max_distance: 1 })
+    == "Ж12=901 X12>Ж12"
 }
 
 test "empty input, empty sequences and the largest total are all folded" {
   expect folded([]) == ""
-  expect folded([("", 1), ("A", 90)], Options { ..dna, indel_rate: 0.01 }) == "A=91 >A"
+  expect folded([("", 1), ("A", 90)], Options { ..dna(0.01), indel_rate: 0.01 }) == "A=91 >A"
   expect folded([("A", Int.max_value() - 7), ("C", 7)]) == "A={Int.max_value()} C>A"
 }
 
 test "the same problem is reported for every order of the input" {
   a = Reading { sequence: "A", confidence: [1, 2] }
   b = Reading { sequence: "B", confidence: [1, 2] }
-  expect fold(each([a, b], [b, a]), dna) fails :confidence_does_not_fit("A")
-  expect fold(rows([("A", Int.max_value()), ("A", 1)]), dna) fails :total_too_large
-}
-
-// Lists the splices, as "AAA|TTT=AAAAAA+TTTTTT".
-fn spliced(counts: [(Str, Int)], options: Options = dna) -> Text {
-  outcome = fold(rows(counts), options)
-  outcome.splices
-    .map(splice => {
-      whole = outcome.variants[splice.variant].sequence
-      sources = "{outcome.variants[splice.left].sequence}+{outcome.variants[splice.right].sequence}"
-      "{whole[..splice.cut]}|{whole[splice.cut..]}={sources}"
-    })
-    .join(" ")
+  expect fold(each([a, b], [b, a]), dna(0.01)) fails :confidence_does_not_fit("A")
+  expect fold(rows([("A", Int.max_value()), ("A", 1)]), dna(0.01)) fails :total_too_large
 }
 
 test "a splice is reported, and keeps its count" {
@@ -158,8 +133,9 @@ test "one original with a piece missing isn't a splice" {
 test "a part that chance could match is too short, unless the caller says otherwise" {
   counts = [("AAAAAAAA", 900), ("TTTTTTTT", 700), ("AAAAAATT", 20)]
   expect spliced(counts) == ""
-  expect spliced(counts, Options { ..dna, min_splice_part: 2 }) == "AAAAAA|TT=AAAAAAAA+TTTTTTTT"
-  expect spliced(counts, Options { ..dna, min_splice_part: Int.max_value() }) == ""
+  expect spliced(counts, Options { ..dna(0.01), min_splice_part: 2 })
+    == "AAAAAA|TT=AAAAAAAA+TTTTTTTT"
+  expect spliced(counts, Options { ..dna(0.01), min_splice_part: Int.max_value() }) == ""
 }
 
 test "a start and an end that every tag has don't make a splice" {
@@ -171,17 +147,16 @@ test "a start and an end that every tag has don't make a splice" {
 test "a splice between such ends is still found, and a size that the caller sets counts them" {
   counts = [("GCAAAAAAAACG", 900), ("GCTTTTTTTTCG", 700), ("GCAAAAATTTCG", 20)]
   expect spliced(counts) == "GCAAAAA|TTTCG=GCAAAAAAAACG+GCTTTTTTTTCG"
-  expect spliced(counts, Options { ..dna, min_splice_part: 5 }) == spliced(counts)
-  expect spliced(counts, Options { ..dna, min_splice_part: 6 }) == ""
+  expect spliced(counts, Options { ..dna(0.01), min_splice_part: 5 }) == spliced(counts)
+  expect spliced(counts, Options { ..dna(0.01), min_splice_part: 6 }) == ""
 }
-
-const serial = Options { error_rate: 0.001, alphabet_size: 10 }
 
 test "a fixed middle doesn't make a splice, or hide one" {
   counts = [("1-2026-3", 100), ("4-2026-7", 90), ("1-2026-7", 80)]
-  expect spliced(counts, serial) == ""
-  expect spliced(counts, Options { ..serial, min_splice_part: 1 }) == "1|-2026-7=1-2026-3+4-2026-7"
-  expect spliced([("12-2026-34", 100), ("56-2026-78", 90), ("12-2026-78", 80)], serial)
+  expect spliced(counts, digits(0.001)) == ""
+  expect spliced(counts, Options { ..digits(0.001), min_splice_part: 1 })
+    == "1|-2026-7=1-2026-3+4-2026-7"
+  expect spliced([("12-2026-34", 100), ("56-2026-78", 90), ("12-2026-78", 80)], digits(0.001))
     == "12|-2026-78=12-2026-34+56-2026-78"
 }
 
@@ -195,11 +170,11 @@ test "the units of ten lots aren't splices, wherever the year is written" {
     }
   }
 
-  expect fold(readings, serial).splices.size == 0
+  expect fold(readings, digits(0.001)).splices.size == 0
 }
 
 test "unrelated numbers aren't splices if the reader knows letters too, and a real one is found" {
-  options = Options { ..serial, alphabet_size: 36 }
+  options = Options { error_rate: 0.001, alphabet_size: 36 }
   numbers: List<Text> = List.filled_by(2000, i => "SN{((1001 + i).pow(5) % 999_983).zero_pad(6)}")
   counts = List.filled_by(2000, i => (numbers[i][..], 20 + 37 * (1001 + i) % 181))
   expect fold(rows(counts), options).splices.size == 0
@@ -210,17 +185,15 @@ test "unrelated numbers aren't splices if the reader knows letters too, and a re
 
 test "a part whose chance is exactly 1 in 20 is enough" {
   sources = [("1111", 100), ("2222", 100), ("3333", 100), ("4444", 100), ("5555", 100)]
-  expect spliced(sources + [("1122", 50)], serial) == "11|22=1111+2222"
+  expect spliced(sources + [("1122", 50)], digits(0.001)) == "11|22=1111+2222"
 }
 
 test "the cut is later if another original has some of the left part's symbols" {
   counts = [("AAACGCAAAAA", 90), ("TTTTTCGCTTT", 70), ("AAACGCTTT", 1)]
-  options = Options { ..serial, alphabet_size: 4 }
+  options = dna(0.001)
   expect spliced(counts, options) == "AAA|CGCTTT=AAACGCAAAAA+TTTTTCGCTTT"
   expect spliced(counts + [("CAAGGGGGGGG", 80)], options) == "AAAC|GCTTT=AAACGCAAAAA+TTTTTCGCTTT"
 }
-
-const careful = Options { error_rate: 0.002, alphabet_size: 4 }
 
 test "with min_expected, a serial number that was read twice doesn't absorb its neighbors" {
   serials = List.filled_by(10_000, n => Reading {
@@ -228,7 +201,7 @@ test "with min_expected, a serial number that was read twice doesn't absorb its 
     count: if n == 1234 { 2 } else { 1 },
   })
 
-  options = Options { error_rate: 1e-6, alphabet_size: 10 }
+  options = digits(1e-6)
   by_default = fold(serials, options).corrected_counts()
   expect by_default.size == 9478 and by_default.get("1234") == 524
 
@@ -239,7 +212,7 @@ test "with min_expected, a serial number that was read twice doesn't absorb its 
 test "a single reading is kept if its expected is below min_expected, and its figures stay" {
   readings = rows([("AAAAAAAAAA", 6), ("AAAAAAAAAC", 1), ("GGAAAAAAAA", 1)])
   outcome =
-    fold(readings, Options { ..careful, min_expected: 0.0001, significance: each(1e-6, 0.0) })
+    fold(readings, Options { ..dna(0.002), min_expected: 0.0001, significance: each(1e-6, 0.0) })
   expect summary(outcome) == "AAAAAAAAAA=7 AAAAAAAAAC>AAAAAAAAAA GGAAAAAAAA=1"
   expect is_close(outcome.variants[1].expected, 0.004008, 1e-3)
   expect is_close(outcome.variants[2].expected, 2.677e-6, 1e-3)
@@ -248,30 +221,30 @@ test "a single reading is kept if its expected is below min_expected, and its fi
 
 test "an expected that equals min_expected isn't below it" {
   counts = [("AAAAAAAAAA", 6), ("AAAAAAAAAC", 1), ("GGAAAAAAAA", 1)]
-  reported = fold(rows(counts), Options { ..careful, min_expected: 0.0001 }).variants[2].expected
-  expect folded(counts, Options { ..careful, min_expected: reported })
+  reported = fold(rows(counts), Options { ..dna(0.002), min_expected: 0.0001 }).variants[2].expected
+  expect folded(counts, Options { ..dna(0.002), min_expected: reported })
     == "AAAAAAAAAA=8 AAAAAAAAAC>AAAAAAAAAA GGAAAAAAAA>AAAAAAAAAA"
-  expect folded(counts, Options { ..careful, min_expected: reported.nextafter(1.0) })
+  expect folded(counts, Options { ..dna(0.002), min_expected: reported.nextafter(1.0) })
     == "AAAAAAAAAA=7 AAAAAAAAAC>AAAAAAAAAA GGAAAAAAAA=1"
 }
 
 test "a variant that min_expected keeps can absorb rarer ones" {
   counts = [("AAAAAAAAAA", 6), ("GGAAAAAAAA", 2), ("GGAAAAAAAT", 1)]
-  expect folded(counts, careful) == "AAAAAAAAAA=8 GGAAAAAAAA>AAAAAAAAAA GGAAAAAAAT=1"
-  expect folded(counts, Options { ..careful, min_expected: 0.0001 })
+  expect folded(counts, dna(0.002)) == "AAAAAAAAAA=8 GGAAAAAAAA>AAAAAAAAAA GGAAAAAAAT=1"
+  expect folded(counts, Options { ..dna(0.002), min_expected: 0.0001 })
     == "AAAAAAAAAA=6 GGAAAAAAAA=3 GGAAAAAAAT>GGAAAAAAAA"
 }
 
 test "min_expected is compared with all the originals' shares together" {
   counts = [("AAAA", 6), ("AACC", 6), ("AAAC", 1)]
-  expect is_close(fold(rows(counts), careful).variants[2].expected, 0.008016, 1e-3)
-  expect folded(counts, Options { ..careful, min_expected: 0.005 }) == "AAAA=7 AACC=6 AAAC>AAAA"
-  expect folded(counts, Options { ..careful, min_expected: 0.01 }) == "AAAA=6 AACC=6 AAAC=1"
+  expect is_close(fold(rows(counts), dna(0.002)).variants[2].expected, 0.008016, 1e-3)
+  expect folded(counts, Options { ..dna(0.002), min_expected: 0.005 }) == "AAAA=7 AACC=6 AAAC>AAAA"
+  expect folded(counts, Options { ..dna(0.002), min_expected: 0.01 }) == "AAAA=6 AACC=6 AAAC=1"
 }
 
 test "a variant that min_expected keeps can be a splice" {
   counts = [("AAAA", 6), ("CCCC", 6), ("AACC", 1)]
-  options = Options { ..careful, min_splice_part: 2 }
+  options = Options { ..dna(0.002), min_splice_part: 2 }
   expect folded(counts, options) == "AAAA=7 CCCC=6 AACC>AAAA" and spliced(counts, options) == ""
 
   keeping = Options { ..options, min_expected: 0.0001 }
@@ -281,49 +254,35 @@ test "a variant that min_expected keeps can be a splice" {
 
 test "a variant that min_expected keeps can be the source of a splice" {
   counts = [("AAAAAA", 6), ("CCCCCC", 6), ("GGAAAA", 2), ("GGACCC", 1)]
-  options = Options { ..careful, min_splice_part: 3 }
+  options = Options { ..dna(0.002), min_splice_part: 3 }
   expect spliced(counts, options) == ""
   expect spliced(counts, Options { ..options, min_expected: 0.0001 }) == "GGA|CCC=GGAAAA+CCCCCC"
 }
 
 test "README.md's example is the same at the highest min_expected" {
   counts = [("GATTACA", 3000), ("GATTACT", 12), ("CATTACA", 90)]
-  expect folded(counts, Options { ..dna, indel_rate: 0.001, min_expected: each(0.0, 1.0) })
+  expect folded(counts, Options { ..dna(0.01), indel_rate: 0.001, min_expected: each(0.0, 1.0) })
     == "GATTACA=3012 CATTACA=90 GATTACT>GATTACA"
 }
 
-// The usual rate is 0.001.
-const digits = Options { error_rate: 0.009, alphabet_size: 10 }
 const look_alikes = [("8000", 1000), ("3000", 40), ("5000", 40)]
 
-fn with_pairs(options: Options, entries: [(Char, Char, Rate)]) -> Options {
-  pair_rates =
-    entries.map(((true_symbol, read_as, rate)) => PairRate { true_symbol, read_as, rate })
-  Options { ..options, pair_rates }
-}
-
-// Compares each variant's `expected` with a figure that has five digits.
-fn expect_figures(outcome: Outcome, figures: [F64]) {
-  expect outcome.variants.size == figures.size
-  for at, figure in figures { expect is_close(outcome.variants[at].expected, figure, 1e-4) }
-}
-
 test "a listed pair explains more, in its own direction only" {
-  options = each(digits, with_pairs(digits, [('3', '8', 0.04)]))
+  options = each(digits(0.009), with_pairs(digits(0.009), [('3', '8', 0.04)]))
   usual = fold(rows(look_alikes), options)
   expect summary(usual) == "8000=1000 3000=40 5000=40"
   expect_figures(usual, [0.0, 1.0091, 1.0091])
 
-  listed = fold(rows(look_alikes), with_pairs(digits, [('8', '3', 0.04)]))
+  listed = fold(rows(look_alikes), with_pairs(digits(0.009), [('8', '3', 0.04)]))
   expect summary(listed) == "8000=1040 3000>8000 5000=40"
   expect_figures(listed, [0.0, 42.017, 1.0504])
 }
 
 test "a listed pair can make a rarer original the parent" {
   counts = [("11", 300), ("77", 100), ("17", 1)]
-  expect folded(counts, digits) == "11=301 77=100 17>11"
+  expect folded(counts, digits(0.009)) == "11=301 77=100 17>11"
 
-  outcome = fold(rows(counts), with_pairs(digits, [('7', '1', 0.02)]))
+  outcome = fold(rows(counts), with_pairs(digits(0.009), [('7', '1', 0.02)]))
   expect summary(outcome) == "11=300 77=101 17>77"
   expect is_close(outcome.variants[2].expected, 2.3603, 1e-4)
 }
@@ -336,27 +295,31 @@ test "scores say how likely a change is, and the list says how it's shared" {
 
   var readings = rows(look_alikes)
   for edit reading in readings[1..] { reading.confidence = List.filled(4, u8(score)) }
-  outcome = fold(readings, with_pairs(digits, [('8', '3', 0.04)]))
+  outcome = fold(readings, with_pairs(digits(0.009), [('8', '3', 0.04)]))
   expect summary(outcome) == verdicts
   expect_figures(outcome, figures)
 }
 
 test "a change whose rate is 0 never happens" {
-  options = Options { ..with_pairs(digits, [('8', '3', 0.0)]), significance: each(1e-6, 0.0) }
+  options = Options {
+    ..with_pairs(digits(0.009), [('8', '3', 0.0)]),
+    significance: each(1e-6, 0.0),
+  }
+
   variant = Reading { sequence: "3000", confidence: List.filled(each(0, 4), u8(3)) }
   outcome = fold([Reading { sequence: "8000", count: 1000 }, variant], options)
   expect summary(outcome) == "8000=1000 3000=1" and outcome.variants[1].expected == 0.0
 }
 
 test "a symbol that can't be changed can still be dropped, and another added" {
-  options = Options { ..with_pairs(digits, [('8', '3', 0.0)]), indel_rate: 0.001 }
+  options = Options { ..with_pairs(digits(0.009), [('8', '3', 0.0)]), indel_rate: 0.001 }
   outcome = fold(rows([("8000", 1000), ("3000", 1)]), options)
   expect summary(outcome) == "8000=1001 3000>8000"
   expect_figures(outcome, [0.0, 0.00020202])
 }
 
 test "a total above a half is shared as if it were a half" {
-  options = with_pairs(Options { ..digits, error_rate: 0.0 }, [('8', '3', 0.5), ('8', '0', 0.5)])
+  options = with_pairs(digits(0.0), [('8', '3', 0.5), ('8', '0', 0.5)])
   outcome = fold(rows(look_alikes), options)
   expect summary(outcome) == "8000=1040 3000>8000 5000=40"
   expect outcome.variants.map(variant => variant.expected) == [0.0, 500.0, 0.0]
@@ -364,7 +327,7 @@ test "a total above a half is shared as if it were a half" {
 
 test "a pair that's listed twice, or a symbol that's paired with itself, is refused" {
   readings = rows(look_alikes)
-  options = Options { ..digits, error_rate: each(0.0, 0.009) }
+  options = digits(each(0.0, 0.009))
   twice = with_pairs(options, [('8', '3', 0.5), ('8', '0', 0.5), ('8', '3', each(0.5, 0.1))])
   expect fold(readings, twice) fails :pair_listed_twice('8', '3')
   expect learn_pair_rates(readings, twice) fails :pair_listed_twice('8', '3')
@@ -377,11 +340,8 @@ test "a pair that's listed twice, or a symbol that's paired with itself, is refu
 test "the same problem is reported for every order of the list" {
   var entries: List<(Char, Char, Rate)> = [('8', '8', 0.1), ('7', '1', 0.1), ('7', '1', 0.2)]
   entries.swap(0, each(0..3))
-  expect fold([], with_pairs(digits, entries)) fails :pair_listed_twice('7', '1')
+  expect fold([], with_pairs(digits(0.009), entries)) fails :pair_listed_twice('7', '1')
 }
-
-// The usual rate is 0.001 here too.
-const bases = Options { error_rate: 0.003, alphabet_size: 4 }
 
 fn expect_settled_on(learned: Learned, entries: [(Char, Char, Rate)]) {
   expect learned.has_settled and learned.pair_rates.size == entries.size
@@ -393,9 +353,9 @@ fn expect_settled_on(learned: Learned, entries: [(Char, Char, Rate)]) {
 
 test "learning explains a common error, and leaves a real neighbor with the same count alone" {
   counts = [("AAAA", 1000), ("AAAG", 6), ("AAGA", 8), ("AGAA", 14), ("CAAA", 14)]
-  expect folded(counts, bases) == "AAAA=1014 AGAA=14 CAAA=14 AAGA>AAAA AAAG>AAAA"
+  expect folded(counts, dna(0.003)) == "AAAA=1014 AGAA=14 CAAA=14 AAGA>AAAA AAAG>AAAA"
 
-  learned = learn_pair_rates(rows(counts), bases)
+  learned = learn_pair_rates(rows(counts), dna(0.003))
   expect_settled_on(learned, [
     ('A', 'C', 1.0 / 5070.0),
     ('A', 'G', 29.0 / 5070.0),
@@ -405,14 +365,14 @@ test "learning explains a common error, and leaves a real neighbor with the same
     ('G', 'C', 0.001),
   ])
 
-  outcome = fold(rows(counts), Options { ..bases, pair_rates: learned.pair_rates })
+  outcome = fold(rows(counts), Options { ..dna(0.003), pair_rates: learned.pair_rates })
   expect summary(outcome) == "AAAA=1028 AGAA>AAAA CAAA=14 AAGA>AAAA AAAG>AAAA"
   expect is_close(outcome.variants[1].expected, 5.7598, 1e-4)
 }
 
 test "a look-alike that the first guess can't explain at all is learned as rare" {
   (error_rate, rate) = each((0.009, 1.0 / 10_700.0), (0.27, 301.0 / (10_000.0 + 1.0 / 0.03)))
-  learned = learn_pair_rates(rows([("8", 9700), ("3", 300)]), Options { ..digits, error_rate })
+  learned = learn_pair_rates(rows([("8", 9700), ("3", 300)]), digits(error_rate))
   expect learned.has_settled and learned.pair_rates[1].pair() == ('8', '3')
   expect is_close(learned.pair_rates[1].rate, rate)
 }
@@ -420,7 +380,7 @@ test "a look-alike that the first guess can't explain at all is learned as rare"
 test "a real neighbor that a high guess absorbs is counted as errors, and can stay absorbed" {
   counts = [("AAAA", 1000), ("CAAA", 14)]
   (error_rate, verdicts) = each((0.003, "AAAA=1000 CAAA=14"), (0.03, "AAAA=1014 CAAA>AAAA"))
-  options = Options { ..bases, error_rate }
+  options = dna(error_rate)
   learned = learn_pair_rates(rows(counts), options)
   expect learned.has_settled
   expect folded(counts, Options { ..options, pair_rates: learned.pair_rates }) == verdicts
@@ -450,7 +410,7 @@ test "with scores, a symbol that's never read keeps its high guess, and spoils w
 
 test "learning counts only single changes, and keeps the caller's other entries" {
   counts = [("AAAA", 1000), ("AAGG", 1), ("AAA", 2)]
-  options = with_pairs(Options { ..bases, indel_rate: 0.001 }, [('T', 'C', 0.02)])
+  options = with_pairs(Options { ..dna(0.003), indel_rate: 0.001 }, [('T', 'C', 0.02)])
   expect folded(counts, options) == "AAAA=1003 AAA>AAAA AAGG>AAAA"
   expect_settled_on(learn_pair_rates(rows(counts), options), [
     ('A', 'G', 0.0002),
@@ -476,8 +436,8 @@ test "learning can settle in its 20th round, and otherwise returns what that rou
 }
 
 test "learning needs no readings, but does need an error rate" {
-  expect_settled_on(learn_pair_rates([], bases), [])
-  expect learn_pair_rates([], Options { ..bases, error_rate: 0.0 }) fails :error_rate_is_zero
+  expect_settled_on(learn_pair_rates([], dna(0.003)), [])
+  expect learn_pair_rates([], dna(0.0)) fails :error_rate_is_zero
 }
 
 fn different_symbols(size: Int) -> Text {
@@ -499,43 +459,40 @@ test "learning takes 256 different symbols, and no more" {
 }
 
 test "learning fails where folding does, before it looks for problems of its own" {
-  options = with_pairs(Options { ..bases, error_rate: 0.0 }, [('A', 'A', 0.1)])
+  options = with_pairs(dna(0.0), [('A', 'A', 0.1)])
   misfit = Reading { sequence: "A", confidence: [1, 2] }
   expect learn_pair_rates([misfit], options) fails :confidence_does_not_fit("A")
   expect learn_pair_rates(rows([("A", Int.max_value()), ("C", 1)]), options) fails :total_too_large
 }
 
-fn knowing(known_values: [Text], options: Options = digits) -> Options {
-  Options { ..options, known_values }
-}
-
 test "a known value is never absorbed, and the list's order, repeats and extras don't matter" {
   counts = [("8000", 1000), ("8001", 3), ("8002", 2)]
-  expect folded(counts, digits) == "8000=1005 8001>8000 8002>8000"
+  expect folded(counts, digits(0.009)) == "8000=1005 8001>8000 8002>8000"
 
-  outcome = fold(rows(counts), knowing(["8000", "8001"]))
+  outcome = fold(rows(counts), knowing(["8000", "8001"], digits(0.009)))
   expect summary(outcome) == "8000=1002 8001=3 8002>8000"
   expect_figures(outcome, [0.0, 1.0091, 1.0121])
-  expect fold(rows(counts), knowing(["8001", "9999", "8000", "8001"])) == outcome
+  expect fold(rows(counts), knowing(["8001", "9999", "8000", "8001"], digits(0.009))) == outcome
 }
 
 test "known values match exactly" {
-  options = knowing(["at", "AT ", "A", "ATT", "ÁT", ""], dna)
+  options = knowing(["at", "AT ", "A", "ATT", "ÁT", ""], dna(0.01))
   expect folded([("AA", 1000), ("AT", 1)], options) == "AA=1001 AT>AA"
   expect folded([("A", 90), ("", 1)], Options { ..options, indel_rate: 0.01 }) == "A=90 =1"
 }
 
 test "a known value can be the source of a splice, but is never reported as one" {
   counts = [("11111111", 100), ("22222222", 90), ("11112222", 5)]
-  sources = knowing(["11111111", "22222222"])
+  sources = knowing(["11111111", "22222222"], digits(0.009))
   expect folded(counts, sources) == "11111111=100 22222222=90 11112222=5"
   expect spliced(counts, sources) == "1111|2222=11111111+22222222"
-  expect spliced(counts, knowing(["11111111", "22222222", "11112222"])) == ""
+  expect spliced(counts, knowing(["11111111", "22222222", "11112222"], digits(0.009))) == ""
 }
 
 test "a variant that would be promoted goes to a known value, and its figures stay" {
   readings = rows([("8000", 100), ("3000", 40)])
-  (before, after) = (fold(readings, digits), fold(readings, knowing(["8000"])))
+  (before, after) =
+    (fold(readings, digits(0.009)), fold(readings, knowing(["8000"], digits(0.009))))
   expect summary(before) == "8000=100 3000=40" and summary(after) == "8000=140 3000>8000"
   expect_figures(after, [0.0, 0.10091])
   expect after.variants[1].expected == before.variants[1].expected
@@ -544,16 +501,16 @@ test "a variant that would be promoted goes to a known value, and its figures st
 
 test "it still stands alone if min_expected keeps it, or errors couldn't make it" {
   options = each(
-    Options { ..digits, min_expected: 0.5 },
-    with_pairs(digits, [('8', '3', 0.0)]),
-    Options { ..digits, max_distance: 0 },
+    Options { ..digits(0.009), min_expected: 0.5 },
+    with_pairs(digits(0.009), [('8', '3', 0.0)]),
+    Options { ..digits(0.009), max_distance: 0 },
   )
 
   expect folded([("8000", 100), ("3000", 40)], knowing(["8000"], options)) == "8000=100 3000=40"
 }
 
 test "a known value only takes variants that were read less often than it was" {
-  options = knowing(["8000"])
+  options = knowing(["8000"], digits(0.009))
   expect folded([("8000", 40), ("9000", 39)], options) == "8000=79 9000>8000"
   expect folded([("8000", 40), ("9000", 40)], options) == "8000=40 9000=40"
   expect folded([("8000", 40), ("9000", 41)], options) == "9000=41 8000=40"
@@ -561,7 +518,7 @@ test "a known value only takes variants that were read less often than it was" {
 }
 
 test "of several known values, the one that explains the most takes it, or the first that ties" {
-  options = knowing(each(["1111", "1177"], ["1177", "1111"]))
+  options = knowing(each(["1111", "1177"], ["1177", "1111"]), digits(0.009))
   counts = [("1111", 300), ("1177", 200), ("1117", 50)]
   expect folded(counts, options) == "1111=350 1177=200 1117>1111"
   expect folded(counts, with_pairs(options, [('7', '1', 0.02)])) == "1111=300 1177=250 1117>1177"
@@ -571,12 +528,12 @@ test "of several known values, the one that explains the most takes it, or the f
 
 test "known values tie even if their odds round differently" {
   counts = [("AAGTACC", 37), ("ACGTTCC", 37), ("AAAGTTCC", 20)]
-  options = knowing(["ACGTTCC", "AAGTACC"], Options { ..dna, indel_rate: 0.001 })
+  options = knowing(["ACGTTCC", "AAGTACC"], Options { ..dna(0.01), indel_rate: 0.001 })
   expect folded(counts, options) == "AAGTACC=57 ACGTTCC=37 AAAGTTCC>AAGTACC"
 }
 
 test "a known value is only preferred for a variant that would stand alone" {
-  options = knowing(["1777"])
+  options = knowing(["1777"], digits(0.009))
   expect folded([("1777", 500), ("1111", 300), ("1117", 1)], options)
     == "1777=500 1111=301 1117>1111"
   expect folded([("1777", 500), ("1111", 300), ("1117", 40)], options)
@@ -585,15 +542,15 @@ test "a known value is only preferred for a variant that would stand alone" {
 
 test "a variant that a known value takes explains nothing, so no chain forms" {
   counts = [("8000", 1000), ("8033", 40), ("8333", 1)]
-  expect folded(counts, digits) == "8000=1000 8033=41 8333>8033"
+  expect folded(counts, digits(0.009)) == "8000=1000 8033=41 8333>8033"
 
-  outcome = fold(rows(counts), knowing(["8000"]))
+  outcome = fold(rows(counts), knowing(["8000"], digits(0.009)))
   expect summary(outcome) == "8000=1040 8033>8000 8333=1" and outcome.variants[2].expected == 0.0
 }
 
 test "learning counts what a known value takes as errors" {
   counts = [("AAAA", 1000), ("AAAG", 6), ("AAGA", 8), ("AGAA", 14), ("CAAA", 14)]
-  options = knowing(["AAAA"], bases)
+  options = knowing(["AAAA"], dna(0.003))
   learned = learn_pair_rates(rows(counts), options)
   expect_settled_on(learned, [
     ('A', 'C', 15.0 / 5042.0),
@@ -618,13 +575,13 @@ test "one reading at a chance of 1.0 doesn't outweigh nine doubtful ones" {
   original = Reading { sequence: "8000", count: 1000 }
   doubtful = Reading { sequence: "3000", count: 9, confidence: [10, 10, 10, 10] }
   certain = Reading { sequence: "3000", confidence: List.filled(4, confidence_from_chance(1.0)) }
-  outcome = fold([original, doubtful, certain], digits)
+  outcome = fold([original, doubtful, certain], digits(0.009))
   expect summary(outcome) == "8000=1010 3000>8000"
   expect is_close(outcome.variants[1].expected, 5.86, 1e-3)
 
   // A score that's given directly is taken at its word.
   given = Reading { sequence: "3000", confidence: [255, 255, 255, 255] }
-  expect summary(fold([original, doubtful, given], digits)) == "8000=1000 3000=10"
+  expect summary(fold([original, doubtful, given], digits(0.009))) == "8000=1000 3000=10"
 }
 
 expect [0.0, 0.5, 0.9, 0.98, 0.99, 0.999].map(chance => confidence_from_chance(chance))
@@ -644,29 +601,29 @@ expect confidence_from_fastq("!+I~") is some(scores) and scores == [0, 10, 40, 9
 expect confidence_from_fastq("II I") is none and confidence_from_fastq("IIé") is none
 
 test "a reader that repeats each scan's result gets a misreading promoted" {
-  expect folded([("AAAA", 1000), ("AAAC", 5)], bases) == "AAAA=1005 AAAC>AAAA"
+  expect folded([("AAAA", 1000), ("AAAC", 5)], dna(0.003)) == "AAAA=1005 AAAC>AAAA"
 
-  outcome = fold(rows([("AAAA", 5000), ("AAAC", 25)]), bases)
+  outcome = fold(rows([("AAAA", 5000), ("AAAC", 25)]), dna(0.003))
   expect summary(outcome) == "AAAA=5000 AAAC=25"
   expect_figures(outcome, [0.0, 5.015])
 }
 
 test "a splice's source may itself be a splice" {
   sources = [("AAAAAAAAAAAA", 100), ("CCCCCCCCCCCC", 90), ("GGGGGGGGGGGG", 80)]
-  expect spliced(sources + [("AAAACCCCCCCC", 30), ("AAAACCCCGGGG", 20)], bases)
+  expect spliced(sources + [("AAAACCCCCCCC", 30), ("AAAACCCCGGGG", 20)], dna(0.003))
     == "AAAA|CCCCCCCC=AAAAAAAAAAAA+CCCCCCCCCCCC AAAACCCC|GGGG=AAAACCCCCCCC+GGGGGGGGGGGG"
 }
 
 test "another original only moves a splice's cut if it's commoner, whether or not it's known" {
   counts = [("AAACGCAAAAA", 90), ("TTTTTCGCTTT", 70), ("AAACGCTTT", 2)]
   (count, parts) = each((2, "AAA|CGCTTT"), (3, "AAAC|GCTTT"))
-  options = each(bases, knowing(["CAAGGGGGGGG"], bases))
+  options = each(dna(0.003), knowing(["CAAGGGGGGGG"], dna(0.003)))
   expect spliced(counts + [("CAAGGGGGGGG", count)], options) == "{parts}=AAACGCAAAAA+TTTTTCGCTTT"
 }
 
 test "a commoner variant only makes a part's symbols less rare if it stands alone" {
   counts = [("AAACGCAAAAA", 90), ("TTTTTCGCTTT", 70), ("AAACGCAAAAC", 3), ("AAACGCTTT", 2)]
-  options = Options { ..bases, error_rate: 0.03 }
+  options = dna(0.03)
   expect folded(counts, options)
     == "AAACGCAAAAA=93 TTTTTCGCTTT=70 AAACGCAAAAC>AAACGCAAAAA AAACGCTTT=2"
   expect spliced(counts, options) == "AAA|CGCTTT=AAACGCAAAAA+TTTTTCGCTTT"
@@ -679,9 +636,9 @@ test "a commoner variant only makes a part's symbols less rare if it stands alon
 test "case and accents count, and nothing is normalized" {
   (composed, decomposed, capitals) = ("caf\u{e9}", "cafe\u{301}", "CAF\u{c9}")
   counts = [(composed, 1000), (decomposed, 1), (capitals, 1)]
-  expect folded(counts, bases) == "{composed}=1000 {capitals}=1 {decomposed}=1"
+  expect folded(counts, dna(0.003)) == "{composed}=1000 {capitals}=1 {decomposed}=1"
 
-  outcome = fold(rows(counts), Options { ..bases, indel_rate: 0.001 })
+  outcome = fold(rows(counts), Options { ..dna(0.003), indel_rate: 0.001 })
   expect summary(outcome) == "{composed}=1001 {capitals}=1 {decomposed}>{composed}"
   expect_figures(outcome, [0.0, 0.0, 0.0005015])
 }
@@ -689,7 +646,7 @@ test "case and accents count, and nothing is normalized" {
 test "a row with no scores counts as having the score of its true symbol's total" {
   scored = Reading { sequence: "3000", count: 20, confidence: [30, 30, 30, 30] }
   readings = rows([("8000", 1000), ("3000", 20)]) + [scored]
-  outcome = fold(readings, with_pairs(digits, [('8', '3', 0.04)]))
+  outcome = fold(readings, with_pairs(digits(0.009), [('8', '3', 0.04)]))
   expect summary(outcome) == "8000=1000 3000=40"
   expect_figures(outcome, [0.0, 5.814])
 }
@@ -700,7 +657,7 @@ test "symbols that the search's quick tests can't tell apart still count as erro
   two_errors = "Ł{gene[1..48]}Ł{gene[49..]}"
   three_errors = "Ł{gene[1..48]}Ł{gene[49..96]}Ł{gene[97..]}"
   readings = rows([(gene, 1000), (two_errors, 1), (three_errors, 1)])
-  outcome = fold(readings, Options { ..bases, indel_rate: each(0.0, 0.001) })
+  outcome = fold(readings, Options { ..dna(0.003), indel_rate: each(0.0, 0.001) })
   expect summary(outcome) == "{gene}=1001 {two_errors}>{gene} {three_errors}=1"
   expect is_close(outcome.variants[1].expected, 0.001006, 1e-4)
   expect outcome.variants[2].expected == 0.0
@@ -709,10 +666,10 @@ test "symbols that the search's quick tests can't tell apart still count as erro
 test "a problem with the readings comes first, then with the pairs, the error rate and the symbols" {
   self_paired: List<(Char, Char, Rate)> = [('A', 'A', 0.1)]
   unread = Reading { sequence: "AA", count: 0, confidence: [30] }
-  expect fold([unread], with_pairs(bases, self_paired)) fails :confidence_does_not_fit("AA")
+  expect fold([unread], with_pairs(dna(0.003), self_paired)) fails :confidence_does_not_fit("AA")
 
   too_many = rows([(different_symbols(257), 1)])
-  options = Options { ..bases, error_rate: 0.0 }
+  options = dna(0.0)
   expect learn_pair_rates(too_many, options) fails :error_rate_is_zero
   expect learn_pair_rates(
     too_many,
