@@ -7,6 +7,9 @@ import ../helpers { is_close }
 pub fn dna(error_rate: Rate) -> Options { Options { error_rate, alphabet_size: 4 } }
 pub fn digits(error_rate: Rate) -> Options { Options { error_rate, alphabet_size: 10 } }
 
+// A common value, and two neighbors that only a rate for their pair could tell apart.
+pub const look_alikes = [("8000", 1000), ("3000", 40), ("5000", 40)]
+
 pub fn rows(counts: [(Str, Int)]) -> List<Reading> {
   counts.map(((sequence, count)) => Reading { sequence, count })
 }
