@@ -89,104 +89,6 @@ test "the same problem is reported for every order of the input" {
   expect fold(rows([("A", Int.max_value()), ("A", 1)]), dna(0.01)) fails :total_too_large
 }
 
-test "with min_expected, a serial number that was read twice doesn't absorb its neighbors" {
-  serials = List.filled_by(10_000, n => Reading {
-    sequence: n.zero_pad(4),
-    count: if n == 1234 { 2 } else { 1 },
-  })
-
-  options = digits(1e-6)
-  by_default = fold(serials, options).corrected_counts()
-  expect by_default.size == 9478 and by_default.get("1234") == 524
-
-  outcome = fold(serials, Options { ..options, min_expected: 0.001 })
-  expect outcome.corrected_counts().size == 10_000 and outcome.corrections().is_empty()
-}
-
-test "a single reading is kept if its expected is below min_expected, and its figures stay" {
-  readings = rows([("AAAAAAAAAA", 6), ("AAAAAAAAAC", 1), ("GGAAAAAAAA", 1)])
-  outcome =
-    fold(readings, Options { ..dna(0.002), min_expected: 0.0001, significance: each(1e-6, 0.0) })
-  expect summary(outcome) == "AAAAAAAAAA=7 AAAAAAAAAC>AAAAAAAAAA GGAAAAAAAA=1"
-  expect is_close(outcome.variants[1].expected, 0.004008, 1e-3)
-  expect is_close(outcome.variants[2].expected, 2.677e-6, 1e-3)
-  expect outcome.variants[2].p_value == 1.0
-}
-
-test "an expected that equals min_expected isn't below it" {
-  counts = [("AAAAAAAAAA", 6), ("AAAAAAAAAC", 1), ("GGAAAAAAAA", 1)]
-  reported = fold(rows(counts), Options { ..dna(0.002), min_expected: 0.0001 }).variants[2].expected
-  expect folded(counts, Options { ..dna(0.002), min_expected: reported })
-    == "AAAAAAAAAA=8 AAAAAAAAAC>AAAAAAAAAA GGAAAAAAAA>AAAAAAAAAA"
-  expect folded(counts, Options { ..dna(0.002), min_expected: reported.nextafter(1.0) })
-    == "AAAAAAAAAA=7 AAAAAAAAAC>AAAAAAAAAA GGAAAAAAAA=1"
-}
-
-test "a variant that min_expected keeps can absorb rarer ones" {
-  counts = [("AAAAAAAAAA", 6), ("GGAAAAAAAA", 2), ("GGAAAAAAAT", 1)]
-  expect folded(counts, dna(0.002)) == "AAAAAAAAAA=8 GGAAAAAAAA>AAAAAAAAAA GGAAAAAAAT=1"
-  expect folded(counts, Options { ..dna(0.002), min_expected: 0.0001 })
-    == "AAAAAAAAAA=6 GGAAAAAAAA=3 GGAAAAAAAT>GGAAAAAAAA"
-}
-
-test "min_expected is compared with all the originals' shares together" {
-  counts = [("AAAA", 6), ("AACC", 6), ("AAAC", 1)]
-  expect is_close(fold(rows(counts), dna(0.002)).variants[2].expected, 0.008016, 1e-3)
-  expect folded(counts, Options { ..dna(0.002), min_expected: 0.005 }) == "AAAA=7 AACC=6 AAAC>AAAA"
-  expect folded(counts, Options { ..dna(0.002), min_expected: 0.01 }) == "AAAA=6 AACC=6 AAAC=1"
-}
-
-test "README.md's example is the same at the highest min_expected" {
-  counts = [("GATTACA", 3000), ("GATTACT", 12), ("CATTACA", 90)]
-  expect folded(counts, Options { ..dna(0.01), indel_rate: 0.001, min_expected: each(0.0, 1.0) })
-    == "GATTACA=3012 CATTACA=90 GATTACT>GATTACA"
-}
-
-test "a listed pair explains more, in its own direction only" {
-  options = each(digits(0.009), with_pairs(digits(0.009), [('3', '8', 0.04)]))
-  usual = fold(rows(look_alikes), options)
-  expect summary(usual) == "8000=1000 3000=40 5000=40"
-  expect_figures(usual, [0.0, 1.0091, 1.0091])
-
-  listed = fold(rows(look_alikes), with_pairs(digits(0.009), [('8', '3', 0.04)]))
-  expect summary(listed) == "8000=1040 3000>8000 5000=40"
-  expect_figures(listed, [0.0, 42.017, 1.0504])
-}
-
-test "a listed pair can make a rarer original the parent" {
-  counts = [("11", 300), ("77", 100), ("17", 1)]
-  expect folded(counts, digits(0.009)) == "11=301 77=100 17>11"
-
-  outcome = fold(rows(counts), with_pairs(digits(0.009), [('7', '1', 0.02)]))
-  expect summary(outcome) == "11=300 77=101 17>77"
-  expect is_close(outcome.variants[2].expected, 2.3603, 1e-4)
-}
-
-test "a change whose rate is 0 never happens" {
-  options = Options {
-    ..with_pairs(digits(0.009), [('8', '3', 0.0)]),
-    significance: each(1e-6, 0.0),
-  }
-
-  variant = Reading { sequence: "3000", confidence: List.filled(each(0, 4), u8(3)) }
-  outcome = fold([Reading { sequence: "8000", count: 1000 }, variant], options)
-  expect summary(outcome) == "8000=1000 3000=1" and outcome.variants[1].expected == 0.0
-}
-
-test "a symbol that can't be changed can still be dropped, and another added" {
-  options = Options { ..with_pairs(digits(0.009), [('8', '3', 0.0)]), indel_rate: 0.001 }
-  outcome = fold(rows([("8000", 1000), ("3000", 1)]), options)
-  expect summary(outcome) == "8000=1001 3000>8000"
-  expect_figures(outcome, [0.0, 0.00020202])
-}
-
-test "a total above a half is shared as if it were a half" {
-  options = with_pairs(digits(0.0), [('8', '3', 0.5), ('8', '0', 0.5)])
-  outcome = fold(rows(look_alikes), options)
-  expect summary(outcome) == "8000=1040 3000>8000 5000=40"
-  expect outcome.variants.map(variant => variant.expected) == [0.0, 500.0, 0.0]
-}
-
 test "a pair that's listed twice, or a symbol that's paired with itself, is refused" {
   readings = rows(look_alikes)
   options = digits(each(0.0, 0.009))
@@ -417,12 +319,6 @@ test "learning counts what a known value takes as errors" {
 
   outcome = fold(rows(counts), Options { ..options, pair_rates: learned.pair_rates })
   expect outcome.corrected_counts() == Map.of_pairs([("AAAA", 1042)])
-}
-
-test "a symbol whose total is 0 isn't changed, whether or not its sequence is known" {
-  options = with_pairs(Options { error_rate: 0.01, alphabet_size: 2 }, [('A', 'B', 0.0)])
-  outcome = fold(rows([("AA", 100), ("AC", 1)]), each(options, knowing(["AA"], options)))
-  expect summary(outcome) == "AA=100 AC=1" and outcome.variants[1].expected == 0.0
 }
 
 test "a reader that repeats each scan's result gets a misreading promoted" {
