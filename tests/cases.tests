@@ -55,3 +55,12 @@ pub fn expect_figures(outcome: Outcome, figures: [F64]) {
 pub fn knowing(known_values: [Text], options: Options) -> Options {
   Options { ..options, known_values }
 }
+
+pub fn different_symbols(size: Int) -> Text {
+  var sequence = ""
+  for at in 0..size {
+    sequence.push_char(Char.of(u32(0x400 + at)) else panic("it's a letter"))
+  }
+
+  sequence
+}
