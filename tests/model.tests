@@ -1,72 +1,11 @@
-// Compares the package with a slow model, on crowds of short sequences that are all close together.
+// Compares the package with slow models, on drawn readings and options.
 
 import denoise { Learned, Options, Outcome, PairRate, Reading, Splice, Variant }
 import random
-import ../helpers { PlainOdds, all_sequences, is_close, plain_distance, plain_odds }
-
-const all_symbols = ['A', 'B', 'C', 'Ж']
-
-fn random_pair_rates(edit rng: random.Rng) -> List<PairRate> {
-  var entries = List<PairRate>()
-  share_listed = rng.float()
-  for true_symbol in all_symbols {
-    for read_as in all_symbols {
-      if true_symbol != read_as and rng.chance(share_listed) {
-        rate = [0.0, 0.0003, 0.02, 0.5 * rng.float(), 0.5][rng.below(5)]
-        entries.push(PairRate { true_symbol, read_as, rate })
-      }
-    }
-  }
-
-  rng.shuffle(edit entries)
-  entries
-}
-
-// The list has repeats, values with a count of 0, and others that no row has.
-fn random_known_values(readings: [Reading], edit rng: random.Rng) -> List<Text> {
-  share_known = rng.float()
-  var values = (readings.map(row => row.sequence) + all_sequences("AB", 2)).filter(
-    _ => rng.chance(share_known)
-  )
-
-  rng.shuffle(edit values)
-  values
-}
-
-fn random_options(readings: [Reading], edit rng: random.Rng) -> Options {
-  Options {
-    error_rate: [0.0, 0.002, 0.05, 0.3][rng.below(4)],
-    alphabet_size: rng.between(2, 4),
-    indel_rate: [0.0, 0.001, 0.04][rng.below(3)],
-    max_distance: rng.between(0, 3),
-    significance: [0.0, 1e-6, 0.03][rng.below(3)],
-    min_expected: if rng.chance(0.5) { 0.0 } else { [1e-5, 0.003, 0.1, 1.0][rng.below(4)] },
-    min_splice_part: if rng.chance(0.3) { none } else { rng.between(1, 2) },
-    pair_rates: if rng.chance(0.5) { [] } else { random_pair_rates(edit rng) },
-    known_values: if rng.chance(0.5) { [] } else { random_known_values(readings, edit rng) },
-  }
-}
-
-fn random_readings(edit rng: random.Rng) -> List<Reading> {
-  alphabet = ["AB", "AЖC"][rng.below(2)].char_list()
-  longest = rng.between(2, 7)
-  var readings = List<Reading>()
-  for _ in 0..rng.below(30) {
-    var reading = Reading { sequence: "", count: rng.below([3, 10, 300][rng.below(3)]) }
-    has_scores = rng.chance(0.3)
-    for _ in 0..rng.between(longest - 2, longest) {
-      reading.sequence.push_char(alphabet[rng.below(alphabet.size)])
-      if has_scores { reading.confidence.push(u8(rng.below(40))) }
-    }
-
-    readings.push(reading)
-  }
-
-  readings
-}
-
-fn times_read(readings: [Reading], sequence: Str) -> Int {
-  readings.sum(reading => if reading.sequence == sequence { reading.count } else { 0 })
+import ../helpers { PlainOdds, all_sequences, is_close, plain_odds }
+import ./drawn {
+  all_symbols, options_for_learning, random_known_values, random_options, random_readings,
+  times_read,
 }
 
 fn usual_rate(options: Options) -> F64 { options.error_rate / F64(options.alphabet_size - 1) }
@@ -307,73 +246,6 @@ test "they're the model's when many are long enough, and their symbols decide" (
   })
 }
 
-test "every reading ends up with a commoner original nearby, or stays where it is" (seed: u64) {
-  var rng = random.new(seed)
-  readings = random_readings(edit rng)
-  options = random_options(readings, edit rng)
-  outcome = denoise.fold(readings, options)
-  corrections = outcome.corrections()
-  var counts = Map<Text, Int>()
-  for reading in readings.filter(reading => reading.count > 0) {
-    home = corrections.get(reading.sequence) else reading.sequence
-    counts.get_or_insert(home, 0) += reading.count
-    expect not corrections.has(home)
-    expect home == reading.sequence
-      or times_read(readings, home) > times_read(readings, reading.sequence)
-    expect plain_distance(home.char_list(), reading.sequence.char_list()) <= options.max_distance
-  }
-
-  expect outcome.corrected_counts() == counts
-}
-
-test "min_expected changes nothing before the first variant that it keeps" (seed: u64) {
-  var rng = random.new(seed)
-  readings = random_readings(edit rng)
-  options = Options { ..random_options(readings, edit rng), min_expected: rng.float().powi(8) }
-  without = denoise.fold(readings, Options { ..options, min_expected: 0.0 })
-  outcome = denoise.fold(readings, options)
-  for at, variant in outcome.variants {
-    before = without.variants[at]
-    expect variant.expected == before.expected and variant.p_value == before.p_value
-    if variant.parent != before.parent {
-      expect variant.is_original() and variant.expected < options.min_expected
-      return
-    }
-  }
-
-  expect outcome == without
-}
-
-test "listing pairs for a symbol that no sequence has changes nothing at all" (seed: u64) {
-  var rng = random.new(seed)
-  readings = random_readings(edit rng)
-  options = Options { ..random_options(readings, edit rng), pair_rates: [] }
-  pair_rates = all_symbols.map(read_as => PairRate { true_symbol: 'Z', read_as, rate: 0.1 })
-  expect denoise.fold(readings, Options { ..options, pair_rates })
-    == denoise.fold(readings, options)
-}
-
-test "known values that are repeated, or weren't read, change nothing at all" (seed: u64) {
-  var rng = random.new(seed)
-  readings = random_readings(edit rng)
-  known_values = random_known_values(readings, edit rng)
-  options = Options { ..random_options(readings, edit rng), known_values }
-  were_read = Set.of(known_values.filter(value => times_read(readings, value) > 0)).keys()
-  expect denoise.fold(readings, Options { ..options, known_values: were_read })
-    == denoise.fold(readings, options)
-}
-
-test "shuffling the input changes nothing" (seed: u64) {
-  var rng = random.new(seed)
-  var readings = random_readings(edit rng)
-  var options = random_options(readings, edit rng)
-  before = denoise.fold(readings, options)
-  rng.shuffle(edit readings)
-  rng.shuffle(edit options.pair_rates)
-  rng.shuffle(edit options.known_values)
-  expect denoise.fold(readings, options) == before
-}
-
 // The readings that were absorbed, and differ from their parent only in one `a` read as `b`.
 fn model_wrong(variants: [Variant], a: Char, b: Char) -> Int {
   var wrong = 0
@@ -435,13 +307,6 @@ fn expect_same_rates(found: [PairRate], modeled: [PairRate]) {
   for at, entry in found { expect is_close(entry.rate, modeled[at].rate) }
 }
 
-fn options_for_learning(readings: [Reading], edit rng: random.Rng) -> Options {
-  Options {
-    ..random_options(readings, edit rng),
-    error_rate: [0.002, 0.05, 0.3, 0.5][rng.below(4)],
-  }
-}
-
 test "the learned list is the model's" (seed: u64) {
   var rng = random.new(seed)
   readings = random_readings(edit rng)
@@ -460,14 +325,4 @@ test "a learned list can be folded with, and if it settled, is measured again" (
   if has_settled {
     expect_same_rates(pair_rates, model_measure(outcome.variants, options))
   }
-}
-
-test "shuffling the input changes nothing that's learned" (seed: u64) {
-  var rng = random.new(seed)
-  var readings = random_readings(edit rng), options = options_for_learning(readings, edit rng)
-  before = denoise.learn_pair_rates(readings, options)
-  rng.shuffle(edit readings)
-  rng.shuffle(edit options.pair_rates)
-  rng.shuffle(edit options.known_values)
-  expect denoise.learn_pair_rates(readings, options) == before
 }
