@@ -58,7 +58,7 @@ test "a guess is no likelier than the right symbol" {
   expect odds_of_rows("T", [Reading { sequence: "A", confidence: [each(0, 1)] }], dna) == 1.0
 }
 
-test "the table agrees with trying every way to misread" {
+test "the odds of a misreading agree with trying every way to misread" {
   max_distance = each(0, 1, 2, 3, Int.max_value())
   indel_rate = each(0.0, 0.2)
   options = Options { error_rate: 0.1, alphabet_size: 2, indel_rate, max_distance }

@@ -26,7 +26,7 @@ test "the index finds what a scan does, among all short sequences" {
   expect_same_as_scan(sequences, sequences, each(0, 1, 2, 3, 4, Int.max_value()), each(0.0, 0.01))
 }
 
-test "it does so for a few keys that are added in any order" (seed: u64) {
+test "the index finds what a scan does, for a few keys that are added in any order" (seed: u64) {
   var rng = random.new(seed)
   sequences = if rng.chance(0.5) { all_sequences("AB", 8) } else { all_sequences("ABC", 5) }
   keys = rng.sample(sequences, rng.below(25))
@@ -34,7 +34,7 @@ test "it does so for a few keys that are added in any order" (seed: u64) {
   expect_same_as_scan(keys, queries, rng.below(6), if rng.chance(0.3) { 0.0 } else { 0.01 })
 }
 
-test "it does so if most keys have the same start and end, which may have errors too" (seed: u64) {
+test "the index finds what a scan does, if most keys have the same start and end" (seed: u64) {
   var rng = random.new(seed)
   starts = ["ABBAC", "ABBAC", "ABBAC", "ABBAC", "ABAC", "CBBAC", ""]
   ends = ["CAB", "CAB", "CAB", "CAB", "CABB", "AAB", ""]

@@ -20,7 +20,7 @@ test "approximate tails are close to exact values" {
 
 test "one copy is never a surprise" { expect tail_given_one(1, each(5e-324, 1.0, 1e300)) == 1.0 }
 
-test "the answer is a chance, however extreme the numbers are" {
+test "a tail is between 0 and 1, however extreme the numbers are" {
   count = each(2, 1000, 1_000_000, 1_000_001, Int.max_value())
   mean = each(5e-324, 1e-300, 1.0, 40.0, 1e6, 9.2e18, 1e300, F64.infinity())
   expect 0.0 <= tail_given_one(count, mean) <= 1.0

@@ -24,17 +24,17 @@ fn expect_same_as_floats(a: F64, b: F64) {
   }
 }
 
-test "within the range of a float, the answers are exactly a float's" {
+test "a Wide's arithmetic is exactly a float's, around each change of scale" {
   for a in edge_floats() {
     for b in edge_floats() { expect_same_as_floats(a, b) }
   }
 }
 
-test "they are for any other floats too" (a: F64, b: F64) {
+test "a Wide's arithmetic is exactly a float's, for drawn floats" (a: F64, b: F64) {
   if a.is_finite() and b.is_finite() { expect_same_as_floats(a.abs(), b.abs()) }
 }
 
-test "so are quotients" {
+test "dividing a Wide by a float gives exactly a float's quotient" {
   divisor = each(1e-38, 0.25, 3.0, 3e38)
   for a in edge_floats() {
     if a == 0.0 or F64.smallest_normal() < a / divisor < F64.infinity() {
@@ -43,7 +43,7 @@ test "so are quotients" {
   }
 }
 
-test "so are counts" {
+test "a count becomes the same Wide as its float does" {
   count = each(0, 1, 37, Int.max_value())
   expect Wide.of_count(count) == Wide.of(F64(count))
 }
@@ -65,7 +65,7 @@ fn power(base: F64, exponent: Int) -> Wide {
   product
 }
 
-test "nothing is lost far outside that range" {
+test "a Wide loses nothing far outside the range of a float" {
   (tiny, huge) = (power(0.5, 10_000), power(2.0, 10_000))
   expect tiny.times(huge) == one and one.divided_by(tiny) == huge
   expect tiny.plus(tiny).plus(tiny).times(huge).to_float() == 3.0

@@ -31,7 +31,7 @@ test "a single reading is folded, however rare its errors are" {
   expect denoise.fold(readings, options).corrections() == Map.of_pairs([(misread, "GATTACA")])
 }
 
-test "a listed symbol's changes never round to 0 either, whether they're listed or not" {
+test "a listed symbol's changes never round to 0, whether they're listed or not" {
   rate = each(5e-324, 1e-200, 0.5)
   options = Options {
     error_rate: each(5e-324, 1e-200, 0.5),
@@ -93,7 +93,7 @@ test "a known value takes a variant however small its odds, and however large an
   expect denoise.fold(readings, options).corrections() == Map.of_pairs([("AAAAAAAA", "CCCAAAAA")])
 }
 
-test "repeats at such odds are promoted, unless the significance is 0" {
+test "repeats at odds too small for a float are promoted, unless the significance is 0" {
   significance = each(0.0, 1e-300)
   options = Options { error_rate: 1e-200, alphabet_size: 4, significance }
   readings = [Reading { sequence: "AA", count: 900 }, Reading { sequence: "TT", count: 2 }]
@@ -120,7 +120,7 @@ test "the odds of many errors are right, even if those of each way to make them 
   expect exact > 1e-300 and is_close(denoise.fold(readings, options).variants[1].expected, exact)
 }
 
-test "odds that are too large for a float are no trouble either" {
+test "odds that are too large for a float give an infinite expected, and a parent" {
   // There are some 10^239 ways to drop half of these, and each has odds of 2^400.
   options = Options { error_rate: 0.5, alphabet_size: 2, indel_rate: 0.5, max_distance: 400 }
   original = Reading { sequence: "A".repeat(800), count: 9 }
@@ -188,7 +188,7 @@ test "any options, counts and scores give a list that folding accepts" (
   expect denoise.fold(readings_of(rows), Options { ..options, pair_rates }) succeeds
 }
 
-test "long parents tie too, though rounding has had longer to pile up" (seed: u64) {
+test "long parents tie, though rounding has had longer to pile up" (seed: u64) {
   // A sequence that reads the same backward is explained equally by a parent and its mirror image.
   var rng = random.new(seed)
   half = List.filled_by(60, _ => if rng.chance(0.9) { "A" } else { "C" })

@@ -29,7 +29,7 @@ test "a variant that would be promoted goes to a known value, and its figures st
   expect after.variants[1].p_value == before.variants[1].p_value
 }
 
-test "it still stands alone if min_expected keeps it, or errors couldn't make it" {
+test "a known value doesn't take a variant that min_expected keeps, or errors couldn't make" {
   options = each(
     Options { ..digits(0.009), min_expected: 0.5 },
     with_pairs(digits(0.009), [('8', '3', 0.0)]),
@@ -47,7 +47,7 @@ test "a known value only takes variants that were read less often than it was" {
   expect folded([("8000", 0), ("9000", 1)], options) == "9000=1"
 }
 
-test "of several known values, the one that explains the most takes it, or the first that ties" {
+test "a variant goes to the known value that explains the most, or the first that ties" {
   options = knowing(each(["1111", "1177"], ["1177", "1111"]), digits(0.009))
   counts = [("1111", 300), ("1177", 200), ("1117", 50)]
   expect folded(counts, options) == "1111=350 1177=200 1117>1111"

@@ -22,7 +22,7 @@ test "a pair that's listed twice, or a symbol that's paired with itself, is refu
   expect learn_pair_rates(readings, itself) fails :symbol_paired_with_itself('8')
 }
 
-test "the same problem is reported for every order of the list" {
+test "the same problem is reported for every order of pair_rates" {
   var entries: List<(Char, Char, Rate)> = [('8', '8', 0.1), ('7', '1', 0.1), ('7', '1', 0.2)]
   entries.swap(0, each(0..3))
   expect fold([], with_pairs(digits(0.009), entries)) fails :pair_listed_twice('7', '1')

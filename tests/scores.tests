@@ -21,7 +21,7 @@ test "a few doubtful readings don't hide a thousand sure ones" {
   expect summary(fold([original, sure, doubtful], dna(0.01))) == "ACGT=1000000 ACGA=1030"
 }
 
-test "scores say how likely a change is, and the list says how it's shared" {
+test "scores say how likely a change is, and pair_rates says how it's shared" {
   (score, verdicts, figures) = each(
     (20, "8000=1000 3000=40 5000=40", [0.0, 8.4175, 0.21044]),
     (0, "8000=1080 3000>8000 5000>8000", [0.0, 1000.0, 187.5]),

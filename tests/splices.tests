@@ -9,12 +9,12 @@ test "a splice is reported, and keeps its count" {
   expect folded(counts) == "AAAAAAAA=900 TTTTTTTT=700 AAAAATTT=20"
 }
 
-test "the sources can differ in size, and agree around the join" {
+test "a splice's sources can differ in size, and agree around the join" {
   expect spliced([("AAACGCAAAAA", 90), ("TTTTTCGCTTT", 70), ("AAACGCTTT", 1)])
     == "AAA|CGCTTT=AAACGCAAAAA+TTTTTCGCTTT"
 }
 
-test "both sources have to be commoner" {
+test "both of a splice's sources have to be commoner" {
   expect spliced([("AAAAAAAA", 900), ("TTTTTTTT", 20), ("AAAATTTT", 20)]) == ""
   expect spliced([("AAAAAAAA", 20), ("TTTTTTTT", 900), ("AAAATTTT", 20)]) == ""
 }
@@ -79,7 +79,7 @@ test "a start and an end that every tag has don't make a splice" {
   expect spliced([("GATCAAACAGG", 900), ("GATCCTTCAGG", 700), ("GATCATTCAGG", 500)]) == ""
 }
 
-test "a splice between such ends is still found, and a size that the caller sets counts them" {
+test "a splice between fixed ends is found, and a size that the caller sets counts them" {
   counts = [("GCAAAAAAAACG", 900), ("GCTTTTTTTTCG", 700), ("GCAAAAATTTCG", 20)]
   expect spliced(counts) == "GCAAAAA|TTTCG=GCAAAAAAAACG+GCTTTTTTTTCG"
   expect spliced(counts, Options { ..dna(0.01), min_splice_part: 5 }) == spliced(counts)

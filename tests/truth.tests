@@ -213,7 +213,7 @@ test "true and false variants are told apart, however a reader's scores are spre
   expect counts.keys().sorted() == ["A", "C"]
 }
 
-test "the significance limits the share that are promoted when scores differ too" {
+test "the significance limits the share of misreadings that are promoted, when scores differ" {
   var rng = random.new(5), misreadings = 0, promoted = 0
   (poor, good) = each((3, 40), (11, 37), (10, 20), (20, 23))
   grades = [Grade { score: u8(poor), share: 0.03 }, Grade { score: u8(good), share: 0.97 }]

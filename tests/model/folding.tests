@@ -113,7 +113,7 @@ test "the outcome is the model's" (seed: u64) {
   expect_model_agrees(readings, options, denoise.fold(readings, options))
 }
 
-test "it's the model's too when the originals are equally common, and often tie" (seed: u64) {
+test "the outcome is the model's when the originals are equally common, and often tie" (seed: u64) {
   var rng = random.new(seed)
   options = Options { error_rate: 0.01, alphabet_size: 4, indel_rate: 0.001 }
   readings = rng.sample(all_sequences("ABC", 5), 40)
@@ -122,7 +122,7 @@ test "it's the model's too when the originals are equally common, and often tie"
   expect_model_agrees(readings, options, denoise.fold(readings, options))
 }
 
-test "it's the model's when known values tie, for variants that would be promoted" (seed: u64) {
+test "the outcome is the model's when known values tie for a surprising variant" (seed: u64) {
   var rng = random.new(seed)
   readings = rng.sample(all_sequences("ABC", 5), 40)
     .map(sequence => Reading { sequence, count: if rng.chance(0.5) { 37 } else { 12 } })

@@ -87,7 +87,7 @@ test "the splices are the model's" (seed: u64) {
   expect_same_splices(readings, random_options(readings, edit rng))
 }
 
-test "they're the model's when many are long enough, and their symbols decide" (seed: u64) {
+test "the splices are the model's when many are long enough, and their symbols decide" (seed: u64) {
   var rng = random.new(seed), readings = List<Reading>()
   alphabet = ["AB", "AAAAABC", "ABCDEFGH"][rng.below(3)]
   for _ in 0..rng.between(2, 12) {
