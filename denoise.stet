@@ -15,6 +15,7 @@ import ./misreading
 import ./options as choices
 import ./pairs
 import ./readings as input
+import ./rules
 import ./splices as splicing
 import ./variants as judged
 
@@ -72,15 +73,15 @@ pub fn fold(readings: [Reading], options: Options) -> Outcome fails Problem {
   claim if succeeds { judged.are_in_order(result.variants) }
 
   // Readings only move to a parent, which is a commoner original within the distance limit.
-  claim if succeeds { folding.have_corrected_counts(result.variants) }
-  claim if succeeds { folding.have_fit_parents(result.variants, options) }
+  claim if succeeds { rules.have_corrected_counts(result.variants) }
+  claim if succeeds { rules.have_fit_parents(result.variants, options) }
 
   // Each variant's `expected`, `p_value` and `parent` follow from all the commoner originals, as
   // verdict.is_right says.
   // - The odds of a single error, the Poisson tail and the arithmetic itself are only tested.
   claim if succeeds and pairs.Rates(choices.in_standard_order(options)) returns rates {
     every at, tally in input.tally(input.in_standard_order(readings)) {
-      folding.is_judged_rightly(
+      rules.is_judged_rightly(
         result.variants,
         at,
         misreading.Suspect(tally, rates, choices.in_standard_order(options)),
@@ -89,14 +90,9 @@ pub fn fold(readings: [Reading], options: Options) -> Outcome fails Problem {
     }
   }
 
-  // A variant stands alone if it's known, errors can't make it, or its `expected` is below
-  // `min_expected`. Any other is absorbed, unless its p-value is below the significance, and then
-  // only a known value can take it.
-  claim if succeeds {
-    every variant in result.variants {
-      folding.follows_its_figures(result.variants, variant, options)
-    }
-  }
+  // A variant's parent agrees with its figures, no original or known value nearby is overlooked,
+  // and no reading is put down to a change that the caller says never happens.
+  claim if succeeds { rules.have_justified_parents(result.variants, options) }
 
   // A value that errors hardly ever make is never lost, however seldom it was read.
   claim if succeeds {
@@ -105,13 +101,6 @@ pub fn fold(readings: [Reading], options: Options) -> Outcome fails Problem {
         variant.parent is none and variant.corrected >= variant.count
       }
     }
-  }
-
-  // No original nearby is overlooked, and a stray misreading is never passed off as an original,
-  // unless it's known or its `expected` is below `min_expected`. That's if `error_rate` and all the
-  // listed rates are above 0.
-  claim if succeeds {
-    every variant in result.variants { folding.overlooks_nobody(result.variants, variant, options) }
   }
 
   // A value that was issued and read is never lost, or suspected of being a splice.
@@ -131,19 +120,6 @@ pub fn fold(readings: [Reading], options: Options) -> Outcome fails Problem {
     }
   }
 
-  // A value that wasn't issued never stands alone near a commoner one that was, unless its
-  // `expected` is below `min_expected`. That's if all the rates are above 0 too.
-  claim if succeeds {
-    every variant in result.variants {
-      folding.overlooks_no_known_value(result.variants, variant, options)
-    }
-  }
-
-  // No reading is put down to a change that the caller says never happens.
-  claim if succeeds {
-    every variant in result.variants { folding.is_possible(result.variants, variant, options) }
-  }
-
   // A splice is exactly the start of one commoner original and the end of another.
   claim if succeeds {
     every splice in result.splices { splicing.is_true_splice(result.variants, splice) }
@@ -160,7 +136,7 @@ pub fn fold(readings: [Reading], options: Options) -> Outcome fails Problem {
   standard = choices.in_standard_order(options)
   pairs.check(standard.pair_rates)
   variants = folding.fold(input.tally(sorted), standard)
-  proof folding.does_no_harm_in_any_order(variants, standard, options)
+  proof folding.parents_are_justified_in_any_order(variants, standard, options)
   splices = splicing.find(variants, standard)
 
   // allow(slow-guard): it's one more pass over the variants.

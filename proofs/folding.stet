@@ -2,19 +2,16 @@
 
 part of folding
 
-proof fn right_verdict_does_no_harm(
+proof fn right_verdict_justifies_parent(
   variants: [Variant],
   at: Int,
   suspect: Suspect,
   options: Options,
 ) {
-  require is_judged_rightly(variants, at, suspect, options)
+  require rules.is_judged_rightly(variants, at, suspect, options)
   require every later in variants[at..] { later.count <= variants[at].count }
   require suspect.is_for(variants[at].sequence, options)
-  claim follows_its_figures(variants, variants[at], options)
-    and overlooks_nobody(variants, variants[at], options)
-    and overlooks_no_known_value(variants, variants[at], options)
-    and is_possible(variants, variants[at], options)
+  claim rules.has_justified_parent(variants, variants[at], options)
 
   spec variant = variants[at]
   if options.indel_rate == 0.0 and variant.parent is some(parent) {
@@ -28,7 +25,7 @@ proof fn right_verdict_does_no_harm(
   }
 
   if pairs.allow_every_change(options)
-      and variants.find_where(other => is_fit_parent(other, variant, options)) is some(fit) {
+      and variants.find_where(other => rules.is_fit_parent(other, variant, options)) is some(fit) {
     misreading.all_near_ones_have_odds(
       variants[fit].sequence.char_list(),
       suspect,
@@ -37,12 +34,23 @@ proof fn right_verdict_does_no_harm(
   }
 
   if pairs.allow_every_change(options)
-      and variants.find_where(other => is_known_and_fit(other, variant, options)) is some(fit) {
+      and variants.find_where(other => rules.is_known_and_fit(other, variant, options))
+        is some(fit) {
     misreading.all_near_ones_have_odds(
       variants[fit].sequence.char_list(),
       suspect,
       options.max_distance,
     )
+  }
+}
+
+spec fn differ_only_in_corrected(a: [Variant], b: [Variant]) -> Bool {
+  a.size == b.size and every at, variant in a {
+    variant.sequence == b[at].sequence
+      and variant.count == b[at].count
+      and variant.parent == b[at].parent
+      and identical(variant.expected, b[at].expected)
+      and identical(variant.p_value, b[at].p_value)
   }
 }
 
@@ -53,13 +61,17 @@ proof fn stays_right(
   suspect: Suspect,
   options: Options,
 ) {
-  require is_judged_rightly(before, at, suspect, options), at < after.size
+  require rules.is_judged_rightly(before, at, suspect, options), at < after.size
   require differ_only_in_corrected(after[..at + 1], before[..at + 1])
-  claim is_judged_rightly(after, at, suspect, options)
+  claim rules.is_judged_rightly(after, at, suspect, options)
 }
 
 // Carries what's proved of the standard options over to the caller's own.
-pub proof fn does_no_harm_in_any_order(variants: [Variant], standard: Options, options: Options) {
+pub proof fn parents_are_justified_in_any_order(
+  variants: [Variant],
+  standard: Options,
+  options: Options,
+) {
   require is_permutation(standard.pair_rates, options.pair_rates)
   require known.are_the_same(standard.known_values, options.known_values)
   require identical(standard, Options {
@@ -68,10 +80,6 @@ pub proof fn does_no_harm_in_any_order(variants: [Variant], standard: Options, o
     known_values: standard.known_values,
   })
 
-  require every variant in variants { overlooks_nobody(variants, variant, standard) }
-  require every variant in variants { overlooks_no_known_value(variants, variant, standard) }
-  require every variant in variants { is_possible(variants, variant, standard) }
-  claim every variant in variants { overlooks_nobody(variants, variant, options) }
-  claim every variant in variants { overlooks_no_known_value(variants, variant, options) }
-  claim every variant in variants { is_possible(variants, variant, options) }
+  require rules.have_justified_parents(variants, standard)
+  claim rules.have_justified_parents(variants, options)
 }
