@@ -80,7 +80,10 @@ pub fn fold(readings: [Reading], options: Options) -> Outcome fails Problem {
   // verdict.is_right says.
   // - The odds of a single error, the Poisson tail and the arithmetic itself are only tested.
   claim if succeeds and pairs.Rates(choices.in_standard_order(options)) returns rates {
-    every at, tally in input.tally(input.in_standard_order(readings)) {
+    every at, tally in input.tally(
+      input.in_standard_order(readings),
+      choices.in_standard_order(options).known_values,
+    ) {
       rules.is_judged_rightly(
         result.variants,
         at,
@@ -135,7 +138,7 @@ pub fn fold(readings: [Reading], options: Options) -> Outcome fails Problem {
   input.check(sorted)
   standard = choices.in_standard_order(options)
   pairs.check(standard.pair_rates)
-  variants = folding.fold(input.tally(sorted), standard)
+  variants = folding.fold(input.tally(sorted, standard.known_values), standard)
   proof folding.parents_are_justified_in_any_order(variants, standard, options)
   splices = splicing.find(variants, standard)
 
@@ -177,7 +180,13 @@ pub fn learn_pair_rates(readings: [Reading], options: Options) -> Learned fails 
   spec is_foldable = input.are_foldable(readings) and pairs.are_usable(options.pair_rates)
 
   claim if is_foldable {
-    succeeds == learning.can_learn(input.tally(input.in_standard_order(readings)), options)
+    succeeds == learning.can_learn(
+      input.tally(
+        input.in_standard_order(readings),
+        choices.in_standard_order(options).known_values,
+      ),
+      options,
+    )
   } else {
     fails
   }
@@ -194,7 +203,12 @@ pub fn learn_pair_rates(readings: [Reading], options: Options) -> Learned fails 
   claim if succeeds {
     measuring.has_right_pairs(
       result.pair_rates,
-      measuring.symbols_in(input.tally(input.in_standard_order(readings))),
+      measuring.symbols_in(
+        input.tally(
+          input.in_standard_order(readings),
+          choices.in_standard_order(options).known_values,
+        )
+      ),
       options.pair_rates,
     )
   }
@@ -203,7 +217,7 @@ pub fn learn_pair_rates(readings: [Reading], options: Options) -> Learned fails 
   input.check(sorted)
   standard = choices.in_standard_order(options)
   pairs.check(standard.pair_rates)
-  learning.learn(input.tally(sorted), standard)
+  learning.learn(input.tally(sorted, standard.known_values), standard)
 }
 
 pub proof fn settled_lists_are_measured_again(readings: [Reading], options: Options) {
@@ -212,7 +226,10 @@ pub proof fn settled_lists_are_measured_again(readings: [Reading], options: Opti
       and fold(readings, Options { ..options, pair_rates: learned.pair_rates }) returns outcome {
     identical(
       measuring.measure(
-        input.tally(input.in_standard_order(readings)),
+        input.tally(
+          input.in_standard_order(readings),
+          choices.in_standard_order(options).known_values,
+        ),
         learning.parents_of(outcome.variants),
         choices.in_standard_order(options),
       ),

@@ -10,16 +10,13 @@ import ./pairs { Rates }
 import ./readings { Count, Tally }
 import ./rules
 import ./variants { CommonerOriginals, Variant }
-import ./verdict { Verdict }
+import ./verdict { Share, Verdict }
 import ./wide { Wide, zero }
 
 // Returns a variant for each tally. They have to come commonest first: only commoner originals
 // bear on a variant, so each is then judged once, after all that could explain it.
 pub fn fold(tallies: [Tally], options: Options) -> List<Variant> {
-  proved require readings.are_distinct(tallies) and every tally in tallies { tally.is_sound() }
-  proved require readings.are_in_order(tallies)
-    and tallies.sum(tally => tally.count) <= Int.max_value()
-  proved require known.are_in_order(options.known_values)
+  proved require readings.are_ready(tallies, options.known_values)
   claim result.sum(variant => variant.corrected) == tallies.sum(tally => tally.count)
   claim rules.have_fit_parents(result, options) and rules.have_corrected_counts(result)
   claim result.size == tallies.size and every at, variant in result {
@@ -33,7 +30,6 @@ pub fn fold(tallies: [Tally], options: Options) -> List<Variant> {
   claim rules.have_justified_parents(result, options)
 
   rates = Rates(options)
-  are_known = tallies.map(tally => known.has(options.known_values, tally.sequence))
   var variants = List<Variant>(), commoner = CommonerOriginals()
   for done, tally in tallies {
     invariant variants.size == done and rules.have_fit_parents(variants, options)
@@ -44,7 +40,7 @@ pub fn fold(tallies: [Tally], options: Options) -> List<Variant> {
     }
 
     commoner.add_those_above(tally.count, variants)
-    variants.push(judge(tally, commoner, variants, are_known, rates, options))
+    variants.push(judge(tallies, done, variants, commoner, rates, options))
   }
 
   spec judged = variants
@@ -64,71 +60,58 @@ pub fn fold(tallies: [Tally], options: Options) -> List<Variant> {
   variants
 }
 
-// Only the originals that the index finds are asked for their shares, since the rest have none.
-// `are_known` goes by position, and the tally's is just after those of the earlier variants.
+// Judges the tally at position `at`, given a variant for each one before it. Only the originals
+// that the index finds are asked for their shares, since the rest have none.
 fn judge(
-  tally: Tally,
-  commoner: CommonerOriginals,
+  tallies: [Tally],
+  at: Size,
   earlier: [Variant],
-  are_known: [Bool],
+  commoner: CommonerOriginals,
   rates: Rates,
   options: Options,
 ) -> Variant {
-  proved require tally.is_sound() and commoner.is_complete(earlier) and rates.are_for(options)
-  proved require earlier.size < are_known.size
-    and are_known[earlier.size] == options.known_values.has(tally.sequence)
-    and every at, variant in earlier { are_known[at] == options.known_values.has(variant.sequence) }
-  proved require every variant in earlier[commoner.passed..] { variant.count <= tally.count }
-  claim result.sequence == tally.sequence
-    and result.count == tally.count
-    and result.corrected == tally.count
-  claim rules.is_right_after(earlier, result, Suspect(tally, rates, options), options)
-  claim if result.parent is some(at) {
-    at < earlier.size and rules.is_fit_parent(earlier[at], result, options)
+  proved require readings.are_ready(tallies, options.known_values) and rates.are_for(options)
+  proved require earlier.size == at < tallies.size
+    and every i, variant in earlier { variant.sequence == tallies[i].sequence }
+  proved require commoner.is_complete(earlier)
+    and every variant in earlier[commoner.passed..] { variant.count <= tallies[at].count }
+  claim result.sequence == tallies[at].sequence
+    and result.count == tallies[at].count
+    and result.corrected == tallies[at].count
+  claim rules.is_right_after(earlier, result, Suspect(tallies[at], rates, options), options)
+  claim if result.parent is some(parent) {
+    parent < earlier.size and rules.is_fit_parent(earlier[parent], result, options)
   }
 
+  tally = tallies[at]
   suspect = Suspect(tally, rates, options)
   near = commoner.index.near(suspect.symbols, options)
-  shares = near.map(at => share(earlier[at], suspect, tally.count, options.max_distance))
-  known_shares = List.filled_by(near.size, i => if are_known[near[i]] { shares[i] } else { zero })
-  is_known = are_known[earlier.size]
-  among_near = Verdict(tally.count, is_known, shares, known_shares, options)
-  Verdict { expected, p_value, parent } = Verdict {
-    ..among_near,
-    parent: among_near.parent.map(i => near[i]),
-  }
+  shares = near.map(source => Share {
+    copies: copies_explained(earlier[source], suspect, tally.count, options.max_distance),
+    is_known: tallies[source].is_known,
+  })
 
-  spec all =
-    earlier.map(source => rules.share_of(source, suspect, tally.count, options.max_distance))
-  prove every at in 0..earlier.size {
-    all[at].is_zero
-      or near.has(at)
+  among_near = Verdict(tally, shares, options)
+  spec all = rules.shares_of(earlier, suspect, tally.count, options)
+  prove every source in 0..earlier.size {
+    all[source].copies.is_zero
+      or near.has(source)
         and distance.is_near(
-          earlier[at].sequence.char_list(),
+          earlier[source].sequence.char_list(),
           suspect.symbols,
           options.max_distance,
           options.indel_rate > 0.0,
         )
   } by {
     misreading.only_near_ones_have_odds(
-      earlier[at].sequence.char_list(),
+      earlier[source].sequence.char_list(),
       suspect,
       options.max_distance,
     )
   }
 
-  proof verdict.zeros_can_be_left_out(
-    shares,
-    known_shares,
-    near,
-    all,
-    earlier.map(source => rules.known_share_of(source, suspect, tally.count, options)),
-    among_near,
-    Verdict { expected, p_value, parent },
-    tally.count,
-    is_known,
-    options,
-  )
+  proof verdict.zeros_can_be_left_out(among_near, tally, shares, near, all, options)
+  Verdict { expected, p_value, parent } = among_near.with_positions(near)
   Variant {
     sequence: tally.sequence,
     count: tally.count,
@@ -139,8 +122,8 @@ fn judge(
   }
 }
 
-fn share(source: Variant, suspect: Suspect, count: Count, limit: Distance) -> Wide {
-  claim identical(result, rules.share_of(source, suspect, count, limit))
+fn copies_explained(source: Variant, suspect: Suspect, count: Count, limit: Distance) -> Wide {
+  claim identical(result, rules.copies_from(source, suspect, count, limit))
 
   if not source.is_original() or source.count <= count { return zero }
   misreading.odds(source.sequence.char_list(), suspect, limit).times(Wide.of_count(source.count))

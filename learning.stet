@@ -1,7 +1,6 @@
 // Learns the rate of each pair of symbols, by folding and measuring in turn.
 
 import ./folding
-import ./known
 import ./measuring { measure }
 import ./options { Options, PairRate }
 import ./pairs
@@ -23,10 +22,8 @@ pub spec fn can_learn(tallies: [Tally], options: Options) -> Bool {
 
 // The tallies have to come commonest first, and the options have to be in the standard order.
 pub fn learn(tallies: [Tally], options: Options) -> Learned fails Problem {
-  proved require readings.are_distinct(tallies) and every tally in tallies { tally.is_sound() }
-  proved require readings.are_in_order(tallies)
-    and tallies.sum(tally => tally.count) <= Int.max_value()
-  proved require pairs.are_usable(options.pair_rates) and known.are_in_order(options.known_values)
+  proved require readings.are_ready(tallies, options.known_values)
+  proved require pairs.are_usable(options.pair_rates)
   claim succeeds == can_learn(tallies, options)
   claim if succeeds {
     pairs.are_sorted(result.pair_rates) and pairs.are_usable(result.pair_rates)

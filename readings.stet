@@ -1,5 +1,7 @@
 // The input, and how rows that have the same sequence are put together.
 
+import ./known
+
 pub type Count = Int where it >= 0
 
 // A Phred score: a symbol is wrong 1 time in 10 at a score of 10, 1 in 100 at 20, and so on.
@@ -38,8 +40,8 @@ Problem is Shown {
   }
 }
 
-// All the rows that have one sequence, and the sum of their counts.
-pub data Tally { sequence: Str, count: Count, rows: [Reading] }
+// All the rows that have one sequence, the sum of their counts, and whether it's a known value.
+pub data Tally { sequence: Str, count: Count, rows: [Reading], is_known: Bool = false }
 
 pub spec fn Tally.is_sound(self) -> Bool {
   @count > 0
@@ -94,14 +96,24 @@ spec fn is_sorted_by_sequence(rows: [Reading]) -> Bool {
   }
 }
 
-pub spec fn are_distinct(tallies: [Tally]) -> Bool {
+// All that folding and learning ask of their tallies.
+pub spec fn are_ready(tallies: [Tally], known_values: [Text]) -> Bool {
+  are_distinct(tallies)
+    and are_in_order(tallies)
+    and tallies.sum(tally => tally.count) <= Int.max_value()
+    and every tally in tallies {
+      tally.is_sound() and tally.is_known == known_values.has(tally.sequence)
+    }
+}
+
+spec fn are_distinct(tallies: [Tally]) -> Bool {
   every j in 0..tallies.size {
     every i in 0..j { tallies[i].sequence != tallies[j].sequence }
   }
 }
 
 // Whether the commonest come first, and those that tie are in the order of their text.
-pub spec fn are_in_order(tallies: [Tally]) -> Bool {
+spec fn are_in_order(tallies: [Tally]) -> Bool {
   every j in 0..tallies.size {
     every i in 0..j {
       tallies[i].count > tallies[j].count
@@ -110,22 +122,25 @@ pub spec fn are_in_order(tallies: [Tally]) -> Bool {
   }
 }
 
-// Returns a tally for each sequence that was read at least once, commonest first. The rows have to
-// be in the standard order, which also settles ties.
-pub fn tally(sorted: [Reading]) -> List<Tally> {
+// Returns a tally for each sequence that was read at least once, commonest first. Both lists have
+// to be in the standard order, which also settles ties.
+pub fn tally(sorted: [Reading], known_values: [Text]) -> List<Tally> {
   proved require is_sorted_by_sequence(sorted) and are_foldable(sorted)
-  claim every found in result { found.is_sound() }
+  proved require known.are_in_order(known_values)
   claim result.sum(found => found.count) == sorted.sum(row => row.count)
+  claim are_ready(result, known_values)
   claim every found in result { found.count == times_read(sorted, found.sequence) }
   claim every row in sorted {
     row.count == 0 or result.any(found => found.sequence == row.sequence)
   }
 
-  claim are_distinct(result) and are_in_order(result)
-
   var tallies = List<Tally>(), start: Size = 0
   while start < sorted.size {
     invariant start <= sorted.size and are_distinct(tallies)
+    invariant every found in tallies {
+      found.is_sound() and found.is_known == known_values.has(found.sequence)
+    }
+
     invariant every j in 0..tallies.size {
       every i in 0..j { tallies[i].sequence < tallies[j].sequence }
     }
@@ -139,7 +154,10 @@ pub fn tally(sorted: [Reading]) -> List<Tally> {
     rows = sorted[start..end]
     count = total_count(rows)
     proof run_has_every_copy(sorted, start, end)
-    if count > 0 { tallies.push(Tally { sequence, count, rows }) }
+    if count > 0 {
+      tallies.push(Tally { sequence, count, rows, is_known: known.has(known_values, sequence) })
+    }
+
     start = end
   }
 

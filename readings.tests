@@ -2,7 +2,7 @@ fn row(sequence: Str, count: Count) -> Reading { Reading { sequence, count } }
 
 fn tallied(readings: [Reading]) -> List<Text> {
   sorted = in_standard_order(readings)
-  tally(sorted).map(found => "{found.sequence}={found.count}")
+  tally(sorted, []).map(found => "{found.sequence}={found.count}")
 }
 
 test "rows with the same sequence are added up, and the commonest comes first" {

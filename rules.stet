@@ -5,7 +5,7 @@ import ./misreading { Suspect }
 import ./options { Options }
 import ./pairs
 import ./variants { Variant }
-import ./verdict { Verdict }
+import ./verdict { Share, Verdict }
 import ./wide { Wide, zero }
 
 // A parent is an original that was read more often than its child, and is within the distance
@@ -48,20 +48,22 @@ pub spec fn have_corrected_counts(variants: [Variant]) -> Bool {
 
 // The copies of a suspect that misreadings of `source` explain. They're measured from an original
 // itself, and never from a variant that it absorbed, which is what keeps chains from forming.
-pub spec fn share_of(source: Variant, suspect: Suspect, count: Int, limit: Int) -> Wide {
+pub spec fn copies_from(source: Variant, suspect: Suspect, count: Int, limit: Int) -> Wide {
   if source.parent is not none or source.count <= count { return zero }
   misreading.odds_within(source.sequence.char_list(), suspect, limit)
     .times(Wide.of_count(source.count))
 }
 
-pub spec fn known_share_of(
-  source: Variant,
+pub spec fn shares_of(
+  sources: [Variant],
   suspect: Suspect,
   count: Int,
   options: Options,
-) -> Wide {
-  if not options.known_values.has(source.sequence) { return zero }
-  share_of(source, suspect, count, options.max_distance)
+) -> [Share] {
+  sources.map(source => Share {
+    copies: copies_from(source, suspect, count, options.max_distance),
+    is_known: options.known_values.has(source.sequence),
+  })
 }
 
 pub spec fn is_right_after(
@@ -74,8 +76,7 @@ pub spec fn is_right_after(
     Verdict { expected: variant.expected, p_value: variant.p_value, parent: variant.parent },
     variant.count,
     options.known_values.has(variant.sequence),
-    earlier.map(source => share_of(source, suspect, variant.count, options.max_distance)),
-    earlier.map(source => known_share_of(source, suspect, variant.count, options)),
+    shares_of(earlier, suspect, variant.count, options),
     options,
   )
 }
