@@ -14,6 +14,7 @@ import ./measuring
 import ./misreading
 import ./options as choices
 import ./pairs
+import ./problem
 import ./readings as input
 import ./rules
 import ./splices as splicing
@@ -22,7 +23,7 @@ import ./variants as judged
 pub type Reading = input.Reading
 pub type Count = input.Count
 pub type Confidence = input.Confidence
-pub type Problem = input.Problem
+pub type Problem = problem.Problem
 pub type Options = choices.Options
 pub type PairRate = choices.PairRate
 pub type Rate = choices.Rate

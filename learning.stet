@@ -4,10 +4,14 @@ import ./folding
 import ./measuring { measure }
 import ./options { Options, PairRate }
 import ./pairs
-import ./readings { Problem, Tally, max_symbols }
+import ./problem { Problem }
+import ./readings { Tally }
 import ./variants { Variant }
 
 const max_rounds = 20
+
+// The most different symbols that learning takes. Its list has an entry for each pair of them.
+pub const max_symbols = 256
 
 pub data Learned {
   // The last list that was measured, sorted by true symbol and then by read symbol.

@@ -1,7 +1,7 @@
 // The rate at which each symbol is read as each other one.
 
 import ./options { Options, PairRate, Rate }
-import ./readings { Problem }
+import ./problem { Problem }
 import ./wide { Wide, zero }
 
 pub proof fn standard_order_is_unique(a: [PairRate], b: [PairRate]) {
