@@ -2,6 +2,8 @@
 
 pub module
 
+part proofs/denoise
+
 must not panic
 must terminate
 must be proved
@@ -147,34 +149,6 @@ pub fn fold(readings: [Reading], options: Options) -> Outcome fails Problem {
   Outcome { variants, splices }
 }
 
-pub proof fn order_never_matters(a: [Reading], b: [Reading], options: Options, reordered: Options) {
-  require is_permutation(a, b), is_permutation(options.pair_rates, reordered.pair_rates)
-  require known.are_the_same(options.known_values, reordered.known_values)
-  require identical(reordered, Options {
-    ..options,
-    pair_rates: reordered.pair_rates,
-    known_values: reordered.known_values,
-  })
-
-  claim if fold(a, options) returns outcome { identical(fold(b, reordered), outcome) }
-  claim if learn_pair_rates(a, options) returns learned {
-    identical(learn_pair_rates(b, reordered), learned)
-  }
-
-  input.standard_order_is_unique(a, b)
-  known.standard_order_is_unique(
-    choices.in_standard_order(reordered).known_values,
-    choices.in_standard_order(options).known_values,
-  )
-
-  if pairs.are_usable(options.pair_rates) {
-    pairs.standard_order_is_unique(
-      choices.in_standard_order(reordered).pair_rates,
-      choices.in_standard_order(options).pair_rates,
-    )
-  }
-}
-
 // Learns a list for `pair_rates` from the readings themselves. The options' own rates are the first
 // guesses, and still count for much where there's little to go by.
 pub fn learn_pair_rates(readings: [Reading], options: Options) -> Learned fails Problem {
@@ -221,32 +195,6 @@ pub fn learn_pair_rates(readings: [Reading], options: Options) -> Learned fails 
   learning.learn(input.tally(sorted, standard.known_values), standard)
 }
 
-pub proof fn settled_lists_are_measured_again(readings: [Reading], options: Options) {
-  claim if learn_pair_rates(readings, options) returns learned
-      and learned.has_settled
-      and fold(readings, Options { ..options, pair_rates: learned.pair_rates }) returns outcome {
-    identical(
-      measuring.measure(
-        input.tally(
-          input.in_standard_order(readings),
-          choices.in_standard_order(options).known_values,
-        ),
-        learning.parents_of(outcome.variants),
-        choices.in_standard_order(options),
-      ),
-      learned.pair_rates,
-    )
-  }
-
-  // A learned list is already in the standard order, so `fold` uses it as it is.
-  if learn_pair_rates(readings, options) returns learned {
-    pairs.standard_order_is_unique(
-      choices.in_standard_order(Options { ..options, pair_rates: learned.pair_rates }).pair_rates,
-      learned.pair_rates,
-    )
-  }
-}
-
 // Returns each original's corrected count.
 pub fn Outcome.corrected_counts(self) -> Map<Text, Int> {
   claim if judged.are_distinct(@variants) { has_corrected_counts(result, @variants) }
@@ -261,20 +209,6 @@ pub fn Outcome.corrected_counts(self) -> Map<Text, Int> {
   counts
 }
 
-// Whether the map has each original's corrected count, and nothing else.
-pub spec fn has_corrected_counts(counts: Map<Text, Int>, variants: [Variant]) -> Bool {
-  counts.values().sum()
-      == variants.sum(variant => if variant.parent is none { variant.corrected } else { 0 })
-    and (every variant in variants {
-      if variant.parent is none {
-        counts.get(variant.sequence) == variant.corrected
-      } else {
-        not counts.has(variant.sequence)
-      }
-    })
-    and every sequence, _ in counts { variants.any(variant => variant.sequence == sequence) }
-}
-
 // Returns the parent's sequence for each variant that was absorbed.
 pub fn Outcome.corrections(self) -> Map<Text, Text> {
   claim if judged.are_distinct(@variants) { has_corrections(result, @variants, @variants.size) }
@@ -285,41 +219,6 @@ pub fn Outcome.corrections(self) -> Map<Text, Text> {
   }
 
   parents
-}
-
-// Whether the map has the parents of the first `size` variants, and nothing else.
-pub spec fn has_corrections(parents: Map<Text, Text>, variants: [Variant], size: Int) -> Bool {
-  0 <= size <= variants.size
-    and (every variant in variants[..size] {
-      match variant.parent {
-        some(at) => at < variants.size and parents.get(variant.sequence) == variants[at].sequence
-        none => not parents.has(variant.sequence)
-      }
-    })
-    and every sequence, _ in parents {
-      variants[..size].any(variant => variant.sequence == sequence)
-    }
-}
-
-// The rules again, for a caller who only reads the two maps.
-pub proof fn maps_keep_the_rules(readings: [Reading], options: Options) {
-  claim if fold(readings, options) returns outcome
-      and outcome.corrected_counts() returns counts
-      and outcome.corrections() returns corrections {
-    // The total is exact, and each sequence that was read is in exactly one of the maps.
-    counts.values().sum() == readings.sum(reading => reading.count)
-      and (every reading in readings {
-        reading.count == 0 or counts.has(reading.sequence) != corrections.has(reading.sequence)
-      })
-      // A correction leads straight to an original that's commoner, and within the limit.
-      and every sequence, parent in corrections {
-        counts.has(parent)
-          and not corrections.has(parent)
-          and input.times_read(readings, parent) > input.times_read(readings, sequence)
-          and distance.edit_distance(parent.char_list(), sequence.char_list())
-            <= options.max_distance
-      }
-  }
 }
 
 // Returns the nearest score to a chance that a symbol is right, such as 20 for 0.99, but at
