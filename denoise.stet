@@ -10,31 +10,31 @@ must be proved
 
 import ./distance
 import ./folding
-import ./known
+import ./input { Input, is_acceptable }
 import ./learning
 import ./measuring
-import ./misreading
-import ./options as choices
-import ./pairs
+import ./misreading { Suspect }
+import ./options { differ_only_in_order, in_standard_order }
+import ./pairs { Rates }
 import ./problem
-import ./readings as input
+import ./readings { times_read }
 import ./rules
-import ./splices as splicing
-import ./variants as judged
+import ./splices
+import ./variants
 
-pub type Reading = input.Reading
-pub type Count = input.Count
-pub type Confidence = input.Confidence
+pub type Reading = readings.Reading
+pub type Count = readings.Count
+pub type Confidence = readings.Confidence
 pub type Problem = problem.Problem
-pub type Options = choices.Options
-pub type PairRate = choices.PairRate
-pub type Rate = choices.Rate
-pub type Chance = choices.Chance
-pub type AlphabetSize = choices.AlphabetSize
-pub type Distance = choices.Distance
-pub type PartSize = choices.PartSize
-pub type Variant = judged.Variant
-pub type Splice = splicing.Splice
+pub type Options = options.Options
+pub type PairRate = options.PairRate
+pub type Rate = options.Rate
+pub type Chance = options.Chance
+pub type AlphabetSize = options.AlphabetSize
+pub type Distance = options.Distance
+pub type PartSize = options.PartSize
+pub type Variant = variants.Variant
+pub type Splice = splices.Splice
 pub type Learned = learning.Learned
 
 pub data Outcome {
@@ -49,7 +49,7 @@ pub data Outcome {
 
 // Folds each variant that errors can explain into the original that it most likely came from.
 pub fn fold(readings: [Reading], options: Options) -> Outcome fails Problem {
-  claim succeeds == (input.are_foldable(readings) and pairs.are_usable(options.pair_rates))
+  claim succeeds == is_acceptable(readings, options)
 
   // No reading is lost or made up, and each sequence has one variant with all of its readings.
   claim if succeeds {
@@ -57,9 +57,7 @@ pub fn fold(readings: [Reading], options: Options) -> Outcome fails Problem {
   }
 
   claim if succeeds {
-    every variant in result.variants {
-      variant.count == input.times_read(readings, variant.sequence)
-    }
+    every variant in result.variants { variant.count == times_read(readings, variant.sequence) }
   }
 
   claim if succeeds {
@@ -72,8 +70,8 @@ pub fn fold(readings: [Reading], options: Options) -> Outcome fails Problem {
     every variant in result.variants { variant.count > 0 }
   }
 
-  claim if succeeds { judged.are_distinct(result.variants) }
-  claim if succeeds { judged.are_in_order(result.variants) }
+  claim if succeeds { variants.are_distinct(result.variants) }
+  claim if succeeds { variants.are_in_order(result.variants) }
 
   // Readings only move to a parent, which is a commoner original within the distance limit.
   claim if succeeds { rules.have_corrected_counts(result.variants) }
@@ -82,16 +80,13 @@ pub fn fold(readings: [Reading], options: Options) -> Outcome fails Problem {
   // Each variant's `expected`, `p_value` and `parent` follow from all the commoner originals, as
   // verdict.is_right says.
   // - The odds of a single error, the Poisson tail and the arithmetic itself are only tested.
-  claim if succeeds and pairs.Rates(choices.in_standard_order(options)) returns rates {
-    every at, tally in input.tally(
-      input.in_standard_order(readings),
-      choices.in_standard_order(options).known_values,
-    ) {
+  claim if succeeds and Input(readings, options) returns input {
+    every at, tally in input.tallies() {
       rules.is_judged_rightly(
         result.variants,
         at,
-        misreading.Suspect(tally, rates, choices.in_standard_order(options)),
-        choices.in_standard_order(options),
+        Suspect(tally, Rates(input.options), input.options),
+        input.options,
       )
     }
   }
@@ -112,10 +107,10 @@ pub fn fold(readings: [Reading], options: Options) -> Outcome fails Problem {
   // A value that was issued and read is never lost, or suspected of being a splice.
   claim if succeeds {
     every value in options.known_values {
-      input.times_read(readings, value) == 0 or any variant in result.variants {
+      times_read(readings, value) == 0 or any variant in result.variants {
         variant.sequence == value
           and variant.parent is none
-          and variant.corrected >= input.times_read(readings, value)
+          and variant.corrected >= times_read(readings, value)
       }
     }
   }
@@ -128,80 +123,60 @@ pub fn fold(readings: [Reading], options: Options) -> Outcome fails Problem {
 
   // A splice is exactly the start of one commoner original and the end of another.
   claim if succeeds {
-    every splice in result.splices { splicing.is_true_splice(result.variants, splice) }
+    every splice in result.splices { splices.is_true_splice(result.variants, splice) }
   }
 
   claim if succeeds {
-    splicing.are_in_order(result.splices) and every splice in result.splices {
-      splicing.has_long_parts(result.variants, splice, options)
+    splices.are_in_order(result.splices) and every splice in result.splices {
+      splices.has_long_parts(result.variants, splice, options)
     }
   }
 
-  sorted = input.in_standard_order(readings)
-  input.check(sorted)
-  standard = choices.in_standard_order(options)
-  pairs.check(standard.pair_rates)
-  variants = folding.fold(input.tally(sorted, standard.known_values), standard)
-  proof folding.parents_are_justified_in_any_order(variants, standard, options)
-  splices = splicing.find(variants, standard)
+  input = Input(readings, options)
+  judged = folding.fold(input.tallies(), input.options)
+  proof folding.parents_are_justified_in_any_order(judged, input.options, options)
 
   // allow(slow-guard): it's one more pass over the variants.
-  Outcome { variants, splices }
+  Outcome { splices: splices.find(judged, input.options), variants: judged }
 }
 
 // Learns a list for `pair_rates` from the readings themselves. The options' own rates are the first
 // guesses, and still count for much where there's little to go by.
 pub fn learn_pair_rates(readings: [Reading], options: Options) -> Learned fails Problem {
-  spec is_foldable = input.are_foldable(readings) and pairs.are_usable(options.pair_rates)
-
-  claim if is_foldable {
-    succeeds == learning.can_learn(
-      input.tally(
-        input.in_standard_order(readings),
-        choices.in_standard_order(options).known_values,
-      ),
-      options,
-    )
-  } else {
-    fails
+  claim if not is_acceptable(readings, options) { fails }
+  claim if Input(readings, options) returns input {
+    succeeds == learning.can_learn(input.tallies(), options)
   }
 
-  // These are all that `fold` asks for, so it accepts every learned list.
+  // This is all that `fold` asks for, so it accepts every learned list.
   claim if succeeds {
-    input.are_foldable(readings) and pairs.are_usable(result.pair_rates)
+    is_acceptable(readings, Options { ..options, pair_rates: result.pair_rates })
   }
 
   // The list is in order, and has each pair of the symbols that were read, the caller's other
   // entries as they were, and nothing else.
   claim if succeeds { pairs.are_sorted(result.pair_rates) }
-
-  claim if succeeds {
+  claim if succeeds and Input(readings, options) returns input {
     measuring.has_right_pairs(
       result.pair_rates,
-      measuring.symbols_in(
-        input.tally(
-          input.in_standard_order(readings),
-          choices.in_standard_order(options).known_values,
-        )
-      ),
+      measuring.symbols_in(input.tallies()),
       options.pair_rates,
     )
   }
 
-  sorted = input.in_standard_order(readings)
-  input.check(sorted)
-  standard = choices.in_standard_order(options)
-  pairs.check(standard.pair_rates)
-  learning.learn(input.tally(sorted, standard.known_values), standard)
+  input = Input(readings, options)
+  learning.learn(input.tallies(), input.options)
 }
 
 // Returns each original's corrected count.
 pub fn Outcome.corrected_counts(self) -> Map<Text, Int> {
-  claim if judged.are_distinct(@variants) { has_corrected_counts(result, @variants) }
+  claim if variants.are_distinct(@variants) { has_corrected_counts(result, @variants) }
 
   var counts = Map<Text, Int>()
   for done, variant in @variants {
-    invariant if judged.are_distinct(@variants) { has_corrected_counts(counts, @variants[..done]) }
+    invariant if variants.are_distinct(@variants) {
+      has_corrected_counts(counts, @variants[..done])
+    }
 
     if variant.is_original() { counts[variant.sequence] = variant.corrected }
   }
@@ -211,7 +186,7 @@ pub fn Outcome.corrected_counts(self) -> Map<Text, Int> {
 
 // Returns the parent's sequence for each variant that was absorbed.
 pub fn Outcome.corrections(self) -> Map<Text, Text> {
-  claim if judged.are_distinct(@variants) { has_corrections(result, @variants, @variants.size) }
+  claim if variants.are_distinct(@variants) { has_corrections(result, @variants, @variants.size) }
 
   var parents = Map<Text, Text>()
   for variant in @variants {

@@ -3,9 +3,8 @@
 part proofs/folding
 
 import ./distance
-import ./known
 import ./misreading { Suspect }
-import ./options { Distance, Options }
+import ./options { Distance, Options, differ_only_in_order }
 import ./pairs { Rates }
 import ./readings { Count, Tally }
 import ./rules

@@ -54,21 +54,20 @@ pub fn Options.max_shift(self) -> Distance {
 // Sorts the known values, and the pairs by true symbol and then by read symbol. The totals, down to
 // their rounding, and any problem that's reported are then the same for every order of the lists.
 pub fn in_standard_order(options: Options) -> Options {
-  claim identical(result, Options {
-    ..options,
-    pair_rates: result.pair_rates,
-    known_values: result.known_values,
-  })
-
-  claim is_permutation(result.pair_rates, options.pair_rates)
-    and pairs.are_sorted(result.pair_rates)
+  claim differ_only_in_order(result, options)
+  claim pairs.are_sorted(result.pair_rates) and known.are_in_order(result.known_values)
   claim pairs.are_usable(result.pair_rates) == pairs.are_usable(options.pair_rates)
-  claim known.are_in_order(result.known_values)
-    and known.are_the_same(result.known_values, options.known_values)
 
   Options {
     ..options,
     pair_rates: options.pair_rates.sorted_by(entry => entry.pair()),
     known_values: known.in_standard_order(options.known_values),
   }
+}
+
+// Whether two sets of options are the same, but for their lists' order and repeated known values.
+pub spec fn differ_only_in_order(a: Options, b: Options) -> Bool {
+  is_permutation(a.pair_rates, b.pair_rates)
+    and known.are_the_same(a.known_values, b.known_values)
+    and identical(a, Options { ..b, pair_rates: a.pair_rates, known_values: a.known_values })
 }

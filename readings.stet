@@ -64,7 +64,7 @@ pub spec fn times_read(readings: [Reading], sequence: Str) -> Int {
   readings.sum(row => if row.sequence == sequence { row.count } else { 0 })
 }
 
-spec fn is_sorted_by_sequence(rows: [Reading]) -> Bool {
+pub spec fn is_sorted_by_sequence(rows: [Reading]) -> Bool {
   every j in 0..rows.size {
     every i in 0..j { rows[i].sequence <= rows[j].sequence }
   }

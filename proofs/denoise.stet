@@ -5,47 +5,23 @@ part of denoise
 // Every order of the readings and of both lists gives the same answers, and so do repeats among the
 // known values.
 pub proof fn order_never_matters(a: [Reading], b: [Reading], options: Options, reordered: Options) {
-  require is_permutation(a, b), is_permutation(options.pair_rates, reordered.pair_rates)
-  require known.are_the_same(options.known_values, reordered.known_values)
-  require identical(reordered, Options {
-    ..options,
-    pair_rates: reordered.pair_rates,
-    known_values: reordered.known_values,
-  })
-
+  require is_permutation(a, b), differ_only_in_order(reordered, options)
   claim if fold(a, options) returns outcome { identical(fold(b, reordered), outcome) }
   claim if learn_pair_rates(a, options) returns learned {
     identical(learn_pair_rates(b, reordered), learned)
   }
 
-  input.standard_order_is_unique(a, b)
-  known.standard_order_is_unique(
-    choices.in_standard_order(reordered).known_values,
-    choices.in_standard_order(options).known_values,
-  )
-
-  if pairs.are_usable(options.pair_rates) {
-    pairs.standard_order_is_unique(
-      choices.in_standard_order(reordered).pair_rates,
-      choices.in_standard_order(options).pair_rates,
-    )
-  }
+  input.is_the_same_in_any_order(a, b, options, reordered)
 }
 
 // If learning settled, one more round would give the same list.
 pub proof fn settled_lists_are_measured_again(readings: [Reading], options: Options) {
   claim if learn_pair_rates(readings, options) returns learned
       and learned.has_settled
+      and Input(readings, options) returns input
       and fold(readings, Options { ..options, pair_rates: learned.pair_rates }) returns outcome {
     identical(
-      measuring.measure(
-        input.tally(
-          input.in_standard_order(readings),
-          choices.in_standard_order(options).known_values,
-        ),
-        learning.parents_of(outcome.variants),
-        choices.in_standard_order(options),
-      ),
+      measuring.measure(input.tallies(), learning.parents_of(outcome.variants), input.options),
       learned.pair_rates,
     )
   }
@@ -53,7 +29,7 @@ pub proof fn settled_lists_are_measured_again(readings: [Reading], options: Opti
   // A learned list is already in the standard order, so `fold` uses it as it is.
   if learn_pair_rates(readings, options) returns learned {
     pairs.standard_order_is_unique(
-      choices.in_standard_order(Options { ..options, pair_rates: learned.pair_rates }).pair_rates,
+      in_standard_order(Options { ..options, pair_rates: learned.pair_rates }).pair_rates,
       learned.pair_rates,
     )
   }
@@ -73,7 +49,7 @@ pub proof fn maps_keep_the_rules(readings: [Reading], options: Options) {
       and every sequence, parent in corrections {
         counts.has(parent)
           and not corrections.has(parent)
-          and input.times_read(readings, parent) > input.times_read(readings, sequence)
+          and times_read(readings, parent) > times_read(readings, sequence)
           and distance.edit_distance(parent.char_list(), sequence.char_list())
             <= options.max_distance
       }

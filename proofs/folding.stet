@@ -72,14 +72,7 @@ pub proof fn parents_are_justified_in_any_order(
   standard: Options,
   options: Options,
 ) {
-  require is_permutation(standard.pair_rates, options.pair_rates)
-  require known.are_the_same(standard.known_values, options.known_values)
-  require identical(standard, Options {
-    ..options,
-    pair_rates: standard.pair_rates,
-    known_values: standard.known_values,
-  })
-
+  require differ_only_in_order(standard, options)
   require rules.have_justified_parents(variants, standard)
   claim rules.have_justified_parents(variants, options)
 }
