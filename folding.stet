@@ -2,6 +2,7 @@
 
 part proofs/folding
 
+import ./alignments
 import ./distance
 import ./misreading { Suspect }
 import ./options { Distance, Options, differ_only_in_order }
@@ -102,7 +103,7 @@ fn judge(
           options.indel_rate > 0.0,
         )
   } by {
-    misreading.only_near_ones_have_odds(
+    alignments.only_near_ones_have_odds(
       earlier[source].sequence.char_list(),
       suspect,
       options.max_distance,
@@ -125,7 +126,7 @@ fn copies_explained(source: Variant, suspect: Suspect, count: Count, limit: Dist
   claim identical(result, rules.copies_from(source, suspect, count, limit))
 
   if not source.is_original() or source.count <= count { return zero }
-  misreading.odds(source.sequence.char_list(), suspect, limit).times(Wide.of_count(source.count))
+  alignments.odds(source.sequence.char_list(), suspect, limit).times(Wide.of_count(source.count))
 }
 
 fn move_counts_to_parents(edit variants: [Variant]) {

@@ -1,5 +1,6 @@
 // The rules that folding is proved to keep. They're slow and plain, and none of them is ever built.
 
+import ./alignments
 import ./distance
 import ./misreading { Suspect }
 import ./options { Options }
@@ -50,7 +51,7 @@ pub spec fn have_corrected_counts(variants: [Variant]) -> Bool {
 // itself, and never from a variant that it absorbed, which is what keeps chains from forming.
 pub spec fn copies_from(source: Variant, suspect: Suspect, count: Int, limit: Int) -> Wide {
   if source.parent is not none or source.count <= count { return zero }
-  misreading.odds_within(source.sequence.char_list(), suspect, limit)
+  alignments.odds_within(source.sequence.char_list(), suspect, limit)
     .times(Wide.of_count(source.count))
 }
 

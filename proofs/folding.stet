@@ -15,7 +15,7 @@ proof fn right_verdict_justifies_parent(
 
   spec variant = variants[at]
   if options.indel_rate == 0.0 and variant.parent is some(parent) {
-    misreading.each_change_has_odds(
+    alignments.each_change_has_odds(
       variants[parent].sequence.char_list(),
       suspect,
       options,
@@ -26,7 +26,7 @@ proof fn right_verdict_justifies_parent(
 
   if pairs.allow_every_change(options)
       and variants.find_where(other => rules.is_fit_parent(other, variant, options)) is some(fit) {
-    misreading.all_near_ones_have_odds(
+    alignments.all_near_ones_have_odds(
       variants[fit].sequence.char_list(),
       suspect,
       options.max_distance,
@@ -36,7 +36,7 @@ proof fn right_verdict_justifies_parent(
   if pairs.allow_every_change(options)
       and variants.find_where(other => rules.is_known_and_fit(other, variant, options))
         is some(fit) {
-    misreading.all_near_ones_have_odds(
+    alignments.all_near_ones_have_odds(
       variants[fit].sequence.char_list(),
       suspect,
       options.max_distance,

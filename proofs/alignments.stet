@@ -1,6 +1,55 @@
-// Why the table of odds agrees with their definition, and when they're zero.
+// Why the layers of odds agree with their definition, and when they're zero.
 
-part of misreading
+part of alignments
+
+// Only a sequence that's near the suspect can be misread as it.
+pub proof fn only_near_ones_have_odds(original: [Char], suspect: Suspect, limit: Int) {
+  claim if not odds_within(original, suspect, limit).is_zero {
+    distance.is_near(original, suspect.symbols, limit, suspect.may_have_shifted())
+  }
+
+  decreases max(limit + 1, 0)
+
+  if limit >= 0 {
+    only_near_ones_have_odds(original, suspect, limit - 1)
+    needs_enough_errors(original, suspect, limit, original.size, suspect.symbols.size)
+  }
+}
+
+// If any symbol can be changed, every sequence that's near has odds, however small they are.
+pub proof fn all_near_ones_have_odds(original: [Char], suspect: Suspect, limit: Int) {
+  require suspect.has_odds_of_every_change()
+  require suspect.drop_odds.is_zero == suspect.add_odds.is_zero
+  require distance.is_near(original, suspect.symbols, limit, suspect.may_have_shifted())
+  claim not odds_within(original, suspect, limit).is_zero
+
+  if suspect.may_have_shifted() {
+    fewest_edits_have_odds(original, suspect, original.size, suspect.symbols.size)
+  } else {
+    changes_have_odds(original, suspect, original.size)
+  }
+}
+
+// Unless symbols can shift, a sequence only has odds if each of its changes does.
+pub proof fn each_change_has_odds(
+  original: [Char],
+  suspect: Suspect,
+  options: Options,
+  sequence: Str,
+  limit: Int,
+) {
+  require suspect.is_for(sequence, options), options.indel_rate == 0.0
+  claim if not odds_within(original, suspect, limit).is_zero {
+    pairs.allow_changes(options, original, suspect.symbols)
+  }
+
+  decreases max(limit + 1, 0)
+
+  if limit >= 0 {
+    each_change_has_odds(original, suspect, options, sequence, limit - 1)
+    needs_each_change(original, suspect, limit, original.size, suspect.symbols.size)
+  }
+}
 
 // Whether a lane has the right odds from cell `first` on.
 spec fn is_lane(
@@ -25,9 +74,14 @@ spec fn is_start_of_run(original: [Char], read: [Char], shift: Int, i: Int) -> B
     and (i == 0 or i + shift == 0 or original[i - 1] != read[i + shift - 1])
 }
 
-// Whether a table is right in all the cells from which the errors to spare could reach the end.
+// The cell from which a lane has to be right, for the reasons that first_needed_cell gives.
+spec fn needed_from(spare: Int, last_error: Int) -> Int {
+  if spare <= 1 { last_error - spare } else { 0 }
+}
+
+// Whether a layer is right in all the cells from which the errors to spare could reach the end.
 spec fn has_needed_cells(
-  table: Table,
+  layer: Layer,
   original: [Char],
   suspect: Suspect,
   errors: Int,
@@ -37,20 +91,13 @@ spec fn has_needed_cells(
   spare = limit - errors
   final_shift = suspect.symbols.size - original.size
   every shift in final_shift - spare..final_shift + spare + 1 {
-    is_lane(
-      table.lane(shift),
-      original,
-      suspect,
-      errors,
-      shift,
-      if spare <= 1 { last_error - spare } else { 0 },
-    )
+    is_lane(layer.lane(shift), original, suspect, errors, shift, needed_from(spare, last_error))
   }
 }
 
-// The lanes that a table leaves out take more errors to reach than it has.
+// The lanes that a layer leaves out take more errors to reach than it has.
 proof fn other_lanes_are_zero(
-  table: Table,
+  layer: Layer,
   original: [Char],
   suspect: Suspect,
   errors: Int,
@@ -62,20 +109,20 @@ proof fn other_lanes_are_zero(
   spec reach = if suspect.may_have_shifted() { errors } else { 0 }
 
   require 0 <= errors <= limit <= original.size + suspect.symbols.size
-  require table.lowest_shift == max(-reach, final_shift - spare)
-  require table.lowest_shift + table.lanes.size > min(reach, final_shift + spare)
-  require every at, lane in table.lanes {
+  require layer.lowest_shift == max(-reach, final_shift - spare)
+  require layer.lowest_shift + layer.lanes.size > min(reach, final_shift + spare)
+  require every at, lane in layer.lanes {
     is_lane(
       lane,
       original,
       suspect,
       errors,
-      table.lowest_shift + at,
-      if spare <= 1 { last_error - spare } else { 0 },
+      layer.lowest_shift + at,
+      needed_from(spare, last_error),
     )
   }
 
-  claim has_needed_cells(table, original, suspect, errors, limit, last_error)
+  claim has_needed_cells(layer, original, suspect, errors, limit, last_error)
 
   prove every shift in final_shift - spare..final_shift + spare + 1 {
     every i in 0..original.size + 1 {
