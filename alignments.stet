@@ -15,7 +15,7 @@ pub fn odds(original: [Char], suspect: Suspect, max_distance: Distance) -> Wide 
   claim identical(result, odds_within(original, suspect, max_distance))
 
   limit = min(max_distance, original.size + suspect.symbols.size)
-  max_shift = if suspect.may_have_shifted() { limit } else { 0 }
+  max_shift = if suspect.may_shift { limit } else { 0 }
   final_shift = suspect.symbols.size - original.size
   proof more_errors_add_nothing(original, suspect, max_distance)
   proof only_near_ones_have_odds(original, suspect, limit)

@@ -100,7 +100,7 @@ fn judge(
           earlier[source].sequence.char_list(),
           suspect.symbols,
           options.max_distance,
-          options.indel_rate > 0.0,
+          options.may_shift(),
         )
   } by {
     alignments.only_near_ones_have_odds(

@@ -22,10 +22,15 @@ pub data Suspect {
   rates: read Rates,
   // The odds that each symbol would be read in place of one that has no listed pair.
   change_odds: List<Wide>,
+  may_shift: Bool,
   drop_odds: Wide,
   add_odds: Wide,
   other_symbols: Int,
-} where scores.size == symbols.size and change_odds.size == symbols.size
+}
+  where scores.size == symbols.size
+    and change_odds.size == symbols.size
+    and drop_odds.is_zero != may_shift
+    and add_odds.is_zero != may_shift
 
 // The mean of a tally's scores for one symbol. What a row with no scores counts as depends on the
 // true symbol, so this keeps those rows' share of the count apart from the other rows' chance.
@@ -39,8 +44,7 @@ fn MeanScore.error_chance(self, if_unscored: Wide) -> Wide {
 // Whether it has this sequence's symbols, and odds for just the errors that can happen.
 pub spec fn Suspect.is_for(self, sequence: Str, options: Options) -> Bool {
   @symbols == sequence.char_list()
-    and @drop_odds.is_zero == (options.indel_rate == 0.0)
-    and @add_odds.is_zero == (options.indel_rate == 0.0)
+    and @may_shift == options.may_shift()
     and (if pairs.allow_every_change(options) { @has_odds_of_every_change() })
     and every at in 0..@symbols.size {
       every true_symbol: Char {
@@ -74,6 +78,7 @@ pub fn Suspect.new(tally: Tally, rates: Rates, options: Options) -> Suspect {
     scores,
     rates,
     change_odds,
+    may_shift: options.may_shift(),
     drop_odds: indel_rate.over(no_error),
     add_odds: indel_rate.over(F64(options.alphabet_size)),
     other_symbols,
@@ -126,5 +131,3 @@ pub fn Suspect.odds_of_change(self, true_symbol: Char, at: Int) -> Wide {
   of_this_one = of_any_change.times(@rates.of_pair(true_symbol, @symbols[at]).divided_by(total))
   if one.is_below(of_this_one) { one } else { of_this_one }
 }
-
-pub fn Suspect.may_have_shifted(self) -> Bool { not (@drop_odds.is_zero and @add_odds.is_zero) }

@@ -96,8 +96,7 @@ pub fn Index.most_alike_at_end(self, query: [Char]) -> Size? {
 // branches along a fixed start or end, so it's only fast if the cut is among the symbols that vary.
 pub fn Index.near(self, query: [Char], options: Options) -> List<Size> {
   claim every key: List<Char>, id: Size {
-    if @has(key, id)
-        and distance.is_near(key, query, options.max_distance, options.indel_rate > 0.0) {
+    if @has(key, id) and distance.is_near(key, query, options.max_distance, options.may_shift()) {
       result.has(id)
     }
   }
@@ -130,23 +129,9 @@ pub fn Index.near(self, query: [Char], options: Options) -> List<Size> {
     }
 
     @backward.search(query.reversed(), from_end, sieve, edit found)
-    prove every key: List<Char>, id: Size {
-      if @has(key, id)
-          and distance.is_near(key, query, options.max_distance, options.indel_rate > 0.0) {
-        found.has(id)
-      }
-    } by {
-      one_side_finds_it(key, query, from_start, from_end, options.indel_rate > 0.0)
-    }
+    proof one_side_finds_each(query, from_start, from_end, options.may_shift())
   } else {
-    prove every key: List<Char>, id: Size {
-      if @has(key, id)
-          and distance.is_near(key, query, options.max_distance, options.indel_rate > 0.0) {
-        found.has(id)
-      }
-    } by {
-      few_errors_are_allowed(key, query, from_start, options.indel_rate > 0.0, key.size, query.size)
-    }
+    proof exact_search_finds_each(query, from_start, options.may_shift())
   }
 
   found.sort()

@@ -46,9 +46,16 @@ pub data Options {
   known_values: List<Text> = [],
 }
 
+// Whether misreading can move a symbol from its place, by dropping or adding others.
+internal fn Options.may_shift(self) -> Bool {
+  claim result == (@indel_rate != 0.0)
+
+  @indel_rate > 0.0
+}
+
 // The furthest that misreading can move a symbol from its place.
 pub fn Options.max_shift(self) -> Distance {
-  if @indel_rate > 0.0 { @max_distance } else { 0 }
+  if @may_shift() { @max_distance } else { 0 }
 }
 
 // Sorts the known values, and the pairs by true symbol and then by read symbol. The totals, down to

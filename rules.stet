@@ -18,7 +18,7 @@ pub spec fn is_fit_parent(parent: Variant, child: Variant, options: Options) -> 
       parent.sequence.char_list(),
       child.sequence.char_list(),
       options.max_distance,
-      options.indel_rate > 0.0,
+      options.may_shift(),
     )
 }
 
@@ -153,7 +153,7 @@ pub spec fn is_known_and_fit(parent: Variant, child: Variant, options: Options) 
 // Whether a variant's parent could have been misread as it, without a change whose rate or total
 // is 0. With an `indel_rate`, any symbol can be dropped and another added.
 spec fn is_possible(variants: [Variant], variant: Variant, options: Options) -> Bool {
-  if options.indel_rate == 0.0 and variant.parent is some(at) {
+  if not options.may_shift() and variant.parent is some(at) {
     at < variants.size
       and pairs.allow_changes(
         options,

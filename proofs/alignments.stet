@@ -5,7 +5,7 @@ part of alignments
 // Only a sequence that's near the suspect can be misread as it.
 pub proof fn only_near_ones_have_odds(original: [Char], suspect: Suspect, limit: Int) {
   claim if not odds_within(original, suspect, limit).is_zero {
-    distance.is_near(original, suspect.symbols, limit, suspect.may_have_shifted())
+    distance.is_near(original, suspect.symbols, limit, suspect.may_shift)
   }
 
   decreases max(limit + 1, 0)
@@ -19,11 +19,10 @@ pub proof fn only_near_ones_have_odds(original: [Char], suspect: Suspect, limit:
 // If any symbol can be changed, every sequence that's near has odds, however small they are.
 pub proof fn all_near_ones_have_odds(original: [Char], suspect: Suspect, limit: Int) {
   require suspect.has_odds_of_every_change()
-  require suspect.drop_odds.is_zero == suspect.add_odds.is_zero
-  require distance.is_near(original, suspect.symbols, limit, suspect.may_have_shifted())
+  require distance.is_near(original, suspect.symbols, limit, suspect.may_shift)
   claim not odds_within(original, suspect, limit).is_zero
 
-  if suspect.may_have_shifted() {
+  if suspect.may_shift {
     fewest_edits_have_odds(original, suspect, original.size, suspect.symbols.size)
   } else {
     changes_have_odds(original, suspect, original.size)
@@ -38,7 +37,7 @@ pub proof fn each_change_has_odds(
   sequence: Str,
   limit: Int,
 ) {
-  require suspect.is_for(sequence, options), options.indel_rate == 0.0
+  require suspect.is_for(sequence, options), not options.may_shift()
   claim if not odds_within(original, suspect, limit).is_zero {
     pairs.allow_changes(options, original, suspect.symbols)
   }
@@ -106,7 +105,7 @@ proof fn other_lanes_are_zero(
 ) {
   spec spare = limit - errors
   spec final_shift = suspect.symbols.size - original.size
-  spec reach = if suspect.may_have_shifted() { errors } else { 0 }
+  spec reach = if suspect.may_shift { errors } else { 0 }
 
   require 0 <= errors <= limit <= original.size + suspect.symbols.size
   require layer.lowest_shift == max(-reach, final_shift - spare)
@@ -137,8 +136,7 @@ proof fn needs_enough_errors(original: [Char], suspect: Suspect, errors: Int, i:
   decreases max(i + j + 2, 0)
   claim if not odds_of_start(original, suspect, errors, i, j).is_zero {
     distance.edits(original, suspect.symbols, i, j) <= errors <= i + j
-      and (suspect.may_have_shifted()
-        or i == j and distance.changes(original, suspect.symbols, i) <= errors)
+      and (suspect.may_shift or i == j and distance.changes(original, suspect.symbols, i) <= errors)
   }
 
   if i >= 0 and j >= 0 {
@@ -168,7 +166,7 @@ proof fn more_errors_add_nothing(original: [Char], suspect: Suspect, limit: Int)
 
 proof fn fewest_edits_have_odds(original: [Char], suspect: Suspect, i: Int, j: Int) {
   require suspect.has_odds_of_every_change()
-  require not suspect.drop_odds.is_zero, not suspect.add_odds.is_zero
+  require suspect.may_shift
   require 0 <= i <= original.size, 0 <= j <= suspect.symbols.size
   decreases i + j
   claim not odds_of_start(
@@ -199,7 +197,7 @@ proof fn changes_have_odds(original: [Char], suspect: Suspect, i: Int) {
 }
 
 proof fn needs_each_change(original: [Char], suspect: Suspect, errors: Int, i: Int, j: Int) {
-  require not suspect.may_have_shifted()
+  require not suspect.may_shift
   decreases max(i + j + 2, 0)
   claim if not odds_of_start(original, suspect, errors, i, j).is_zero {
     i == j and every at in 0..i {

@@ -14,7 +14,7 @@ proof fn right_verdict_justifies_parent(
   claim rules.has_justified_parent(variants, variants[at], options)
 
   spec variant = variants[at]
-  if options.indel_rate == 0.0 and variant.parent is some(parent) {
+  if not options.may_shift() and variant.parent is some(parent) {
     alignments.each_change_has_odds(
       variants[parent].sequence.char_list(),
       suspect,

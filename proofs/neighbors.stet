@@ -132,17 +132,24 @@ proof fn walk_back(
   }
 }
 
-proof fn one_side_finds_it(
-  key: [Char],
-  query: [Char],
-  from_start: Budget,
-  from_end: Budget,
-  may_shift: Bool,
-) {
+proof fn one_side_finds_each(query: [Char], from_start: Budget, from_end: Budget, may_shift: Bool) {
   require share_the_errors(query, from_start, from_end, may_shift)
-  require distance.is_near(key, query, from_start.total, may_shift)
-  claim band.is_within(key, query, from_start)
-    or band.is_within(key.reversed(), query.reversed(), from_end)
+  claim every key: List<Char> {
+    if distance.is_near(key, query, from_start.total, may_shift) {
+      band.is_within(key, query, from_start)
+        or band.is_within(key.reversed(), query.reversed(), from_end)
+    }
+  } by {
+    walk_back(key, query, from_start, from_end, may_shift, key.size, query.size, 0)
+  }
+}
 
-  walk_back(key, query, from_start, from_end, may_shift, key.size, query.size, 0)
+// With no errors to share, the search from the start is enough.
+proof fn exact_search_finds_each(query: [Char], budget: Budget, may_shift: Bool) {
+  require budget.total == 0, budget.in_head == 0, budget.max_shift == 0
+  claim every key: List<Char> {
+    if distance.is_near(key, query, 0, may_shift) { band.is_within(key, query, budget) }
+  } by {
+    few_errors_are_allowed(key, query, budget, may_shift, key.size, query.size)
+  }
 }
