@@ -79,8 +79,8 @@ pub fn Suspect.new(tally: Tally, rates: Rates, options: Options) -> Suspect {
     rates,
     change_odds,
     may_shift: options.may_shift(),
-    drop_odds: indel_rate.over(no_error),
-    add_odds: indel_rate.over(F64(options.alphabet_size)),
+    drop_odds: indel_rate.divided_by_float(no_error),
+    add_odds: indel_rate.divided_by_float(F64(options.alphabet_size)),
     other_symbols,
   }
 }
@@ -116,7 +116,11 @@ fn odds_of_one_change(wrong: Wide, other_symbols: Int) -> Wide {
   claim wrong.is_zero or not result.is_zero
 
   right_per_other_symbol = (1.0 - wrong.to_float()) * F64(other_symbols)
-  if wrong.to_float() >= right_per_other_symbol { one } else { wrong.over(right_per_other_symbol) }
+  if wrong.to_float() >= right_per_other_symbol {
+    one
+  } else {
+    wrong.divided_by_float(right_per_other_symbol)
+  }
 }
 
 // Returns the odds that a true symbol is read as the different one that the suspect has at `at`.

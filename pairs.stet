@@ -131,7 +131,7 @@ pub fn Rates.new(options: Options) -> Rates {
   }
 
   Rates {
-    usual: Wide.of(options.error_rate).over(F64(others)),
+    usual: Wide.of(options.error_rate).divided_by_float(F64(others)),
     listed: Map.of(options.pair_rates, entry => (entry.pair(), entry.rate)),
     totals,
   }

@@ -56,8 +56,9 @@ pub fn Wide.times(self, other: Wide) -> Wide {
   positive(@fraction * other.fraction, @scale + other.scale)
 }
 
-// The divisor has to be between 2^-128 and 2^128.
-pub fn Wide.over(self, divisor: F64) -> Wide {
+// The divisor has to be between 2^-128 and 2^128, as a count or a chance near 1 is. For one that
+// may not be, use `divided_by`.
+pub fn Wide.divided_by_float(self, divisor: F64) -> Wide {
   claim result.is_zero == @is_zero
 
   if @is_zero { zero } else { positive(@fraction / divisor, @scale) }

@@ -38,7 +38,7 @@ test "dividing a Wide by a float gives exactly a float's quotient" {
   divisor = each(1e-38, 0.25, 3.0, 3e38)
   for a in edge_floats() {
     if a == 0.0 or F64.smallest_normal() < a / divisor < F64.infinity() {
-      expect Wide.of(a).over(divisor) == Wide.of(a / divisor)
+      expect Wide.of(a).divided_by_float(divisor) == Wide.of(a / divisor)
     }
   }
 }
