@@ -23,6 +23,7 @@ pub proof fn zeros_can_be_left_out(
   all: [Share],
   options: Options,
 ) {
+  require positions.size <= Size.max_items()
   require are_picked_from(all_copies(few), positions, all_copies(all))
   require every i, at in positions { few[i].is_known == all[at].is_known }
   require is_right(verdict, tally.count, tally.is_known, few, options)
