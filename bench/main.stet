@@ -3,7 +3,7 @@
 
 import denoise { Options, Reading }
 import random
-import ./reader { Reader, printed_digits }
+import ./reader { Reader, printed_digits, random_sequence }
 
 const dna = Reader { alphabet: "ACGT", error_rate: 0.005, indel_rate: 0.0005 }
 const digits = Reader { alphabet: "0123456789", error_rate: 0.005, indel_rate: 0.0005 }
@@ -15,10 +15,10 @@ fn main() -> u8 {
   }
 
   var rng = random.new(1)
-  short_tags = List.filled_by(tags, _ => dna.random_sequence(12, edit rng))
-  long_tags = List.filled_by(tags, _ => dna.random_sequence(24, edit rng))
+  short_tags = List.filled_by(tags, _ => random_sequence(dna.alphabet, 12, edit rng))
+  long_tags = List.filled_by(tags, _ => random_sequence(dna.alphabet, 24, edit rng))
   serials = List.filled_by(tags, n => "20270109{n.zero_pad(8)}")
-  gene = dna.random_sequence(250, edit rng)
+  gene = random_sequence(dna.alphabet, 250, edit rng)
   alleles = List.filled_by(tags / 1000, _ => mutated(gene, edit rng))
 
   measure("12-symbol tags, no indels", short_tags, 200, Reader { ..dna, indel_rate: 0.0 })
@@ -31,14 +31,14 @@ fn main() -> u8 {
     indel_rate: 0.00005,
   })
 
-  random_serials = List.filled_by(tags, _ => printed_digits.random_sequence(16, edit rng))
+  random_serials = List.filled_by(tags, _ => random_sequence(printed_digits.alphabet, 16, edit rng))
   measure_learning("serial numbers with look-alike digits", random_serials, 200, printed_digits)
   0
 }
 
 fn mutated(gene: Str, edit rng: random.Rng) -> Text {
   at = rng.below(gene.size - 4)
-  "{gene[..at]}{dna.random_sequence(4, edit rng)}{gene[at + 4..]}"
+  "{gene[..at]}{random_sequence(dna.alphabet, 4, edit rng)}{gene[at + 4..]}"
 }
 
 fn measure(title: Str, sequences: [Text], most_copies: Int, reader: Reader) {

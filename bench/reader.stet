@@ -32,12 +32,6 @@ pub fn Reader.options(self) -> Options {
   Options { error_rate, alphabet_size: @alphabet.size, indel_rate: @indel_rate }
 }
 
-pub fn Reader.random_sequence(self, size: Int, edit rng: random.Rng) -> Text {
-  var sequence = ""
-  for _ in 0..size { sequence.push_char(@random_symbol(edit rng)) }
-  sequence
-}
-
 // Reads each true sequence as many times as it has copies, and counts what comes out.
 pub fn Reader.read_all(self, truth: Map<Text, Int>, edit rng: random.Rng) -> List<Reading> {
   var counts = Map<Text, Int>()
@@ -55,7 +49,7 @@ fn Reader.read_once(self, sequence: Str, edit rng: random.Rng) -> Text {
     if rng.chance(@indel_rate) { continue }
     var seen_as = symbol
     if rng.chance(@error_rate) {
-      while seen_as == symbol { seen_as = @random_symbol(edit rng) }
+      while seen_as == symbol { seen_as = random_symbol(@alphabet, edit rng) }
     }
 
     for pair in @look_alikes {
@@ -70,9 +64,16 @@ fn Reader.read_once(self, sequence: Str, edit rng: random.Rng) -> Text {
 }
 
 fn Reader.add_extras(self, edit seen: Text, edit rng: random.Rng) {
-  while rng.chance(@indel_rate) { seen.push_char(@random_symbol(edit rng)) }
+  while rng.chance(@indel_rate) { seen.push_char(random_symbol(@alphabet, edit rng)) }
 }
 
-fn Reader.random_symbol(self, edit rng: random.Rng) -> Char {
-  Char(@alphabet[rng.below(@alphabet.size)])
+// The alphabet has to be ASCII.
+pub fn random_sequence(alphabet: Str, size: Int, edit rng: random.Rng) -> Text {
+  var sequence = ""
+  for _ in 0..size { sequence.push_char(random_symbol(alphabet, edit rng)) }
+  sequence
+}
+
+fn random_symbol(alphabet: Str, edit rng: random.Rng) -> Char {
+  Char(alphabet[rng.below(alphabet.size)])
 }

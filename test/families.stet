@@ -1,8 +1,10 @@
 // Checks that the close relatives of a long gene don't take much longer to fold than unrelated
-// sequences do. It compares the two times, so the speed of the machine doesn't matter.
+// sequences do.
 
-import denoise { Options, Outcome, Reading }
+import denoise { Options, Reading }
 import random
+import ../bench/reader { random_sequence }
+import ../bench/timing { is_about_as_fast }
 
 const bases = "ACGT"
 const amino_acids = "ACDEFGHIKLMNPQRSTVWY"
@@ -14,17 +16,12 @@ const allowed_slowdown = 25
 // The symbols that sequences are made of, and whether they can be dropped and added.
 data Kind { alphabet: Str, may_shift: Bool }
 
-fn Kind.random_text(self, size: Int, edit rng: random.Rng) -> Text {
-  var text = ""
-  for _ in 0..size { text.push(@alphabet[rng.below(@alphabet.size)]) }
-  text
-}
-
 fn Kind.edited(self, sequence: Str, edit rng: random.Rng) -> Text {
   (dropped, added) = if @may_shift { [(1, 1), (1, 0), (0, 1)][rng.below(3)] } else { (1, 1) }
   loop {
     at = rng.below(sequence.size)
-    edited = "{sequence[..at]}{@random_text(added, edit rng)}{sequence[at + dropped..]}"
+    edited =
+      "{sequence[..at]}{random_sequence(@alphabet, added, edit rng)}{sequence[at + dropped..]}"
     if edited != sequence { return edited }
   }
 }
@@ -53,34 +50,25 @@ fn Kind.family(self, gene: Str, relatives: [Text], edit rng: random.Rng) -> List
   readings
 }
 
-fn timed_fold(readings: [Reading], options: Options) -> (Outcome, Duration) {
-  start = Clock.monotonic()
-  outcome = denoise.fold(readings, options)
-  (outcome, Clock.monotonic() - start)
-}
-
-// A busy machine can spoil one measurement, so this gives it three tries.
 fn Kind.is_folded_quickly(self, readings: [Reading], edit rng: random.Rng) -> Bool {
   indel_rate = if @may_shift { 0.0001 } else { 0.0 }
   options = Options { error_rate: 0.001, alphabet_size: @alphabet.size, indel_rate }
   real = Set.of(readings.filter(row => row.count > 1).map(row => row.sequence))
-  unrelated = readings.map(row => Reading { ..row, sequence: @random_text(gene_size, edit rng) })
-  for _ in 0..3 {
-    (outcome, time) = timed_fold(readings, options)
-    if Set.of(outcome.corrected_counts().keys()) != real { panic("the originals are wrong") }
-    (_, unrelated_time) = timed_fold(unrelated, options)
-    if time < unrelated_time * allowed_slowdown { return true }
-    Log.line("it took {time}, and unrelated sequences took {unrelated_time}")
-  }
+  unrelated = readings.map(row => Reading {
+    ..row,
+    sequence: random_sequence(@alphabet, gene_size, edit rng),
+  })
 
-  false
+  is_about_as_fast(readings, unrelated, options, allowed_slowdown, outcome => {
+    Set.of(outcome.corrected_counts().keys()) == real
+  })
 }
 
 fn main() -> u8 {
   var rng = random.new(1), code: u8 = 0
   for may_shift in [false, true] {
     dna = Kind { alphabet: bases, may_shift }
-    gene = dna.random_text(gene_size, edit rng)
+    gene = random_sequence(dna.alphabet, gene_size, edit rng)
     if not dna.is_folded_quickly(dna.family(gene, single_changes(gene), edit rng), edit rng) {
       Log.line("too slow: every single change of a gene, with shifts: {may_shift}")
       code = 1
@@ -89,7 +77,7 @@ fn main() -> u8 {
     protein = Kind { alphabet: amino_acids, may_shift }
     var readings = List<Reading>()
     for _ in 0..2 {
-      ancestor = protein.random_text(gene_size, edit rng)
+      ancestor = random_sequence(protein.alphabet, gene_size, edit rng)
       relatives = Set.of(List.filled_by(2500, _ => protein.edited(ancestor, edit rng))).keys()
       readings.append(protein.family(ancestor, relatives, edit rng))
     }

@@ -3,7 +3,7 @@
 
 import denoise { Options, Reading }
 import random
-import ../bench/reader { Reader, printed_digits }
+import ../bench/reader { Reader, printed_digits, random_sequence }
 
 const noisy = Reader { alphabet: "ACGT", error_rate: 0.02, indel_rate: 0.01 }
 
@@ -54,7 +54,7 @@ test "true sequences are recovered, even rare ones that are one error from a com
 test "splices are found among hundreds of unrelated tags, which aren't suspected" {
   var rng = random.new(4)
   reader = Reader { ..noisy, error_rate: 0.002, indel_rate: 0.0 }
-  tags = List.filled_by(300, _ => reader.random_sequence(24, edit rng))
+  tags = List.filled_by(300, _ => random_sequence(reader.alphabet, 24, edit rng))
   splices = List.filled_by(10, n => "{tags[n][..8 + n % 8]}{tags[n + 10][8 + n % 8..]}")
   var truth = Map.of(tags, tag => (tag, rng.between(20, 60)))
   for splice in splices { truth[splice] = 6 }
@@ -71,7 +71,7 @@ test "the min_expected that README.md suggests saves most crowded tags, for a fe
     // A tag has 6 copies on average, and one tag in 6 has just one.
     var copies = 1
     while not rng.chance(1.0 / 6.0) { copies += 1 }
-    truth[reader.random_sequence(10, edit rng)] = copies
+    truth[random_sequence(reader.alphabet, 10, edit rng)] = copies
   }
 
   readings = reader.read_all(truth, edit rng)
@@ -96,7 +96,7 @@ const high_guess = 9.0 * 0.03
 fn serials_with_neighbors(edit rng: random.Rng) -> Map<Text, Int> {
   var truth = Map<Text, Int>()
   for n in 0..500 {
-    serial = printed_digits.random_sequence(8, edit rng)
+    serial = random_sequence(printed_digits.alphabet, 8, edit rng)
     truth[serial] = rng.between(100, 600)
     if n < 48 { truth["{(serial[0] - '0' + 1) % 10}{serial[1..]}"] = 10 }
   }
@@ -255,10 +255,12 @@ test "few unrelated tags are suspected, and a fixed start and end add none" (see
   var rng = random.new(seed)
   reader = Reader { ..noisy, alphabet: ["AB", "ACGT", "0123456789"][rng.below(3)], indel_rate: 0.0 }
   size = rng.between(4, 14)
-  tags = Set.of(List.filled_by(rng.between(40, 120), _ => reader.random_sequence(size, edit rng)))
+  tags = Set.of(
+    List.filled_by(rng.between(40, 120), _ => random_sequence(reader.alphabet, size, edit rng))
+  )
   bare = tags.map(tag => Reading { sequence: tag, count: rng.between(100, 1000) })
-  start = reader.random_sequence(rng.below(20), edit rng)
-  end = reader.random_sequence(rng.below(20), edit rng)
+  start = random_sequence(reader.alphabet, rng.below(20), edit rng)
+  end = random_sequence(reader.alphabet, rng.below(20), edit rng)
   wrapped = bare.map(tag => Reading { ..tag, sequence: "{start}{tag.sequence}{end}" })
 
   suspects = denoise.fold(wrapped, reader.options()).splices
@@ -285,7 +287,7 @@ test "few unrelated values are suspected, whatever symbols each of their places 
 
 test "places that vary together can still make false splices" {
   var rng = random.new(1)
-  codes = List.filled_by(20, _ => printed_digits.random_sequence(6, edit rng))
+  codes = List.filled_by(20, _ => random_sequence(printed_digits.alphabet, 6, edit rng))
   readings = List.filled_by(100, n => Reading {
     sequence: "{codes[n / 10]}{codes[10 + n % 10]}",
     count: rng.between(100, 1000),
@@ -296,7 +298,7 @@ test "places that vary together can still make false splices" {
 
 test "a splice of very close relatives is only found if min_splice_part is set" {
   var rng = random.new(1)
-  gene = noisy.random_sequence(60, edit rng)
+  gene = random_sequence(noisy.alphabet, 60, edit rng)
   var readings =
     List.filled_by(30, n => Reading { sequence: "{gene[..2 * n]}N{gene[2 * n + 1..]}", count: 100 })
 
