@@ -1,9 +1,10 @@
 // Times folding and learning on simulated readings, and says how close it came to the truth. Its
 // argument is how many true tags to simulate.
 
-import denoise { Options, Reading }
+import denoise { Options, PairRate, Reading }
 import random
 import ./reader { Reader, printed_digits, random_sequence }
+import ./timing { timed_fold }
 
 const dna = Reader { alphabet: "ACGT", error_rate: 0.005, indel_rate: 0.0005 }
 const digits = Reader { alphabet: "0123456789", error_rate: 0.005, indel_rate: 0.0005 }
@@ -21,18 +22,24 @@ fn main() -> u8 {
   gene = random_sequence(dna.alphabet, 250, edit rng)
   alleles = List.filled_by(tags / 1000, _ => mutated(gene, edit rng))
 
-  measure("12-symbol tags, no indels", short_tags, 200, Reader { ..dna, indel_rate: 0.0 })
-  measure("12-symbol tags", short_tags, 200, dna)
-  measure("24-symbol tags", long_tags, 200, dna)
-  measure_knowing("consecutive serial numbers", serials, 200, digits)
-  measure("250-symbol alleles", alleles, 40_000, Reader {
-    ..dna,
-    error_rate: 0.001,
-    indel_rate: 0.00005,
-  })
+  Trial(short_tags, 200, Reader { ..dna, indel_rate: 0.0 })
+    .time_folding("12-symbol tags, no indels")
+  Trial(short_tags, 200, dna).time_folding("12-symbol tags")
+  Trial(long_tags, 200, dna).time_folding("24-symbol tags")
+
+  var consecutive = Trial(serials, 200, digits)
+  consecutive.time_folding("consecutive serial numbers")
+  consecutive.options.known_values = serials
+  consecutive.time_folding("with the values known")
+
+  careful_reader = Reader { ..dna, error_rate: 0.001, indel_rate: 0.00005 }
+  Trial(alleles, 40_000, careful_reader).time_folding("250-symbol alleles")
 
   random_serials = List.filled_by(tags, _ => random_sequence(printed_digits.alphabet, 16, edit rng))
-  measure_learning("serial numbers with look-alike digits", random_serials, 200, printed_digits)
+  var look_alikes = Trial(random_serials, 200, printed_digits)
+  look_alikes.time_folding("serial numbers with look-alike digits")
+  look_alikes.options.pair_rates = look_alikes.time_learning()
+  look_alikes.time_folding("with the learned rates")
   0
 }
 
@@ -41,56 +48,36 @@ fn mutated(gene: Str, edit rng: random.Rng) -> Text {
   "{gene[..at]}{random_sequence(dna.alphabet, 4, edit rng)}{gene[at + 4..]}"
 }
 
-fn measure(title: Str, sequences: [Text], most_copies: Int, reader: Reader) {
-  (truth, readings) = simulated(sequences, most_copies, reader)
-  time_folding(title, readings, truth, reader.options())
+// How many copies each true sequence has, what a reader made of them, and how to fold that.
+type Trial { truth: Map<Text, Int>, readings: List<Reading>, options: Options }
+
+fn Trial.new(sequences: [Text], most_copies: Int, reader: Reader) -> Trial {
+  var rng = random.new(2)
+  truth = Map.of(sequences, sequence => (sequence, rng.between(20, most_copies)))
+  readings = reader.read_all(truth, edit rng)
+  Trial { truth, readings, options: reader.options() }
 }
 
-fn measure_knowing(title: Str, sequences: [Text], most_copies: Int, reader: Reader) {
-  (truth, readings) = simulated(sequences, most_copies, reader)
-  time_folding(title, readings, truth, reader.options())
-  options = Options { ..reader.options(), known_values: sequences }
-  time_folding("with the values known", readings, truth, options)
-}
-
-fn measure_learning(title: Str, sequences: [Text], most_copies: Int, reader: Reader) {
-  (truth, readings) = simulated(sequences, most_copies, reader)
-  time_folding(title, readings, truth, reader.options())
-
+fn Trial.time_learning(self) -> List<PairRate> {
   start = Clock.monotonic()
-  learned = denoise.learn_pair_rates(readings, reader.options())
+  learned = denoise.learn_pair_rates(@readings, @options)
   elapsed = Clock.monotonic() - start
 
   Console.print(
     "learning its rates: {elapsed.float_seconds().to_fixed(2)} s, settled: {learned.has_settled}"
   )
-  options = Options { ..reader.options(), pair_rates: learned.pair_rates }
-  time_folding("with the learned rates", readings, truth, options)
+
+  learned.pair_rates
 }
 
-// Returns how many copies each sequence has, and what the reader made of them.
-fn simulated(
-  sequences: [Text],
-  most_copies: Int,
-  reader: Reader,
-) -> (Map<Text, Int>, List<Reading>) {
-  var rng = random.new(2)
-  truth = Map.of(sequences, sequence => (sequence, rng.between(20, most_copies)))
-  readings = reader.read_all(truth, edit rng)
-  (truth, readings)
-}
-
-fn time_folding(title: Str, readings: [Reading], truth: Map<Text, Int>, options: Options) {
-  start = Clock.monotonic()
-  outcome = denoise.fold(readings, options)
-  elapsed = Clock.monotonic() - start
-
+fn Trial.time_folding(self, title: Str) {
+  (outcome, elapsed) = timed_fold(@readings, @options)
   counts = outcome.corrected_counts()
-  found = counts.count((sequence, _) => truth.has(sequence))
-  repeated = counts.count((sequence, count) => count > 1 and not truth.has(sequence))
-  Console.print("{title}: {readings.size} variants in {elapsed.float_seconds().to_fixed(2)} s")
+  found = counts.count((sequence, _) => @truth.has(sequence))
+  repeated = counts.count((sequence, count) => count > 1 and not @truth.has(sequence))
+  Console.print("{title}: {@readings.size} variants in {elapsed.float_seconds().to_fixed(2)} s")
   Console.print(
-    "  found {found} of {truth.size}, and kept {counts.size - found} others, {repeated} of them with a count above 1"
+    "  found {found} of {@truth.size}, and kept {counts.size - found} others, {repeated} of them with a count above 1"
   )
 
   Console.print("  suspected {outcome.splices.size} splices, where there are none")
