@@ -32,6 +32,7 @@ pub fn fold(tallies: [Tally], options: Options) -> List<Variant> {
   rates = Rates(options)
   var variants = List<Variant>(), commoner = CommonerOriginals()
   for done, tally in tallies {
+    // Each tally so far has a variant in the same position, with a fit parent or none.
     invariant variants.size == done and rules.have_fit_parents(variants, options)
 
     // A verdict depends only on earlier variants, so it never has to be looked at again.
