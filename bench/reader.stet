@@ -67,8 +67,9 @@ fn Reader.add_extras(self, edit seen: Text, edit rng: random.Rng) {
   while rng.chance(@indel_rate) { seen.push_char(random_symbol(@alphabet, edit rng)) }
 }
 
-// The alphabet has to be ASCII.
 pub fn random_sequence(alphabet: Str, size: Int, edit rng: random.Rng) -> Text {
+  require not alphabet.is_empty(), alphabet.bytes.is_ascii()
+
   var sequence = ""
   for _ in 0..size { sequence.push_char(random_symbol(alphabet, edit rng)) }
   sequence
